@@ -1,0 +1,44 @@
+# Notes
+
+## Open questions
+
+- **May other potters see a plan?** The brief only limits who changes one. Today everyone who is signed in can read every plan, and start their own from a copy.
+- **Who may join?** Today anyone with an email address can, and their tiles count at once. To take invited people only, see share/joining.stet.
+- **How wide is a crystal if one hold has no prediction?** Today it gets no final width, not even an "at least", since a hold that's too hot can dissolve what has grown. The other holds are still drawn.
+- **Should a long test count for more than a short one?** Today every tile at a temperature counts equally.
+
+## Rules that always hold
+
+Who may do what:
+
+- A visitor who hasn't signed in sees nothing, and changes nothing.
+- Every potter sees all the recipes, test tiles and plans, and can report tiles and save plans.
+- Only a host lists, edits or removes a recipe. An admin is a host who also gives out roles.
+- Nobody reports a tile or saves a plan in someone else's name.
+- Only the potter who reported a tile can correct it. They or a host can remove it.
+- Only a plan's author can change or delete it. Not even a host can.
+
+Recipes are never pooled:
+
+- A recipe's chart and predictions come from its own tiles alone.
+- Every tile and plan belongs to a listed recipe, and a tile never moves to another.
+- A recipe's ingredients can't change while it has tiles. A changed glaze is a new recipe.
+- No two recipes have the same name.
+
+Predictions:
+
+- A tile with no crystals counts as zero growth, and is averaged in like any other.
+- A hold gets no prediction if it's cooler than its recipe's coolest tile, or hotter than the hottest. Every other hold gets one.
+- No hold is predicted to grow faster than the recipe's fastest tile, or slower than its slowest.
+- Rings are drawn to scale, from the center outward in the order of the holds, and each begins where the last one ended.
+
+## Other rules that you'd notice
+
+- Width is measured right across a crystal, to a tenth of a millimeter, from 0 to 300 mm. Growth is width gained per hour.
+- A hold is from 500 to 1400 °C (932 to 2552 °F) in whole degrees, and lasts from 1 minute to 48 hours. A plan has 1 to 20 of them.
+- Each potter reads temperatures in °C or °F, as they choose. Tiles in either scale are compared exactly, so 2012 °F is 1100 °C, and 1093 °C is just below 2000 °F.
+- A plan keeps its holds and not its prediction, so it's redrawn as tiles come and go.
+- Time spent heating or cooling between holds adds nothing.
+- Each figure is rounded by itself, so the rings' widths may not quite add up to the total that's shown.
+- A recipe can only be removed while it has no tiles and no plans.
+- Recipe names that differ only in capitals or spacing count as the same.
