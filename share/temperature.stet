@@ -1,0 +1,45 @@
+// Kiln temperatures, which potters give in either Celsius or Fahrenheit.
+
+pub table Scale | symbol: Str {
+  celsius       | "°C"
+  fahrenheit    | "°F"
+}
+
+// A temperature in ninths of a degree Celsius. A whole degree on either scale is a whole number of
+// these, so tiles from different kilns are compared without any rounding.
+pub type Heat = Int where 500 * 9 <= it <= 1400 * 9
+
+// A temperature as it was set on the kiln.
+pub data Temperature { degrees: Int, scale: Scale }
+  where is_in_range(degrees, scale), "Enter a temperature from 500 to 1400 °C, or 932 to 2552 °F."
+
+fn is_in_range(degrees: Int, scale: Scale) -> Bool {
+  match scale {
+    :celsius => 500 <= degrees <= 1400
+    :fahrenheit => 932 <= degrees <= 2552
+  }
+}
+
+pub fn Temperature.heat(self) -> Heat {
+  match @scale {
+    :celsius => @degrees * 9
+    :fahrenheit => (@degrees - 32) * 5
+  }
+}
+
+pub fn Scale.degrees(self, heat: Heat) -> F64 {
+  match self {
+    :celsius => F64(heat) / 9.0
+    :fahrenheit => F64(heat) / 5.0 + 32.0
+  }
+}
+
+// A converted temperature keeps its tenths. Otherwise a hold at 1093 °C could be told that it's
+// cooler than a tile at "1093 °C".
+fn Scale.number(self, heat: Heat) -> Text { @degrees(heat).to_fixed(1).without_trailing_zeros() }
+
+pub fn Scale.show(self, heat: Heat) -> Text { "{@number(heat)} {@symbol}" }
+
+pub fn Scale.show_range(self, low: Heat, high: Heat) -> Text {
+  if low == high { @show(low) } else { "{@number(low)}–{@show(high)}" }
+}

@@ -1,0 +1,29 @@
+pub fn celsius(degrees: Int) -> Temperature { Temperature { degrees, scale: :celsius } }
+pub fn fahrenheit(degrees: Int) -> Temperature { Temperature { degrees, scale: :fahrenheit } }
+
+test "the two scales are compared exactly" {
+  expect fahrenheit(2012).heat() == celsius(1100).heat()
+  expect celsius(1093).heat() < fahrenheit(2000).heat() < celsius(1094).heat()
+}
+
+test "the two scales have the same limits" {
+  expect fahrenheit(932).heat() == celsius(500).heat()
+  expect fahrenheit(2552).heat() == celsius(1400).heat()
+  expect not is_in_range(each(499, 1401), :celsius)
+  expect not is_in_range(each(931, 2553), :fahrenheit)
+}
+
+test "a temperature reads as it was typed, on its own scale" {
+  for degrees in 500..=1400 {
+    expect Scale.celsius.show(celsius(degrees).heat()) == "{degrees} °C"
+  }
+
+  for degrees in 932..=2552 {
+    expect Scale.fahrenheit.show(fahrenheit(degrees).heat()) == "{degrees} °F"
+  }
+}
+
+test "a converted temperature keeps its tenths" {
+  expect Scale.celsius.show(fahrenheit(2000).heat()) == "1093.3 °C"
+  expect Scale.fahrenheit.show_range(celsius(1001).heat(), celsius(1100).heat()) == "1833.8–2012 °F"
+}
