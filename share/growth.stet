@@ -1,0 +1,129 @@
+// Turns one recipe's test tiles into its growth per hour at any temperature.
+import ./temperature { Heat, Temperature }
+
+pub type Minutes = Int where 1 <= it <= 48 * 60, "Enter from 1 to 2,880 minutes, which is 48 hours."
+
+pub type Millimeters = Decimal(1)
+
+// The distance across a crystal.
+pub type Width = Millimeters where 0.0 <= it <= 300.0, "Enter a width from 0 to 300 mm."
+
+// Width gained, in micrometers per hour. The limit is the widest crystal in the shortest hold.
+pub type Rate = Int where 0 <= it <= 300_000 * 60
+
+// The result of a single-hold test. Its width is 0 if no crystals grew.
+pub data Reading { temperature: Temperature, minutes: Minutes, width: Width }
+
+pub fn Reading.heat(self) -> Heat { @temperature.heat() }
+pub fn Reading.has_crystals(self) -> Bool { @width.units > 0 }
+
+pub fn Reading.rate(self) -> Rate {
+  claim if @width == 0.0 { result == 0 } else { result > 0 }
+
+  micrometers = @width.units * 100
+  micrometers * 60 / @minutes
+}
+
+// A tested temperature, and the average growth there.
+pub data Point { heat: Heat, rate: Rate }
+
+// Returns a point for each tested temperature, from the coolest to the hottest.
+pub fn curve_of(readings: [Reading]) -> List<Point> {
+  claim every reading in readings {
+    any point in result { point.heat == reading.heat() }
+  }
+
+  claim every point in result {
+    any reading in readings { point.heat == reading.heat() }
+  }
+
+  claim every point in result { point.rate == average_at(readings, point.heat) }
+  claim every point in result {
+    any reading in readings { reading.rate() <= point.rate }
+  }
+
+  claim every point in result {
+    any reading in readings { point.rate <= reading.rate() }
+  }
+
+  tested_heats(readings).map(heat => Point { heat, rate: average_at(readings, heat) })
+}
+
+fn tested_heats(readings: [Reading]) -> List<Heat> {
+  claim every reading in readings { result.has(reading.heat()) }
+  claim every heat in result {
+    any reading in readings { reading.heat() == heat }
+  }
+
+  var heats = List<Heat>()
+  for done, reading in readings {
+    invariant every earlier in readings[..done] { heats.has(earlier.heat()) }
+    invariant every heat in heats {
+      any other in readings { other.heat() == heat }
+    }
+
+    if not heats.has(reading.heat()) { heats.push(reading.heat()) }
+  }
+
+  heats.sorted()
+}
+
+fn average_at(readings: [Reading], heat: Heat) -> Rate {
+  average(readings.filter(reading => reading.heat() == heat))
+}
+
+// Every tile counts once, including one with no crystals.
+fn average(readings: [Reading]) -> Rate {
+  require readings.size > 0
+  claim 0 <= readings.sum(reading => reading.rate()) - result * readings.size < readings.size
+  claim any reading in readings { reading.rate() <= result }
+  claim any reading in readings { result <= reading.rate() }
+
+  readings.sum(reading => reading.rate()) / readings.size
+}
+
+// Reads a rate off the straight line between the nearest tested temperature on each side. Returns
+// none if one side has no test.
+pub fn rate_at(curve: [Point], heat: Heat) -> Rate? {
+  claim (result is not none)
+    == (curve.any(point => point.heat <= heat) and curve.any(point => point.heat >= heat))
+  claim if result is some(rate) {
+    curve.any(point => point.rate <= rate) and curve.any(point => rate <= point.rate)
+  }
+
+  claim if curve.any(point => point.heat == heat) {
+    curve.any(point => point.heat == heat and result == point.rate)
+  }
+
+  cooler = try curve.filter(point => point.heat <= heat).max_by(point => point.heat)
+  hotter = try curve.filter(point => point.heat >= heat).min_by(point => point.heat)
+  interpolate(cooler, hotter, heat)
+}
+
+fn interpolate(cooler: Point, hotter: Point, heat: Heat) -> Rate {
+  require cooler.heat <= heat <= hotter.heat
+  claim min(cooler.rate, hotter.rate) <= result <= max(cooler.rate, hotter.rate)
+
+  if heat == cooler.heat { return cooler.rate }
+  (cooler.rate * (hotter.heat - heat) + hotter.rate * (heat - cooler.heat))
+    / (hotter.heat - cooler.heat)
+}
+
+// ## From the tiles to a prediction
+
+pub proof fn predicts_just_within_the_tests(readings: [Reading], heat: Heat) {
+  claim if curve_of(readings) returns curve {
+    (rate_at(curve, heat) is not none)
+      == (readings.any(reading => reading.heat() <= heat)
+        and readings.any(reading => reading.heat() >= heat))
+  }
+}
+
+pub proof fn stays_between_the_slowest_and_fastest_tiles(readings: [Reading], heat: Heat) {
+  claim if curve_of(readings) returns curve {
+    if rate_at(curve, heat) is some(rate) {
+      readings.any(reading => reading.rate() <= rate)
+        and readings.any(reading => rate <= reading.rate())
+    }
+  }
+}
