@@ -1,9 +1,51 @@
 // Who may see and do what. Queries and mutations get their rows from these functions, and don't
-// test the user themselves. An export that's only for hosts says so by taking `Staff`.
+// test the user themselves. Every export needs a sign-in, which is enough to read any row. One
+// that's only for hosts says so by taking `Staff`.
+import calls
 import server/backend { User }
-import ./state { Recipe, State }
+import ./roles { Role }
+import ./state { Recipe, State, Tile }
 
-// Everyone who is signed in may read every recipe.
-pub fn recipes(db: State, _user: User) -> List<(Text, Recipe)> {
-  db.recipes.all_by(it => it.name).map(row => (row.key(), row.value()))
+// ## Recipes
+
+// These are in the order of the recipes' names.
+pub fn recipe_ids(db: State) -> List<Text> { db.recipes.all_by(it => it.name).keys() }
+
+pub fn recipe(db: State, id: Str) -> Recipe {
+  db.recipes.get(id) else fail calls.not_found("That recipe is no longer listed.")
+}
+
+// ## Tiles
+
+// This is the only way to read several tiles, so recipes are never pooled.
+pub fn tiles_of(db: State, recipe_id: Str) -> List<(Text, Tile)> {
+  claim every found in result { found.1.recipe_id == recipe_id }
+  claim every id: Text {
+    if db.tiles.row(id) is some(saved) and saved.recipe_id == recipe_id {
+      any found in result { found.0 == id }
+    }
+  }
+
+  db.tiles.all_with_key(it => it.recipe, recipe_id).to_list()
+}
+
+pub type TileAction = correct | remove
+
+// Returns why `user` may not do this to a tile, or none if they may. The list asks this too, so
+// the page offers only what the server would allow.
+pub fn tile_refusal(user: User, saved: Tile, action: TileAction) -> Str? {
+  tile_rules(action, is_author: saved.author_id == user.id, is_host: user.role >= Role.host.rank())
+}
+
+table tile_rules(action: TileAction, is_author: Bool, is_host: Bool) -> Str? {
+  _        | true  | _     => none
+  :correct | false | _     => "Only the potter who reported a tile can correct it."
+  :remove  | false | true  => none
+  :remove  | false | false => "Only the potter who reported a tile, or a host, can remove it."
+}
+
+pub fn tile(db: State, user: User, id: Str, action: TileAction) -> Tile {
+  saved = db.tiles.get(id) else fail calls.not_found("That tile has been removed.")
+  if tile_refusal(user, saved, action) is some(reason) { fail calls.forbidden(reason) }
+  saved
 }

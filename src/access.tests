@@ -1,9 +1,12 @@
 import server/access_test { Customer }
 import server/scenarios { anonymous }
 import server/two_worlds
+import ../share/growth { fired }
 import ./account { joined, signed_in }
 import ./main { play }
 import ./people { invited }
+import ./recipes { listed }
+import ./tiles { reported }
 
 // This fails if a user can see or change what's another's, or use what's only for staff. It finds
 // each export by itself. If the app is meant to share
@@ -14,6 +17,9 @@ test "each route keeps users apart" with scenarios {
     :shared("/_calls/account/join"),
     :shared("/_calls/reset/*"),
     :shared("/_calls/recipes/list"),
+    :shared("/_calls/recipes/one"),
+    :shared("/_calls/tiles/list"),
+    :shared("/_calls/tiles/add"),
   ])
 }
 
@@ -46,6 +52,9 @@ fn set_up_users(name: Str) -> Customer {
   expect signed_out.post("/_calls/sign_out", "").status() == 204
   ((clerk, _), (leaver, leaver_id)) =
     (invited("clerk-{name}", :host), invited("left-{name}", :host))
+  recipe_id = listed("Glaze of {name}")
+  _ = reported(user, recipe_id, fired(1100, 60, 10.0))
+  _ = reported(leaver, recipe_id, fired(1050, 60, 5.0))
   Customer {
     people: [user],
     staff: [copy admin, copy clerk],  // They may see every user's data.

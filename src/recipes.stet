@@ -1,16 +1,28 @@
 // The glaze recipes, which hosts list and everyone reads.
 import calls
 import server/backend { Staff, Tx, User }
+import ../share/growth { Point }
 import ../share/recipe { RecipeDetails }
 import ./access
 import ./state { State }
 
-pub data Recipe { key id: Text, details: RecipeDetails }
+pub data Recipe { key id: Text, details: RecipeDetails, tile_count: Int, curve: List<Point> }
 
-// Gives the recipes in the order of their names.
-export query list(user: User, db: State) -> List<Recipe> {
-  access.recipes(db, user).map(((id, saved)) => Recipe { id, details: saved.details })
+pub fn shown(db: State, id: Str) -> Recipe {
+  readings = access.tiles_of(db, id).map(((_, tile)) => tile.report.reading)
+  Recipe {
+    id,
+    details: access.recipe(db, id).details,
+    tile_count: readings.size,
+    curve: growth.curve_of(readings),
+  }
 }
+
+export query list(_: User, db: State) -> List<Recipe> {
+  access.recipe_ids(db).map(id => shown(db, id))
+}
+
+export query one(_: User, db: State, id: Text) -> Recipe { shown(db, id) }
 
 export mutation add(_: Staff, edit db: State, edit tx: Tx, details: RecipeDetails) -> Text {
   id = tx.new_id()

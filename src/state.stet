@@ -4,7 +4,8 @@ import unicode
 import server/members
 import server/saved_state
 import server/store
-import ../share/recipe { RecipeDetails }
+import ../share/growth { Reading }
+import ../share/recipe { Notes, RecipeDetails }
 import ./roles { Role }
 
 // A form shows the message that follows each `where`.
@@ -24,11 +25,23 @@ pub RecipeIndexes is store.Indexes<Text, Recipe> {
 // Names that differ only in capitals or spacing have the same key.
 pub fn name_key(name: Str) -> Text { unicode.words(name).map(unicode.name_key).join(" ") }
 
+// What a potter says about a test tile.
+pub data Report { reading: Reading, notes: Notes = "" }
+
+pub data Tile { recipe_id: Text, author_id: Text, reported_at: Moment, report: Report }
+
+pub data TileIndexes { recipe: store.Index<Text> }
+
+pub TileIndexes is store.Indexes<Text, Tile> {
+  fn add_keys(edit self, _id: Text, tile: Tile) { @recipe.add(tile.recipe_id) }
+}
+
 // Everyone who is signed in may see all of these rows, so no table is private.
 pub type State {
   // By user id. Show these to others, and not email addresses.
   pub names: store.Table<Text, UserName> = store.Table(),
   pub recipes: store.Table<Text, Recipe, store.InMemory, RecipeIndexes> = store.Table(),
+  pub tiles: store.Table<Text, Tile, store.InMemory, TileIndexes> = store.Table(),
 }
 
 pub State is store.Tables
@@ -54,7 +67,7 @@ pub State is saved_state.Stored {
   // This runs after every change, whichever mutation, job or sign-up made it. If a rule is broken,
   // nothing is saved. Each `proved require` has `stet prove` show that no mutation can break one.
   fn rules(before: State, after: State, edit tx: saved_state.Tx) {
-    State { names, recipes } = after
+    State { names, recipes, tiles } = after
     is_host = tx.role >= Role.host.rank()
 
     only_own_name = names.all_changes(before.names, (id, _, _) => id == tx.user_id)
@@ -64,5 +77,34 @@ pub State is saved_state.Stored {
     kept_recipes =
       tx.keeps_rule("only a host lists, edits or removes a recipe", is_host or same_recipes)
     proved require kept_recipes
+
+    only_own_tiles = tiles.all_changes(before.tiles, (_, old_tile, new_tile) => {
+      was_own = old_tile is none or old_tile?.author_id == tx.user_id
+      if new_tile is some(tile) {
+        was_own and tile.author_id == tx.user_id
+      } else {
+        was_own or is_host
+      }
+    })
+
+    kept_own_tiles =
+      tx.keeps_rule("only its potter writes a tile, though a host may remove it", only_own_tiles)
+    proved require kept_own_tiles
+
+    tiles_stay = tiles.all_changes(before.tiles, (_, old_tile, new_tile) => {
+      old_tile is none or new_tile is none or old_tile?.recipe_id == new_tile?.recipe_id
+    })
+
+    kept_tiles_stay = tx.keeps_rule("a tile never moves to another recipe", tiles_stay)
+    proved require kept_tiles_stay
+  }
+
+  // These are also tested on all the rows that a new release starts with.
+  fn invariants(before: State, after: State, edit checks: saved_state.Checks) {
+    State { recipes, tiles, .. } = after
+
+    has_recipe = tiles.all_new_values(before.tiles, tile => tile.recipe_id, id => recipes.has(id))
+    kept_has_recipe = checks.keeps_rule("every tile belongs to a listed recipe", has_recipe)
+    proved require kept_has_recipe
   }
 }

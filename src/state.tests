@@ -1,13 +1,21 @@
 // These tests break each rule on purpose. The mutations never do, so nothing else would notice if
 // one were weakened or removed.
+import ../share/growth { fired }
 
 fn recipe_named(name: Str, ingredients: Str = "Frit") -> Recipe {
   Recipe { details: RecipeDetails { name, ingredients } }
 }
 
+fn tile_by(author_id: Str, recipe_id: Str = "tested", notes: Str = "") -> Tile {
+  report = Report { reading: fired(1100, 60, 10.0), notes }
+  Tile { recipe_id, author_id, reported_at: Moment.epoch(), report }
+}
+
 fn sample_state() -> State {
   var db = State {}
   db.recipes.insert("unused", recipe_named("Unused"))
+  db.recipes.insert("tested", recipe_named("Tested"))
+  db.tiles.insert("ann's", tile_by("ann"))
   db
 }
 
@@ -31,4 +39,26 @@ test "only a host lists, edits or removes a recipe" {
   expect is_allowed(user, db => db.recipes.put("new", recipe_named("New"))) == (user == "hal")
   expect is_allowed(user, db => db.recipes.put("unused", recipe_named("New"))) == (user == "hal")
   expect is_allowed(user, db => db.recipes.remove("unused")) == (user == "hal")
+}
+
+test "nobody reports a tile in someone else's name" {
+  expect is_allowed("bo", db => db.tiles.put("new", tile_by("bo")))
+  expect not is_allowed(each("ann", "hal"), db => db.tiles.put(each("new", "ann's"), tile_by("bo")))
+}
+
+test "only its potter corrects a tile" {
+  expect is_allowed("ann", db => db.tiles.put("ann's", tile_by("ann", notes: "Thick")))
+  other = each("bo", "hal")
+  expect not is_allowed(other, db => db.tiles.put("ann's", tile_by("ann", notes: "Thick")))
+  expect not is_allowed(other, db => db.tiles.put("ann's", tile_by(other)))
+}
+
+test "only its potter or a host removes a tile" {
+  expect is_allowed(each("ann", "hal"), db => db.tiles.remove("ann's"))
+  expect not is_allowed("bo", db => db.tiles.remove("ann's"))
+}
+
+test "a tile belongs to a listed recipe, and never moves to another" {
+  expect not is_allowed("ann", db => db.tiles.put("new", tile_by("ann", "missing")))
+  expect not is_allowed("ann", db => db.tiles.put("ann's", tile_by("ann", "unused")))
 }

@@ -1,0 +1,63 @@
+// Test tiles, each of which was fired with a single hold. Everyone shares them.
+import calls { Edit, Seen }
+import server/backend { Tx, User }
+import ./access
+import ./account
+import ./state { State }
+
+pub type Report = state.Report
+
+// A tile as someone saw it when they chose to remove it.
+pub data Tile { id: Text, report: Report }
+
+pub data ListedTile {
+  tile: Tile,
+  author: Text,
+  reported_at: Moment,
+  may_correct: Bool,
+  may_remove: Bool,
+}
+
+export query list(user: User, db: State, recipe_id: Text) -> List<ListedTile> {
+  access.tiles_of(db, recipe_id).map(((id, saved)) => ListedTile {
+    tile: Tile { id, report: saved.report },
+    author: account.name_of(db, saved.author_id),
+    reported_at: saved.reported_at,
+    may_correct: access.tile_refusal(user, saved, :correct) is none,
+    may_remove: access.tile_refusal(user, saved, :remove) is none,
+  })
+}
+
+// A host can change a recipe's ingredients until its first tile comes. So the potter says which
+// ones they saw, or their tile could be filed under a glaze that they never mixed.
+export mutation add(
+  user: User,
+  edit db: State,
+  edit tx: Tx,
+  recipe_id: Text,
+  ingredients: Seen<Text>,
+  report: Report,
+) -> Text {
+  ingredients.check_unchanged(
+    access.recipe(db, recipe_id).details.ingredients,
+    message: "The ingredients have just changed. Check that they're the ones that you tested.",
+  )
+
+  id = tx.new_id()
+  db.tiles.insert(id, state.Tile { recipe_id, author_id: user.id, reported_at: tx.now, report })
+  id
+}
+
+export mutation correct(user: User, edit db: State, id: Text, report: Edit<Report>) -> Report {
+  var saved = access.tile(db, user, id, :correct)
+  saved.report = report.over(saved.report)
+  db.tiles.put(id, saved)
+  saved.report
+}
+
+export mutation remove(user: User, edit db: State, seen: Seen<Tile>) {
+  id = seen.value.id
+  saved = access.tile(db, user, id, :remove)
+  seen.check_unchanged(Tile { id, report: saved.report })
+  db.tiles.remove(id)
+}

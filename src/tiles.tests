@@ -1,0 +1,96 @@
+import calls { ExportCall }
+import tasks
+import server/scenarios { TestClient, anonymous }
+import ../share/growth { Reading, fired }
+import ./account { joined, signed_in }
+import ./main { play }
+import ./recipes { glaze, listed }
+
+with scenarios
+
+pub fn reporting(recipe_id: Str, reading: Reading) -> ExportCall<Text> {
+  Server.tiles.add(recipe_id, Seen.of(Text(glaze("Any").ingredients)), Report { reading })
+}
+
+pub fn reported(potter: TestClient, recipe_id: Str, reading: Reading) -> Tile {
+  Tile { id: potter.send(reporting(recipe_id, reading)), report: Report { reading } }
+}
+
+pub fn correcting(tile: Tile, reading: Reading) -> ExportCall<Report> {
+  Server.tiles.correct(tile.id, Edit.of(tile.report, Report { reading }))
+}
+
+fn rates(potter: TestClient, recipe_id: Str) -> List<Int> {
+  potter.send(Server.recipes.one(recipe_id)).curve.map(point => Int(point.rate))
+}
+
+test "potters pool their tiles, but recipes are never pooled" {
+  play(() => {
+    (ann, bo, cobalt, iron) = (joined("ann"), joined("bo"), listed("Cobalt"), listed("Iron"))
+    _ = reported(ann, cobalt, fired(1100, 60, 10.0))
+    _ = reported(bo, cobalt, fired(1100, 60, 0.0))
+    _ = reported(bo, iron, fired(1100, 60, 40.0))
+    expect rates(ann, cobalt) == [5_000] and rates(ann, iron) == [40_000]
+    expect ann.send(Server.tiles.list(cobalt)).map(it => it.author) == ["ann", "bo"]
+  })
+}
+
+test "a visitor can't read or report a tile" {
+  play(() => {
+    cobalt = listed("Cobalt")
+    expect anonymous().send(Server.tiles.list(cobalt)) fails e and e.kind is :signed_out
+    expect anonymous().send(reporting(cobalt, fired(1100, 60, 1.0))) fails e
+      and e.kind is :signed_out
+  })
+}
+
+test "nobody else corrects a potter's tile, and only a host removes it for them" {
+  play(() => {
+    (ann, bo, host, cobalt) = (joined("ann"), joined("bo"), signed_in("admin"), listed("Cobalt"))
+    tile = reported(ann, cobalt, fired(1100, 60, 10.0))
+    for other in [copy bo, copy host] {
+      expect other.send(correcting(tile, fired(1100, 60, 1.0))) fails e
+        and e.message == "Only the potter who reported a tile can correct it."
+    }
+
+    expect bo.send(Server.tiles.remove(Seen.of(tile))) fails e and e.kind is :forbidden
+    host.send(Server.tiles.remove(Seen.of(tile)))
+    expect ann.send(correcting(tile, fired(1100, 60, 1.0))) fails e
+      and e.message == "That tile has been removed."
+  })
+}
+
+test "a tile that has been corrected isn't removed or overwritten from a screen that's behind" {
+  play(() => {
+    (ann, cobalt) = (joined("ann"), listed("Cobalt"))
+    typo = reported(ann, cobalt, fired(1100, 60, 250.0))
+    _ = ann.send(correcting(typo, fired(1100, 60, 25.0)))
+    expect signed_in("admin").send(Server.tiles.remove(Seen.of(typo))) fails e
+      and e.code == "changed_elsewhere"
+    expect ann.send(correcting(typo, fired(1100, 60, 2.5))) fails e
+      and e.code == "changed_elsewhere"
+    expect rates(ann, cobalt) == [25_000]
+  })
+}
+
+test "tiles that are reported at the same moment all count" {
+  play(() => {
+    (cobalt, potters) = (listed("Cobalt"), ["ann", "bo", "cy"].map(joined))
+    readings = [fired(1100, 60, 3.0), fired(1100, 60, 6.0), fired(1100, 60, 18.0)]
+    simulate(only: [], () => {
+      _ = tasks.map_index(3, i => potters[i].send(reporting(cobalt, readings[i])))
+    })
+
+    expect rates(potters[0], cobalt) == [9_000]
+  })
+}
+
+test "a tile counts once, even if the server crashes or its disk fails" {
+  play(() => {
+    (ann, cobalt) = (joined("ann"), listed("Cobalt"))
+    same_call = ann.with_header("idempotency-key", "first-tile")
+    _ = simulate(() => same_call.post_call(reporting(cobalt, fired(1100, 60, 10.0))))
+    _ = same_call.send(reporting(cobalt, fired(1100, 60, 10.0)))
+    expect ann.send(Server.tiles.list(cobalt)).size == 1
+  })
+}
