@@ -1,0 +1,56 @@
+// The crystal that a plan's holds are predicted to grow.
+import ./growth { Minutes, Point, Rate }
+import ./temperature { Temperature }
+
+// The id tells a hold from the others in its plan while they're being edited.
+pub data Hold { key id: Int, temperature: Temperature, minutes: Minutes }
+
+// What one hold adds. `inner` and `outer` are the crystal's width before and after it, in
+// micrometers. `rate` is none if the hold is outside the tested temperatures.
+pub data Ring { hold: Hold, rate: Rate?, inner: Int, outer: Int }
+
+// The rings run from the center outward.
+pub data Crystal { rings: List<Ring> }
+
+pub fn predict(curve: [Point], holds: [Hold]) -> Crystal {
+  claim result.rings.size == holds.size
+  claim every i, ring in result.rings { ring.hold == holds[i] and is_grown_by(curve, ring) }
+  claim is_concentric(result.rings)
+
+  var rings = List<Ring>()
+  for hold in holds {
+    rate = growth.rate_at(curve, hold.temperature.heat())
+    inner = rings.last()?.outer else 0
+    outer = if rate is some(per_hour) { inner + per_hour * hold.minutes / 60 } else { inner }
+    rings.push(Ring { hold, rate, inner, outer })
+  }
+
+  Crystal { rings }
+}
+
+// A ring is as wide as its hold's time at the curve's rate, to within a micrometer.
+spec fn is_grown_by(curve: [Point], ring: Ring) -> Bool {
+  ring.rate == growth.rate_at(curve, ring.hold.temperature.heat()) and match ring.rate {
+    some(rate) => 0 <= rate * ring.hold.minutes - (ring.outer - ring.inner) * 60 < 60
+    none => ring.outer == ring.inner
+  }
+}
+
+// The rings start at the center, and never shrink, overlap or leave a gap.
+spec fn is_concentric(rings: [Ring]) -> Bool {
+  every i, ring in rings {
+    ring.inner <= ring.outer and ring.inner == (if i == 0 { 0 } else { rings[i - 1].outer })
+  }
+}
+
+// The width of the rings that have a prediction.
+pub fn Crystal.drawn_width(self) -> Int { @rings.last()?.outer else 0 }
+
+// One untested hold could add any amount, or dissolve what has grown, so then there's no answer.
+pub fn Crystal.final_width(self) -> Int? {
+  claim (result is none) == (any ring in @rings { ring.rate is none })
+
+  if @rings.all(ring => ring.rate is not none) { @drawn_width() } else { none }
+}
+
+pub fn Crystal.minutes(self) -> Int { @rings.sum(ring => Int(ring.hold.minutes)) }

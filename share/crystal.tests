@@ -1,0 +1,36 @@
+import ./growth { fired }
+import ./temperature { celsius }
+
+// Each step is a temperature in Celsius and its minutes.
+pub fn schedule(steps: [(Int, Int)]) -> List<Hold> {
+  List.filled_by(steps.size, id => Hold {
+    id,
+    temperature: celsius(steps[id].0),
+    minutes: steps[id].1,
+  })
+}
+
+// This recipe grows 4 mm an hour at 1000 °C, 12 at 1100 °C, and nothing at 1160 °C.
+fn grown(steps: [(Int, Int)]) -> Crystal {
+  curve = growth.curve_of([fired(1000, 120, 8.0), fired(1100, 30, 6.0), fired(1160, 60, 0.0)])
+  predict(curve, schedule(steps))
+}
+
+fn edges(crystal: Crystal) -> List<(Int, Int)> {
+  crystal.rings.map(ring => (ring.inner, ring.outer))
+}
+
+test "each hold adds a ring around the last" {
+  crystal = grown([(1100, 90), (1000, 15), (1050, 45)])
+  expect edges(crystal) == [(0, 18_000), (18_000, 19_000), (19_000, 25_000)]
+  expect crystal.final_width() == 25_000 and crystal.minutes() == 150
+}
+
+test "an untested hold has no ring, and leaves the final width unknown" {
+  crystal = grown([(1100, 60), (each(999, 1161), 60), (1000, 60)])
+  expect edges(crystal) == [(0, 12_000), (12_000, 12_000), (12_000, 16_000)]
+  expect crystal.rings[1].rate is none
+  expect crystal.final_width() is none and crystal.drawn_width() == 16_000
+}
+
+test "no growth is still a prediction" { expect grown([(1160, 60)]).final_width() == 0 }
