@@ -5,6 +5,13 @@ import ./temperature { Temperature }
 // The id tells a hold from the others in its plan while they're being edited.
 pub data Hold { key id: Int, temperature: Temperature, minutes: Minutes }
 
+pub const max_holds = 20
+
+pub type Holds = List<Hold>
+  where 1 <= it.size <= max_holds and has_distinct_ids(it), "A plan has from 1 to 20 holds."
+
+fn has_distinct_ids(holds: [Hold]) -> Bool { Set.of(holds.map(hold => hold.id)).size == holds.size }
+
 // What one hold adds. `inner` and `outer` are the crystal's width before and after it, in
 // micrometers. `rate` is none if the hold is outside the tested temperatures.
 pub data Ring { hold: Hold, rate: Rate?, inner: Int, outer: Int }

@@ -4,7 +4,7 @@
 import calls
 import server/backend { User }
 import ./roles { Role }
-import ./state { Recipe, State, Tile }
+import ./state { Plan, Recipe, State, Tile }
 
 // ## Recipes
 
@@ -47,5 +47,24 @@ table tile_rules(action: TileAction, is_author: Bool, is_host: Bool) -> Str? {
 pub fn tile(db: State, user: User, id: Str, action: TileAction) -> Tile {
   saved = db.tiles.get(id) else fail calls.not_found("That tile has been removed.")
   if tile_refusal(user, saved, action) is some(reason) { fail calls.forbidden(reason) }
+  saved
+}
+
+// ## Plans
+
+pub fn plans_of(db: State, recipe_id: Str) -> List<(Text, Plan)> {
+  db.plans.all_with_key(it => it.recipe, recipe_id).to_list()
+}
+
+pub fn plan(db: State, id: Str) -> Plan {
+  db.plans.get(id) else fail calls.not_found("That plan has been deleted.")
+}
+
+pub fn is_author(user: User, saved: Plan) -> Bool { saved.author_id == user.id }
+
+// Returns a plan that `user` may change or delete.
+pub fn own_plan(db: State, user: User, id: Str) -> Plan {
+  saved = plan(db, id)
+  if not is_author(user, saved) { fail calls.forbidden("Only a plan's author can change it.") }
   saved
 }

@@ -5,6 +5,7 @@ import ../share/growth { fired }
 import ./account { joined, signed_in }
 import ./main { play }
 import ./people { invited }
+import ./plans { planned }
 import ./recipes { listed }
 import ./tiles { reported }
 
@@ -19,7 +20,11 @@ test "each route keeps users apart" with scenarios {
     :shared("/_calls/recipes/list"),
     :shared("/_calls/recipes/one"),
     :shared("/_calls/tiles/list"),
-    :shared("/_calls/tiles/add"),
+    :shared_input("POST /_calls/tiles/add", "recipe_id"),
+    :shared("/_calls/plans/list"),
+    :shared("/_calls/plans/one"),
+    :shared_input("POST /_calls/plans/add", "recipe_id"),
+    :shared_input("POST /_calls/plans/update", "recipe_id"),
   ])
 }
 
@@ -55,6 +60,7 @@ fn set_up_users(name: Str) -> Customer {
   recipe_id = listed("Glaze of {name}")
   _ = reported(user, recipe_id, fired(1100, 60, 10.0))
   _ = reported(leaver, recipe_id, fired(1050, 60, 5.0))
+  _ = planned(user, recipe_id, [(1100, 60)])
   Customer {
     people: [user],
     staff: [copy admin, copy clerk],  // They may see every user's data.

@@ -4,8 +4,9 @@ import unicode
 import server/members
 import server/saved_state
 import server/store
+import ../share/crystal { Holds }
 import ../share/growth { Reading }
-import ../share/recipe { Notes, RecipeDetails }
+import ../share/recipe { Name, Notes, RecipeDetails }
 import ./roles { Role }
 
 // A form shows the message that follows each `where`.
@@ -36,12 +37,23 @@ pub TileIndexes is store.Indexes<Text, Tile> {
   fn add_keys(edit self, _id: Text, tile: Tile) { @recipe.add(tile.recipe_id) }
 }
 
+pub data PlanDetails { name: Name, recipe_id: Text, holds: Holds, notes: Notes = "" }
+
+pub data Plan { author_id: Text, saved_at: Moment, details: PlanDetails }
+
+pub data PlanIndexes { recipe: store.Index<Text> }
+
+pub PlanIndexes is store.Indexes<Text, Plan> {
+  fn add_keys(edit self, _id: Text, plan: Plan) { @recipe.add(plan.details.recipe_id) }
+}
+
 // Everyone who is signed in may see all of these rows, so no table is private.
 pub type State {
   // By user id. Show these to others, and not email addresses.
   pub names: store.Table<Text, UserName> = store.Table(),
   pub recipes: store.Table<Text, Recipe, store.InMemory, RecipeIndexes> = store.Table(),
   pub tiles: store.Table<Text, Tile, store.InMemory, TileIndexes> = store.Table(),
+  pub plans: store.Table<Text, Plan, store.InMemory, PlanIndexes> = store.Table(),
 }
 
 pub State is store.Tables
@@ -67,7 +79,7 @@ pub State is saved_state.Stored {
   // This runs after every change, whichever mutation, job or sign-up made it. If a rule is broken,
   // nothing is saved. Each `proved require` has `stet prove` show that no mutation can break one.
   fn rules(before: State, after: State, edit tx: saved_state.Tx) {
-    State { names, recipes, tiles } = after
+    State { names, recipes, tiles, plans } = after
     is_host = tx.role >= Role.host.rank()
 
     only_own_name = names.all_changes(before.names, (id, _, _) => id == tx.user_id)
@@ -97,14 +109,21 @@ pub State is saved_state.Stored {
 
     kept_tiles_stay = tx.keeps_rule("a tile never moves to another recipe", tiles_stay)
     proved require kept_tiles_stay
+
+    only_own_plans = plans.all_old_rows(before.plans, plan => plan.author_id == tx.user_id)
+      and plans.all_new_values(before.plans, plan => plan.author_id, id => id == tx.user_id)
+    kept_own_plans =
+      tx.keeps_rule("only its author saves, changes or deletes a plan", only_own_plans)
+    proved require kept_own_plans
   }
 
   // These are also tested on all the rows that a new release starts with.
   fn invariants(before: State, after: State, edit checks: saved_state.Checks) {
-    State { recipes, tiles, .. } = after
+    State { recipes, tiles, plans, .. } = after
 
     has_recipe = tiles.all_new_values(before.tiles, tile => tile.recipe_id, id => recipes.has(id))
-    kept_has_recipe = checks.keeps_rule("every tile belongs to a listed recipe", has_recipe)
+      and plans.all_new_values(before.plans, plan => plan.details.recipe_id, id => recipes.has(id))
+    kept_has_recipe = checks.keeps_rule("every tile and plan has a listed recipe", has_recipe)
     proved require kept_has_recipe
   }
 }

@@ -1,5 +1,6 @@
 // These tests break each rule on purpose. The mutations never do, so nothing else would notice if
 // one were weakened or removed.
+import ../share/crystal { schedule }
 import ../share/growth { fired }
 
 fn recipe_named(name: Str, ingredients: Str = "Frit") -> Recipe {
@@ -11,11 +12,18 @@ fn tile_by(author_id: Str, recipe_id: Str = "tested", notes: Str = "") -> Tile {
   Tile { recipe_id, author_id, reported_at: Moment.epoch(), report }
 }
 
+fn plan_by(author_id: Str, recipe_id: Str = "planned", name: Str = "Halo") -> Plan {
+  details = PlanDetails { name, recipe_id, holds: schedule([(1100, 60)]) }
+  Plan { author_id, saved_at: Moment.epoch(), details }
+}
+
 fn sample_state() -> State {
   var db = State {}
   db.recipes.insert("unused", recipe_named("Unused"))
   db.recipes.insert("tested", recipe_named("Tested"))
   db.tiles.insert("ann's", tile_by("ann"))
+  db.recipes.insert("planned", recipe_named("Planned"))
+  db.plans.insert("ann's", plan_by("ann"))
   db
 }
 
@@ -61,4 +69,17 @@ test "only its potter or a host removes a tile" {
 test "a tile belongs to a listed recipe, and never moves to another" {
   expect not is_allowed("ann", db => db.tiles.put("new", tile_by("ann", "missing")))
   expect not is_allowed("ann", db => db.tiles.put("ann's", tile_by("ann", "unused")))
+}
+
+test "only its author saves, changes or deletes a plan" {
+  user = each("ann", "bo", "hal")
+  expect is_allowed(user, db => db.plans.put("new", plan_by("ann"))) == (user == "ann")
+  expect is_allowed(user, db => db.plans.put("ann's", plan_by("ann", name: "New")))
+    == (user == "ann")
+  expect is_allowed(user, db => db.plans.remove("ann's")) == (user == "ann")
+  expect not is_allowed(user, db => db.plans.put("ann's", plan_by("bo")))
+}
+
+test "a plan belongs to a listed recipe" {
+  expect not is_allowed("ann", db => db.plans.put(each("new", "ann's"), plan_by("ann", "missing")))
 }
