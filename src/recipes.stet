@@ -1,5 +1,5 @@
 // The glaze recipes, which hosts list and everyone reads.
-import calls
+import calls { Edit, Seen }
 import server/backend { Staff, Tx, User }
 import ../share/growth { Point }
 import ../share/recipe { RecipeDetails }
@@ -29,6 +29,35 @@ export mutation add(_: Staff, edit db: State, edit tx: Tx, details: RecipeDetail
   check_name_is_free(db, id, details.name)
   db.recipes.insert(id, state.Recipe { details })
   id
+}
+
+export mutation update(
+  _: Staff,
+  edit db: State,
+  id: Text,
+  details: Edit<RecipeDetails>,
+) -> RecipeDetails {
+  saved = access.recipe(db, id)
+  edited = details.over(saved.details)
+  check_name_is_free(db, id, edited.name)
+  if edited.ingredients != saved.details.ingredients and db.has_tiles(id) {
+    fail calls.invalid(
+      "This recipe has test tiles, so its ingredients can't change. List the new mix as a recipe of its own.",
+      field: "ingredients",
+    )
+  }
+
+  db.recipes.put(id, state.Recipe { details: edited })
+  edited
+}
+
+export mutation remove(_: Staff, edit db: State, id: Text, seen: Seen<RecipeDetails>) {
+  seen.check_unchanged(access.recipe(db, id).details)
+  if db.has_tiles(id) or db.has_plans(id) {
+    fail calls.invalid("This recipe has test tiles or plans, so it can't be removed.")
+  }
+
+  db.recipes.remove(id)
 }
 
 fn check_name_is_free(db: State, id: Str, name: Str) {

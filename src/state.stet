@@ -58,6 +58,14 @@ pub type State {
 
 pub State is store.Tables
 
+pub fn State.has_tiles(self, recipe_id: Str) -> Bool {
+  @tiles.count_by(it => it.recipe, recipe_id) > 0
+}
+
+pub fn State.has_plans(self, recipe_id: Str) -> Bool {
+  @plans.count_by(it => it.recipe, recipe_id) > 0
+}
+
 pub const database = saved_state.Database<State>.new()
 
 // Users sign in with an email address that they've shown is theirs. Their session is in a cookie.
@@ -89,6 +97,15 @@ pub State is saved_state.Stored {
     kept_recipes =
       tx.keeps_rule("only a host lists, edits or removes a recipe", is_host or same_recipes)
     proved require kept_recipes
+
+    same_glaze = recipes.all_changes(before.recipes, (id, old_recipe, new_recipe) => {
+      old_recipe is none
+        or old_recipe?.details.ingredients == new_recipe?.details.ingredients
+        or not after.has_tiles(id)
+    })
+
+    kept_same_glaze = tx.keeps_rule("a recipe that has tiles keeps its ingredients", same_glaze)
+    proved require kept_same_glaze
 
     only_own_tiles = tiles.all_changes(before.tiles, (_, old_tile, new_tile) => {
       was_own = old_tile is none or old_tile?.author_id == tx.user_id
@@ -125,5 +142,12 @@ pub State is saved_state.Stored {
       and plans.all_new_values(before.plans, plan => plan.details.recipe_id, id => recipes.has(id))
     kept_has_recipe = checks.keeps_rule("every tile and plan has a listed recipe", has_recipe)
     proved require kept_has_recipe
+
+    none_stranded = recipes.all_changes(before.recipes, (id, _, _) => {
+      recipes.has(id) or not (after.has_tiles(id) or after.has_plans(id))
+    })
+
+    kept_none_stranded = checks.keeps_rule("a recipe that's in use isn't removed", none_stranded)
+    proved require kept_none_stranded
   }
 }

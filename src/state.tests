@@ -83,3 +83,13 @@ test "only its author saves, changes or deletes a plan" {
 test "a plan belongs to a listed recipe" {
   expect not is_allowed("ann", db => db.plans.put(each("new", "ann's"), plan_by("ann", "missing")))
 }
+
+test "a recipe that has tiles keeps its ingredients" {
+  expect is_allowed("hal", db => db.recipes.put("tested", recipe_named("Renamed")))
+  expect is_allowed("hal", db => db.recipes.put("planned", recipe_named("Planned", "More zinc")))
+  expect not is_allowed("hal", db => db.recipes.put("tested", recipe_named("Tested", "More zinc")))
+}
+
+test "a recipe that's in use isn't removed" {
+  expect not is_allowed("hal", db => db.recipes.remove(each("tested", "planned")))
+}
