@@ -2,6 +2,7 @@
 import calls
 import server/backend { Password, Session, User }
 import ../share/joining { anyone_may_join }
+import ../share/temperature { Scale }
 import ./account_mail
 import ./roles { Role }
 import ./state { database, State }
@@ -10,10 +11,21 @@ pub type UserName = state.UserName
 
 pub fn name_of(db: State, user_id: Str) -> Text { db.names.get(user_id) else "" }
 
-export query my_name(user: User, db: State) -> Text { name_of(db, user.id) }
+// `scale` is the one that they read temperatures in.
+pub data Me { name: Text, is_host: Bool, is_admin: Bool, scale: Scale }
 
-export query is_host(user: User) -> Bool { user.role >= Role.host.rank() }
-export query is_admin(user: User) -> Bool { user.role >= Role.admin.rank() }
+export query me(user: User, db: State) -> Me {
+  Me {
+    name: name_of(db, user.id),
+    is_host: user.role >= Role.host.rank(),
+    is_admin: user.role >= Role.admin.rank(),
+    scale: db.scales.get(user.id) else :celsius,
+  }
+}
+
+export mutation set_scale(user: User, edit db: State, scale: Scale) {
+  db.scales.put(user.id, scale)
+}
 
 // The page calls this twice: the first call mails a code, and the second brings it. Without that, a
 // stranger could take someone's address, and be given their records by a host who goes by it. The

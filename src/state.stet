@@ -7,6 +7,7 @@ import server/store
 import ../share/crystal { Holds }
 import ../share/growth { Reading }
 import ../share/recipe { Name, Notes, RecipeDetails }
+import ../share/temperature { Scale }
 import ./roles { Role }
 
 // A form shows the message that follows each `where`.
@@ -51,6 +52,7 @@ pub PlanIndexes is store.Indexes<Text, Plan> {
 pub type State {
   // By user id. Show these to others, and not email addresses.
   pub names: store.Table<Text, UserName> = store.Table(),
+  pub scales: store.Table<Text, Scale> = store.Table(),  // by user id
   pub recipes: store.Table<Text, Recipe, store.InMemory, RecipeIndexes> = store.Table(),
   pub tiles: store.Table<Text, Tile, store.InMemory, TileIndexes> = store.Table(),
   pub plans: store.Table<Text, Plan, store.InMemory, PlanIndexes> = store.Table(),
@@ -87,11 +89,14 @@ pub State is saved_state.Stored {
   // This runs after every change, whichever mutation, job or sign-up made it. If a rule is broken,
   // nothing is saved. Each `proved require` has `stet prove` show that no mutation can break one.
   fn rules(before: State, after: State, edit tx: saved_state.Tx) {
-    State { names, recipes, tiles, plans } = after
+    State { names, scales, recipes, tiles, plans } = after
     is_host = tx.role >= Role.host.rank()
 
     only_own_name = names.all_changes(before.names, (id, _, _) => id == tx.user_id)
     tx.guard_rule("only a host can set someone else's name", only_own_name or is_host)
+
+    only_own_scale = scales.all_changes(before.scales, (id, _, _) => id == tx.user_id)
+    tx.guard_rule("everyone chooses their own temperature scale", only_own_scale)
 
     same_recipes = recipes.all_changes(before.recipes, (_, _, _) => false)
     kept_recipes =

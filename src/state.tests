@@ -42,6 +42,11 @@ test "only a host can set someone else's name" {
   expect not is_allowed("bo", db => db.names.put("ann", "Ann"))
 }
 
+test "everyone chooses their own temperature scale" {
+  expect is_allowed("ann", db => db.scales.put("ann", :fahrenheit))
+  expect not is_allowed(each("bo", "hal"), db => db.scales.put("ann", :fahrenheit))
+}
+
 test "only a host lists, edits or removes a recipe" {
   user = each("ann", "hal")
   expect is_allowed(user, db => db.recipes.put("new", recipe_named("New"))) == (user == "hal")
