@@ -82,6 +82,17 @@ fn average(readings: [Reading]) -> Rate {
   readings.sum(reading => reading.rate()) / readings.size
 }
 
+// Returns the coolest and the hottest of the tested temperatures.
+pub fn tested_range(curve: [Point]) -> (Heat, Heat)? {
+  heats = curve.map(point => point.heat)
+  (try heats.min(), try heats.max())
+}
+
+// Returns none if nothing has grown at any temperature.
+pub fn fastest(curve: [Point]) -> Point? {
+  curve.filter(point => point.rate > 0).max_by(point => point.rate)
+}
+
 // Reads a rate off the straight line between the nearest tested temperature on each side. Returns
 // none if one side has no test.
 pub fn rate_at(curve: [Point], heat: Heat) -> Rate? {

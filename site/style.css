@@ -15,6 +15,24 @@ h2 { font-size: 1.25rem; font-weight: 500 }
 .brand { font-family: var(--font-heading); font-size: 1.1rem; font-weight: 500 }
 .brand svg { color: var(--primary-text) }
 .short-form { max-width: 28rem }
+.as-typed { white-space: pre-line; overflow-wrap: anywhere }
+
+.with-aside { display: grid; gap: 1.25rem; grid-template-columns: minmax(0, 1fr) }
+@media (min-width: 56rem) { .with-aside { grid-template-columns: minmax(0, 1fr) 18rem } }
+
+/* A card in a gallery has a picture and a caption, and its heading's link covers both. */
+.gallery {
+  display: grid;
+  grid-template-columns: repeat(auto-fill, minmax(min(var(--card-width, 18rem), 100%), 1fr));
+  gap: 1.25rem;
+  padding: 0;
+  list-style: none;
+}
+.gallery > .card { position: relative; margin: 0; padding: 0; overflow: hidden }
+.gallery > .card:is(:hover, :focus-within) { border-color: var(--ring) }
+.gallery .caption { display: grid; gap: .2rem; padding: .9rem 1rem 1rem; overflow-wrap: anywhere }
+.gallery a { color: inherit; text-decoration: none }
+.gallery a::after { content: ""; position: absolute; inset: 0 }
 
 .sign-in { width: 100%; max-width: 24rem; margin-inline: auto }
 .signed-out { visibility: hidden }

@@ -1,6 +1,7 @@
 import calls { ExportCall }
 import tasks
-import server/scenarios { anonymous }
+import test_tabs { css }
+import server/scenarios { anonymous, becomes_true }
 import ../share/growth { fired }
 import ./account { joined, signed_in }
 import ./main { play }
@@ -103,5 +104,80 @@ test "when a first tile races a change of ingredients, just one of them is saved
 
       expect replies.count(reply => reply.status() == 200) == 1
     })
+  })
+}
+
+// ## Through the page
+
+test "a host lists a recipe, renames it and removes it" with test_tabs {
+  play(() => {
+    _ = listed("Iron")
+    tab = signed_in("admin").open_tab("/")
+    tab.click("List a recipe")
+    tab.type("Name", "iron")
+    tab.type("Ingredients", "Frit 50")
+    tab.click("Save recipe")
+    expect tab.is_visible("Another recipe has that name.")
+    tab.type("Name", "Cobalt")
+    tab.click("Save recipe")
+    expect tab.texts(css("h1")) == ["Cobalt"] and tab.is_visible("Frit 50")
+
+    tab.click("Edit recipe")
+    tab.type("Name", "Cobalt Frost")
+    tab.click("Save recipe")
+    expect tab.texts(css("h1")) == ["Cobalt Frost"]
+
+    tab.click("Remove recipe")
+    tab.click("Remove")
+    expect tab.texts(css(".caption")) == ["Iron Waiting for its first tile"]
+  })
+}
+
+test "a potter isn't offered a host's buttons" with test_tabs {
+  play(() => {
+    tab = joined("ann").open_tab("/")
+    expect tab.has_text(css(".empty"), "There are no recipes yet.")
+    expect not tab.is_visible("List a recipe") and not tab.is_visible("People")
+    tab.visit("/recipes/{listed("Cobalt")}")
+    expect tab.is_visible("The glaze")
+    expect not tab.is_visible("Edit recipe") and not tab.is_visible("Remove recipe")
+  })
+}
+
+test "each recipe's findings come from its own tiles, in the reader's scale" with test_tabs {
+  play(() => {
+    (ann, cobalt, iron) = (joined("ann"), listed("Cobalt"), listed("Iron"))
+
+    // The widest crystal and the fastest tile are both at other temperatures than the best average.
+    for reading in [
+      fired(1100, 60, 20.0), fired(1100, 60, 0.0), fired(1050, 90, 18.0), fired(1000, 600, 40.0),
+    ] {
+      _ = reported(ann, cobalt, reading)
+    }
+
+    _ = reported(ann, iron, fired(1200, 60, 0.0))
+    tab = ann.open_tab("/")
+    expect tab.texts(css(".caption")) == [
+      "Cobalt Fastest at 1050 °C, 12.0 mm/h 4 tiles · 1000–1100 °C",
+      "Iron No crystals so far 1 tile · 1200 °C",
+    ]
+
+    tab.click("Cobalt")
+    tab.click("Show °F")
+    expect tab.texts(css(".stats dd")) == ["4", "1832–2012 °F", "1922 °F", "12.0 mm/h"]
+  })
+}
+
+test "a first tile locks the ingredients under a host who is editing them" with test_tabs {
+  play(() => {
+    (ann, cobalt) = (joined("ann"), listed("Cobalt"))
+    tab = signed_in("admin").open_tab("/recipes/{cobalt}")
+    tab.click("Edit recipe")
+    tab.type("Name", "Cobalt Frost")
+    tab.type("Ingredients", "More zinc")
+    _ = reported(ann, cobalt, fired(1100, 60, 5.0))
+    expect becomes_true(15s, () => tab.has_text(css("dialog"), "These have been tested"))
+    tab.click("Save recipe")
+    expect ann.send(Server.recipes.one(cobalt)).details == glaze("Cobalt Frost")
   })
 }

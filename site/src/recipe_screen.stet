@@ -1,0 +1,74 @@
+// One recipe, with all that has been found out about it.
+import calls
+import router
+import widgets/dialog
+import ../../share/growth
+import ../../share/temperature { Scale }
+import ../../src/account
+import ../../src/recipes { Recipe }
+import ./figures
+import ./layout { Shell }
+import ./recipe_forms { EditRecipeDialog }
+
+view RecipeScreen(id: Text) at "/recipes/{id}" in Shell {
+  live me = await Server.account.me()
+  live recipe = await Server.recipes.one(id)
+
+  <title>"{@recipe.details.name} · Rings in the Glaze"</title>
+  <header>
+    <h1>{@recipe.details.name}</h1>
+  </header>
+  <Findings recipe={@recipe} scale={@me.scale}/>
+  <div class="with-aside">
+    <Formula recipe={@recipe} is_host={@me.is_host} is_unused={@recipe.tile_count == 0}/>
+  </div>
+}
+
+view Findings(recipe: Recipe, scale: Scale) {
+  (coolest, hottest) = growth.tested_range(recipe.curve) else return
+
+  <dl class="stats">
+    <div><dt>"Test tiles"</dt><dd>"{recipe.tile_count}"</dd></div>
+    <div><dt>"Tested range"</dt><dd>{scale.show_range(coolest, hottest)}</dd></div>
+    if growth.fastest(recipe.curve) is some(peak) {
+      <div><dt>"Grows fastest at"</dt><dd>{scale.show(peak.heat)}</dd></div>
+      <div><dt>"Growth there"</dt><dd>{figures.rate(peak.rate)}</dd></div>
+    }
+  </dl>
+}
+
+view Formula(recipe: Recipe, is_host: Bool, is_unused: Bool) {
+  live decision = calls.deciding_on(recipe.details)
+  var is_editing = false
+
+  <aside class="card stack">
+    <h2>"The glaze"</h2>
+    <p class="as-typed">{recipe.details.ingredients}</p>
+    if not recipe.details.notes.is_blank() { <p class="as-typed muted">{recipe.details.notes}</p> }
+    if is_host {
+      <div class="row">
+        <button class="small" on.click={@is_editing = true}>"Edit recipe"</button>
+        if is_unused {
+          <button
+            class="small ghost"
+            on.click={
+              if await dialog.confirm(
+                "Remove {recipe.details.name}?",
+                accept: "Remove",
+                is_destructive: true,
+              ) {
+                await Server.recipes.remove(recipe.id, @decision.seen)
+                router.replace("/")
+              }
+            }
+          >
+            "Remove recipe"
+          </button>
+        }
+      </div>
+    }
+  </aside>
+  if @is_editing {
+    <EditRecipeDialog key={recipe.id} glaze={recipe} on.close={@is_editing = false}/>
+  }
+}
