@@ -15,6 +15,7 @@ h2 { font-size: 1.25rem; font-weight: 500 }
 .brand { font-family: var(--font-heading); font-size: 1.1rem; font-weight: 500 }
 .brand svg { color: var(--primary-text) }
 .short-form { max-width: 28rem }
+.field-pair { display: grid; grid-template-columns: repeat(2, minmax(0, 1fr)); gap: 1rem; align-items: start }
 .as-typed { white-space: pre-line; overflow-wrap: anywhere }
 
 .with-aside { display: grid; gap: 1.25rem; grid-template-columns: minmax(0, 1fr) }

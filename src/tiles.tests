@@ -1,6 +1,7 @@
 import calls { ExportCall }
 import tasks
-import server/scenarios { TestClient, anonymous }
+import test_tabs { BrowserTab, css, role }
+import server/scenarios { TestClient, anonymous, wait }
 import ../share/growth { Reading, fired }
 import ./account { joined, signed_in }
 import ./main { play }
@@ -92,5 +93,91 @@ test "a tile counts once, even if the server crashes or its disk fails" {
     _ = simulate(() => same_call.post_call(reporting(cobalt, fired(1100, 60, 10.0))))
     _ = same_call.send(reporting(cobalt, fired(1100, 60, 10.0)))
     expect ann.send(Server.tiles.list(cobalt)).size == 1
+  })
+}
+
+// ## Through the page
+
+fn fill_in(tab: BrowserTab, degrees: Str, minutes: Str, width: Str) {
+  tab.type(role(:field, "Held at"), degrees)
+  tab.type("Minutes", minutes)
+  tab.type("Crystal width, in mm", width)
+}
+
+// Returns the measurements and the potter from each row of the table.
+fn cells(tab: BrowserTab) -> List<Text> { tab.texts(css("tbody td:nth-child(-n+5)")) }
+
+test "a potter reports a tile, corrects it and removes it" with test_tabs {
+  play(() => {
+    tab = joined("ann").open_tab("/recipes/{listed("Cobalt")}")
+    tab.click("Report a tile")
+    fill_in(tab, "1100", "90", "18.6")
+    expect tab.is_visible("That's 12.4 mm/h.")
+    tab.click("Save tile")
+    expect cells(tab) == ["1100 °C", "1 h 30 min", "18.6 mm", "12.4 mm/h", "ann"]
+
+    tab.click("Correct ann's tile at 1100 °C")
+    tab.click("No crystals grew")
+    tab.click("Save tile")
+    expect cells(tab) == ["1100 °C", "1 h 30 min", "No crystals", "0.0 mm/h", "ann"]
+
+    tab.click("Remove ann's tile at 1100 °C")
+    tab.click("Remove")
+    expect tab.is_visible("No tiles have been reported yet.")
+  })
+}
+
+test "a tile that's reported in Fahrenheit is read by others in Celsius" with test_tabs {
+  play(() => {
+    address = "/recipes/{listed("Cobalt")}"
+    tab = joined("ann").open_tab(address)
+    tab.click("Show °F")
+    tab.click("Report a tile")
+    fill_in(tab, "2000", "30", "5")
+    tab.click("Save tile")
+    expect cells(tab)[0] == "2000 °F"
+    expect cells(joined("bo").open_tab(address))[0] == "1093.3 °C"
+  })
+}
+
+test "a mistake is explained, and nothing is saved" with test_tabs {
+  play(() => {
+    (ann, cobalt) = (joined("ann"), listed("Cobalt"))
+    tab = ann.open_tab("/recipes/{cobalt}")
+    tab.click("Report a tile")
+    mistakes = [
+      ("2000", "60", "5", "Enter a temperature from 500 to 1400 °C"),
+      ("1100", "0", "5", "Enter from 1 to 2,880 minutes"),
+      ("1100", "60", "-1", "Enter a width from 0 to 300 mm."),
+    ]
+    for (degrees, minutes, width, message) in mistakes {
+      fill_in(tab, degrees, minutes, width)
+      tab.click("Save tile")
+      expect tab.has_text(css("dialog"), message)
+    }
+
+    expect ann.send(Server.tiles.list(cobalt)).is_empty()
+  })
+}
+
+test "a tile is added once, whatever the network does" with test_tabs {
+  play(() => {
+    tab = joined("ann").open_tab("/recipes/{listed("Cobalt")}")
+    tab.click("Report a tile")
+    fill_in(tab, "1100", "60", "5")
+    tab.set_network(each(:lost_request(1), :lost_reply(1), :repeat(5s)))
+    tab.click("Save tile")
+    wait(45s)
+    expect cells(tab) == ["1100 °C", "1 h", "5.0 mm", "5.0 mm/h", "ann"]
+  })
+}
+
+test "someone else's tile has no buttons, except for a host to remove it" with test_tabs {
+  play(() => {
+    cobalt = listed("Cobalt")
+    _ = reported(joined("ann"), cobalt, fired(1100, 60, 5.0))
+    expect joined("bo").open_tab("/recipes/{cobalt}").count(css("tbody button")) == 0
+    host = signed_in("admin").open_tab("/recipes/{cobalt}")
+    expect host.count(css("tbody button")) == 1 and host.is_visible("Remove ann's tile at 1100 °C")
   })
 }

@@ -1,27 +1,45 @@
 // One recipe, with all that has been found out about it.
 import calls
+import icons { Icon }
 import router
 import widgets/dialog
 import ../../share/growth
 import ../../share/temperature { Scale }
 import ../../src/account
 import ../../src/recipes { Recipe }
+import ../../src/tiles
 import ./figures
 import ./layout { Shell }
 import ./recipe_forms { EditRecipeDialog }
+import ./tile_forms { NewTileDialog }
+import ./tile_table { TileTable }
 
 view RecipeScreen(id: Text) at "/recipes/{id}" in Shell {
   live me = await Server.account.me()
   live recipe = await Server.recipes.one(id)
+  live tested = await Server.tiles.list(id)
+  var is_reporting = false
 
   <title>"{@recipe.details.name} · Rings in the Glaze"</title>
   <header>
     <h1>{@recipe.details.name}</h1>
+    <div class="row">
+      <button class="primary" on.click={@is_reporting = true}>
+        <Icon name={icons.plus}/>"Report a tile"
+      </button>
+    </div>
   </header>
   <Findings recipe={@recipe} scale={@me.scale}/>
   <div class="with-aside">
     <Formula recipe={@recipe} is_host={@me.is_host} is_unused={@recipe.tile_count == 0}/>
   </div>
+  <section>
+    <h2>"Test tiles"</h2>
+    <TileTable listed={@tested} scale={@me.scale}/>
+  </section>
+  if @is_reporting {
+    <NewTileDialog recipe={@recipe} scale={@me.scale} on.close={@is_reporting = false}/>
+  }
 }
 
 view Findings(recipe: Recipe, scale: Scale) {
