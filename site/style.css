@@ -21,6 +21,20 @@ h2 { font-size: 1.25rem; font-weight: 500 }
 .with-aside { display: grid; gap: 1.25rem; grid-template-columns: minmax(0, 1fr) }
 @media (min-width: 56rem) { .with-aside { grid-template-columns: minmax(0, 1fr) 18rem } }
 
+/* Each glaze has a ground, and its crystals run from one color at cool holds to another at hot. */
+.glaze-cobalt { --ground: #14285a; --cool: #2f5fc4; --hot: #b9d7fa }
+.glaze-copper { --ground: #15463f; --cool: #2f9478; --hot: #cdeed6 }
+.glaze-nickel { --ground: #80500f; --cool: #28609f; --hot: #b4dcf0 }
+.glaze-iron { --ground: #452611; --cool: #b0702a; --hot: #f7dfa0 }
+.glaze-manganese { --ground: #40203a; --cool: #a05a86; --hot: #f3d3dc }
+.glaze-plain { --ground: #5c5a52; --cool: #b8b3a2; --hot: #fffdf5 }
+
+.swatch {
+  padding-block: .75rem 1.25rem;
+  color: var(--hot);
+  background: radial-gradient(at 30% 0, #fff3, transparent 70%), var(--ground);
+}
+
 /* A card in a gallery has a picture and a caption, and its heading's link covers both. */
 .gallery {
   display: grid;

@@ -1,6 +1,6 @@
 import calls { ExportCall }
 import tasks
-import test_tabs { css }
+import test_tabs { BrowserTab, css }
 import server/scenarios { anonymous, becomes_true }
 import ../share/growth { fired }
 import ./account { joined, signed_in }
@@ -179,5 +179,39 @@ test "a first tile locks the ingredients under a host who is editing them" with 
     expect becomes_true(15s, () => tab.has_text(css("dialog"), "These have been tested"))
     tab.click("Save recipe")
     expect ann.send(Server.recipes.one(cobalt)).details == glaze("Cobalt Frost")
+  })
+}
+
+fn position_of(tab: BrowserTab, tip: Str) -> Text {
+  dot = css("circle[data-tip='{tip}']")
+  "{tab.attribute(dot, "cx") else ""} {tab.attribute(dot, "cy") else ""}"
+}
+
+test "the chart places each tile, and its line follows the averages as tiles come in"
+    with test_tabs {
+  play(() => {
+    (ann, bo, cobalt) = (joined("ann"), joined("bo"), listed("Cobalt"))
+    _ = reported(ann, listed("Iron"), fired(1050, 60, 50.0))
+    _ = reported(ann, cobalt, fired(1160, 30, 4.0))
+    _ = reported(ann, cobalt, fired(1000, 120, 8.0))
+    _ = reported(ann, cobalt, fired(1100, 60, 16.0))
+    tab = ann.open_tab("/recipes/{cobalt}")
+
+    // The chart runs from 980 to 1180 °C, and from 20 mm/h at the top down to 0.
+    expect tab.texts(css(".tick.across")) == ["1000", "1050", "1100", "1150"]
+    expect tab.attribute(css(".tick.across", text: "1100"), "x") == "60%"
+    expect tab.attribute(css(".tick.up", text: "15"), "y") == "25%"
+    expect tab.attribute(css(".chart polyline"), "points") == "10,80 60,20 90,60"
+    expect position_of(tab, "8.0 mm in 2 h at 1000 °C") == "10% 80%"
+
+    _ = reported(bo, cobalt, fired(1100, 60, 0.0))
+    expect becomes_true(15s, () => tab.count(css("circle.tile")) == 4)
+    expect position_of(tab, "No crystals in 1 h at 1100 °C") == "60% 100%"
+    expect position_of(tab, "On average, 8.0 mm/h at 1100 °C") == "60% 60%"
+    expect tab.attribute(css(".chart polyline"), "points") == "10,80 60,60 90,60"
+
+    tab.click("Show °F")
+    expect tab.texts(css(".tick.across")) == ["1800", "1900", "2000", "2100"]
+    expect tab.attribute(css(".chart polyline"), "points") == "10,80 60,60 90,60"
   })
 }

@@ -9,6 +9,7 @@ import ../../src/account
 import ../../src/recipes { Recipe }
 import ../../src/tiles
 import ./figures
+import ./growth_chart { GrowthChart }
 import ./layout { Shell }
 import ./recipe_forms { EditRecipeDialog }
 import ./tile_forms { NewTileDialog }
@@ -31,6 +32,14 @@ view RecipeScreen(id: Text) at "/recipes/{id}" in Shell {
   </header>
   <Findings recipe={@recipe} scale={@me.scale}/>
   <div class="with-aside">
+    <div class="card stack">
+      <h2>"How fast its crystals grow"</h2>
+      <GrowthChart
+        curve={@recipe.curve}
+        scale={@me.scale}
+        readings={@tested.map(it => it.tile.report.reading)}
+      />
+    </div>
     <Formula recipe={@recipe} is_host={@me.is_host} is_unused={@recipe.tile_count == 0}/>
   </div>
   <section>

@@ -5,6 +5,7 @@ import ../../share/temperature { Scale }
 import ../../src/account
 import ../../src/recipes { Recipe }
 import ./figures
+import ./growth_chart { Sparkline }
 import ./layout { Shell }
 import ./recipe_forms { NewRecipeDialog }
 
@@ -42,6 +43,7 @@ view RecipesScreen() at "/" in Shell {
 
 view RecipeCard(recipe: Recipe, scale: Scale) {
   <li class="card">
+    <div class="swatch glaze-{recipe.details.colorant.name}"><Sparkline curve={recipe.curve}/></div>
     <div class="caption">
       <h2><a href="/recipes/{recipe.id}">{recipe.details.name}</a></h2>
       if growth.tested_range(recipe.curve) is some((coolest, hottest)) {
