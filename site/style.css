@@ -11,9 +11,11 @@
 }
 
 h1 { font-size: 2rem; font-weight: 500; overflow-wrap: anywhere }
-h2 { font-size: 1.25rem; font-weight: 500 }
+h2, h3 { font-family: var(--font-heading); font-size: 1.35rem; font-weight: 500 }
 .brand { font-family: var(--font-heading); font-size: 1.1rem; font-weight: 500 }
-.brand svg { color: var(--primary-text) }
+.stats dd { font-size: 1.6rem; font-weight: 500 }
+.flow > section { border-top: 1px solid var(--border) }
+.input > select { flex: none; width: auto }
 .short-form { max-width: 28rem }
 .field-pair { display: grid; grid-template-columns: repeat(2, minmax(0, 1fr)); gap: 1rem; align-items: start }
 .as-typed { white-space: pre-line; overflow-wrap: anywhere }
@@ -46,6 +48,7 @@ h2 { font-size: 1.25rem; font-weight: 500 }
 .gallery > .card { position: relative; margin: 0; padding: 0; overflow: hidden }
 .gallery > .card:is(:hover, :focus-within) { border-color: var(--ring) }
 .gallery .caption { display: grid; gap: .2rem; padding: .9rem 1rem 1rem; overflow-wrap: anywhere }
+.gallery .caption > * { margin: 0 }
 .gallery a { color: inherit; text-decoration: none }
 .gallery a::after { content: ""; position: absolute; inset: 0 }
 

@@ -6,7 +6,7 @@ svg { overflow: visible }
 .sparkline { --line: currentColor; display: block; width: 100%; height: 6.5rem }
 
 .unit, figcaption { font-size: .8rem; color: var(--muted-foreground) }
-.unit.across { text-align: center }
+.unit.across { max-width: none; text-align: center }
 .tick { font-size: .78rem; fill: var(--muted-foreground) }
 .tick.up { text-anchor: end; dominant-baseline: central }
 .tick.across { text-anchor: middle }

@@ -73,7 +73,7 @@ view TileFields(edit report: Draft<Report>) {
           value={edit @report.reading.width}
           required
         />
-        <button type="button" class="small ghost" on.click={@report.reading.width.set(0.0)}>
+        <button type="button" class="small link" on.click={@report.reading.width.set(0.0)}>
           "No crystals grew"
         </button>
       </span>
