@@ -52,6 +52,33 @@ h2, h3 { font-family: var(--font-heading); font-size: 1.35rem; font-weight: 500 
 .gallery a { color: inherit; text-decoration: none }
 .gallery a::after { content: ""; position: absolute; inset: 0 }
 
+/* The crystal stays in view beside a plan's holds. */
+.plan-layout {
+  --chart-height: 11rem;
+  display: grid;
+  grid-template-columns: minmax(0, 1fr);
+  gap: 1.25rem;
+  align-items: start;
+}
+@media (min-width: 60rem) {
+  .plan-layout { grid-template-columns: minmax(0, 4fr) minmax(0, 5fr) }
+  .prediction { position: sticky; top: 4.5rem }
+}
+.prediction { margin: 0; padding: 0; overflow: hidden }
+.prediction figcaption { margin: 0; padding: 1rem 1.25rem 1.25rem; font-size: inherit }
+.prediction h2 { margin-bottom: .25rem; font-size: 1.75rem; color: var(--foreground) }
+.prediction p { margin: 0 }
+.hold-number {
+  display: inline-grid;
+  place-items: center;
+  width: 1.5rem;
+  height: 1.5rem;
+  border-radius: 50%;
+  font-size: .8rem;
+  color: var(--primary-foreground);
+  background: var(--primary);
+}
+
 .sign-in { width: 100%; max-width: 24rem; margin-inline: auto }
 .signed-out { visibility: hidden }
 .sign-in-again { width: 26rem; border: 0; background: none; box-shadow: none }

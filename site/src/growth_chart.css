@@ -24,6 +24,8 @@ polygon { fill: var(--line); opacity: .1 }
 circle.average { fill: var(--line) }
 circle.tile { fill: var(--tile); fill-opacity: .6 }
 circle.bare { fill: var(--card); stroke: var(--tile); stroke-width: 1.5 }
+circle.hold { fill: var(--tile); stroke: var(--card); stroke-width: 2 }
+text.hold { fill: var(--foreground); font-size: .8rem; font-weight: 600; text-anchor: middle }
 
 figcaption { display: flex; flex-wrap: wrap; gap: .25rem 1.25rem; margin-top: .75rem }
 .key { display: inline-flex; align-items: center; gap: .4rem }

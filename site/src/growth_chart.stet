@@ -1,5 +1,6 @@
 // Growth per hour against temperature. Everything is placed by percentages, so the chart fits any
 // width while its dots and labels keep their size.
+import ../../share/crystal { Ring }
 import ../../share/growth { Point, Reading }
 import ../../share/temperature { Heat, Scale }
 import ./axis { Axis, short }
@@ -27,8 +28,13 @@ fn in_millimeters(rate: Int) -> F64 { F64(rate) / 1000.0 }
 fn Plot.x(self, heat: Heat) -> F64 { @across.percent(@scale.degrees(heat)) }
 fn Plot.y(self, rate: Int) -> F64 { 100.0 - @up.percent(in_millimeters(rate)) }
 
-// Each of `readings` is drawn as a dot.
-pub view GrowthChart(curve: List<Point>, scale: Scale, readings: List<Reading> = []) {
+// Each of `readings` is drawn as a dot, and each of `rings` as a number on the line.
+pub view GrowthChart(
+  curve: List<Point>,
+  scale: Scale,
+  readings: List<Reading> = [],
+  rings: List<Ring> = [],
+) {
   if plot_of(curve, readings, scale) is some(plot) {
     <figure class="chart">
       <p class="unit">"Growth, mm per hour"</p>
@@ -38,6 +44,7 @@ pub view GrowthChart(curve: List<Point>, scale: Scale, readings: List<Reading> =
           <Curve plot={plot} curve={curve}/>
           for i, reading in readings key i { <TileDot plot={plot} reading={reading}/> }
           for point in curve key point.heat { <AverageDot plot={plot} point={point}/> }
+          <HoldMarks plot={plot} rings={rings}/>
         </svg>
       </div>
       <p class="unit across">"Hold temperature, {scale.symbol}"</p>
@@ -112,6 +119,18 @@ view AverageDot(plot: Plot, point: Point) {
     r="3.5"
     data-tip="On average, {figures.rate(point.rate)} at {plot.scale.show(point.heat)}"
   />
+}
+
+// Holds at the same temperature share a mark. One with no prediction has no place on the line.
+view HoldMarks(plot: Plot, rings: List<Ring>) {
+  by_heat = List.filled_by(rings.size, i => i).group_by(i => rings[i].hold.temperature.heat())
+
+  for heat, indexes in by_heat key heat {
+    rate = rings[indexes[0]].rate else continue
+    (x, y) = (short(plot.x(heat)), short(plot.y(rate)))
+    <circle class="hold" cx="{x}%" cy="{y}%" r="6"/>
+    <text class="hold" x="{x}%" y="{y}%" dy="-12">{indexes.map(i => "{i + 1}").join(", ")}</text>
+  }
 }
 
 view Legend(has_tiles: Bool) {

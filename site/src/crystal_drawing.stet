@@ -1,0 +1,108 @@
+// A predicted crystal, drawn to scale on a square of its glaze.
+import ../../share/crystal { Crystal, Ring }
+import ../../share/recipe { Colorant }
+import ./axis { round_up, short }
+import ./figures
+
+// The drawing's side, in its own units. The crystal's center is at 0, 0.
+const side = 200.0
+
+// How many millimeters the side stands for. It goes up in round steps, so that a small change to a
+// plan is seen to grow the crystal.
+fn frame_for(crystal: Crystal) -> F64 {
+  width = max(F64(crystal.drawn_width()) / 1000.0, 1.0)
+  step = round_up(width / 5.0)
+  (width * 1.15 / step).ceil() * step
+}
+
+fn radius(width_in_micrometers: Int, frame: F64) -> F64 {
+  F64(width_in_micrometers) / 1000.0 / frame * side / 2.0
+}
+
+// How hot a ring's hold is among the plan's, from 0 to 100. This only chooses its shade.
+fn warmth(crystal: Crystal, ring: Ring) -> Int {
+  heats = crystal.rings.map(it => Int(it.hold.temperature.heat()))
+  (some(coolest), some(hottest)) = (heats.min(), heats.max()) else return 50
+  if coolest == hottest { return 50 }
+  (ring.hold.temperature.heat() - coolest) * 100 / (hottest - coolest)
+}
+
+// Zinc silicate grows as fine needles that fan out from the center. These fill a circle of radius
+// 100. Turning by the golden angle spreads them evenly, with no pattern to see.
+const needles: Text =
+  List.filled_by(360, i => needle(F64(i) * 2.39996, F64(i * 37 % 70 + 2))).join("")
+
+fn needle(angle: F64, start: F64) -> Text {
+  (x, y) = (angle.cos(), angle.sin())
+  "M{short(x * start)} {short(y * start)}L{short(x * 100.0)} {short(y * 100.0)}"
+}
+
+pub fn describe(crystal: Crystal) -> Text {
+  match crystal.final_width() {
+    some(0) => "No growth predicted"
+    some(width) => "{figures.width(width)} across"
+    none => "Final width unknown"
+  }
+}
+
+pub view CrystalDrawing(crystal: Crystal, colorant: Colorant, is_numbered: Bool = false) {
+  live frame = frame_for(crystal)
+
+  <svg
+    class="crystal glaze-{colorant.name}"
+    viewBox="-100 -100 200 200"
+    role="img"
+    aria-label="The predicted crystal. {describe(crystal)}."
+  >
+    // Each disc is painted over the next wider one, which leaves a ring of that showing.
+    for i, ring in reverse crystal.rings key i {
+      if ring.outer > ring.inner {
+        <circle
+          class="ring"
+          r={short(radius(ring.outer, @frame))}
+          style.--warmth="{warmth(crystal, ring)}%"
+        />
+      }
+    }
+    if crystal.drawn_width() > 0 {
+      <path
+        class="needles"
+        d={needles}
+        transform="scale({radius(crystal.drawn_width(), @frame) / 100.0})"
+      />
+      for i, ring in crystal.rings key i {
+        if ring.rate is none {
+          <circle class="unknown" r={short(max(radius(ring.outer, @frame), 2.0))}/>
+        }
+      }
+      if is_numbered { <RingNumbers rings={crystal.rings} frame={@frame}/> }
+      <ScaleBar frame={@frame}/>
+    } else {
+      <text class="blank">
+        if crystal.final_width() is none { "No prediction" } else { "No growth" }
+      </text>
+    }
+  </svg>
+}
+
+// The numbers spiral outward, so that those of thin rings don't cover each other.
+view RingNumbers(rings: List<Ring>, frame: F64) {
+  for i, ring in rings key i {
+    if ring.outer == ring.inner { continue }
+    distance = if ring.inner == 0 { 0.0 } else { radius((ring.inner + ring.outer) / 2, frame) }
+    angle = F64(i) * 0.42 - 1.9
+    <g class="ring-number" transform="translate({distance * angle.cos()} {distance * angle.sin()})">
+      <circle r="4"/>
+      <text>"{i + 1}"</text>
+    </g>
+  }
+}
+
+view ScaleBar(frame: F64) {
+  millimeters = round_up(frame / 12.0)
+
+  <g class="scale-bar" transform="translate(-92 92)">
+    <rect width={short(millimeters / frame * side)} height="1"/>
+    <text y="-3">"{short(millimeters)} mm"</text>
+  </g>
+}

@@ -1,0 +1,43 @@
+// A saved plan's holds, in the order that they're fired, and what each adds to the crystal.
+import fields
+import extra/data_table { column }
+import ../../share/crystal { Ring }
+import ../../share/temperature { Scale }
+import ./figures
+
+data Row { number: Text, held_at: Text, time: Text, rate: Text, gain: Text? }
+
+Row is fields.Fields
+
+fn Row.new(index: Int, ring: Ring, scale: Scale) -> Row {
+  Row {
+    number: "{index + 1}",
+    held_at: scale.show(ring.hold.temperature.heat()),
+    time: figures.duration(ring.hold.minutes),
+    rate: if ring.rate is some(rate) { figures.rate(rate) } else { "Untested" },
+    gain: if ring.rate is none { none } else { "+{figures.width(ring.outer - ring.inner)}" },
+  }
+}
+
+const columns = [
+  column("number", "Hold", sortable: false),
+  column("held_at", "Held at", sortable: false, numeric: true),
+  column("time", "Time", sortable: false, numeric: true),
+  column("rate", "Growth", sortable: false, numeric: true),
+  column("gain", "Width added", sortable: false, numeric: true),
+]
+
+pub view HoldTable(rings: List<Ring>, scale: Scale) {
+  live rows = List.filled_by(rings.size, i => Row(i, rings[i], scale))
+  live table = data_table.table(@rows, row => row.number, columns)
+
+  <data_table.Table table={@table} label="Holds">
+    view cell(row, field) {
+      match field {
+        "number" => <span class="hold-number">{row.number}</span>
+        "gain" if row.gain is none => <span class="badge warning">"No prediction"</span>
+        else => "{@table.cell_text(row, field)}"
+      }
+    }
+  </data_table.Table>
+}
