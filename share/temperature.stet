@@ -34,6 +34,14 @@ pub fn Scale.degrees(self, heat: Heat) -> F64 {
   }
 }
 
+// The nearest whole degree on this scale.
+pub fn Scale.nearest(self, heat: Heat) -> Temperature {
+  match self {
+    :celsius => Temperature { degrees: (heat + 4) / 9, scale: self }
+    :fahrenheit => Temperature { degrees: (heat + 2) / 5 + 32, scale: self }
+  }
+}
+
 // A converted temperature keeps its tenths. Otherwise a hold at 1093 °C could be told that it's
 // cooler than a tile at "1093 °C".
 fn Scale.number(self, heat: Heat) -> Text { @degrees(heat).to_fixed(1).without_trailing_zeros() }

@@ -27,3 +27,7 @@ test "a converted temperature keeps its tenths" {
   expect Scale.celsius.show(fahrenheit(2000).heat()) == "1093.3 °C"
   expect Scale.fahrenheit.show_range(celsius(1001).heat(), celsius(1100).heat()) == "1833.8–2012 °F"
 }
+
+test "the nearest whole degree is under half a degree away" (scale: Scale, heat: Heat) {
+  expect (F64(scale.nearest(heat).degrees) - scale.degrees(heat)).abs() < 0.5
+}

@@ -62,8 +62,12 @@ h2, h3 { font-family: var(--font-heading); font-size: 1.35rem; font-weight: 500 
 }
 @media (min-width: 60rem) {
   .plan-layout { grid-template-columns: minmax(0, 4fr) minmax(0, 5fr) }
-  .prediction { position: sticky; top: 4.5rem }
+  .plan-layout > :is(.prediction, .preview) { order: -1; position: sticky; top: 4.5rem }
 }
+form:has(.plan-layout) { max-width: none }
+.plan-layout footer { display: flex; justify-content: end; gap: .5rem }
+.preview { transition: opacity .2s }
+.preview.stale { opacity: .35 }
 .prediction { margin: 0; padding: 0; overflow: hidden }
 .prediction figcaption { margin: 0; padding: 1rem 1.25rem 1.25rem; font-size: inherit }
 .prediction h2 { margin-bottom: .25rem; font-size: 1.75rem; color: var(--foreground) }

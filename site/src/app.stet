@@ -5,6 +5,7 @@ import site
 import ./layout { Layout }
 import ./account_screen
 import ./people_screen
+import ./plan_editor_screens
 import ./plan_screen
 import ./recipe_screen
 import ./recipes_screen

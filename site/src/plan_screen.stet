@@ -27,6 +27,10 @@ view PlanScreen(id: Text) at "/plans/{id}" in Shell {
     </hgroup>
     <div class="row">
       if @sketch.is_mine { <DeleteButton plan={@sketch.plan}/> }
+      <a class="button" href="/plans/{id}/copy">"Make a copy"</a>
+      if @sketch.is_mine {
+        <a class="button primary" href="/plans/{id}/edit">"Edit plan"</a>
+      }
     </div>
   </header>
   <div class="plan-layout">

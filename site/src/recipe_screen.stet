@@ -25,6 +25,7 @@ view RecipeScreen(id: Text) at "/recipes/{id}" in Shell {
   <header>
     <h1>{@recipe.details.name}</h1>
     <div class="row">
+      <a class="button" href="/recipes/{id}/plan"><Icon name={icons.flame}/>"Plan a firing"</a>
       <button class="primary" on.click={@is_reporting = true}>
         <Icon name={icons.plus}/>"Report a tile"
       </button>

@@ -1,0 +1,17 @@
+.hold-row {
+  flex: 1;
+  min-width: 0;
+  display: grid;
+  grid-template-columns: auto minmax(0, 5fr) minmax(0, 4fr) 6.75rem auto;
+  gap: .25rem .5rem;
+  align-items: center;
+}
+.gain { text-align: end; font-variant-numeric: tabular-nums }
+
+@media (max-width: 34rem) {
+  .hold-row { grid-template-columns: minmax(0, 5fr) minmax(0, 4fr) auto }
+  .hold-number { grid-area: 1 / 1 }
+  .gain { grid-area: 1 / 2 }
+  .hold-row > button { grid-area: 1 / 3 }
+  .hold-row > div:last-of-type { grid-column: span 2 }
+}

@@ -1,0 +1,94 @@
+// The rows in which a potter types a plan's holds, and puts them in order.
+import editing { Draft }
+import icons { Icon }
+import extra/sortable { Sortable }
+import ../../share/crystal { Hold, Holds, max_holds }
+import ../../share/growth { Point }
+import ./figures
+import ./temperature_input { TemperatureInput }
+
+pub view HoldFields(edit holds: Draft<Holds>, curve: List<Point>) {
+  live ids = @holds.filter_map(hold => hold.id.value())
+
+  // Potters make rings by going back and forth, so a new hold repeats the one before the last.
+  fn add_hold() {
+    earlier = copy @holds[max(@holds.size - 2, 0)]
+    edit added = @holds.add()
+    if earlier.value() is some(hold) { added.set(hold) }
+    if earlier.temperature.scale.value() is some(scale) { added.temperature.scale.set(scale) }
+    added.id.set(Random.below(1 << 50))
+  }
+
+  fn move_hold(move: sortable.Move<Int>) {
+    moved = @holds.remove(move.from.index)
+    @holds.insert(move.to.index, moved)
+  }
+
+  <Sortable
+    class="holds"
+    items={@ids}
+    id={id => id}
+    name={id => "hold {(@ids.find(id) else 0) + 1}"}
+    label="Holds"
+    by_handle_only
+    on.move={move_hold(value)}
+  >
+    view row(id) {
+      if @ids.find(id) is some(i) {
+        <HoldRow
+          hold={edit @holds[i]}
+          number={i + 1}
+          curve={curve}
+          is_only={@holds.size == 1}
+          on.remove={_ = @holds.remove(i)}
+        />
+      }
+    }
+  </Sortable>
+  <div>
+    <button type="button" disabled={@holds.size >= max_holds} on.click={add_hold()}>
+      <Icon name={icons.plus}/>"Add a hold"
+    </button>
+  </div>
+}
+
+view HoldRow(edit hold: Draft<Hold>, number: Int, curve: List<Point>, is_only: Bool, on.remove) {
+  <div class="hold-row">
+    <span class="hold-number">"{number}"</span>
+    <div>
+      <TemperatureInput name="Temperature of hold {number}" value={edit @hold.temperature}/>
+    </div>
+    <div>
+      <span class="input">
+        <input
+          aria-label="Minutes of hold {number}"
+          inputmode="numeric"
+          value={edit @hold.minutes}
+          required
+        />
+        "min"
+      </span>
+    </div>
+    <span class="gain">
+      if @hold.value() is some(typed) { <Gain hold={typed} curve={curve}/> }
+    </span>
+    <button
+      type="button"
+      class="ghost icon small"
+      aria-label="Remove hold {number}"
+      disabled={is_only}
+      on.click={on.remove()}
+    >
+      <Icon name={icons.x}/>
+    </button>
+  </div>
+}
+
+view Gain(hold: Hold, curve: List<Point>) {
+  alone = crystal.predict(curve, [hold])
+
+  match alone.final_width() {
+    some(width) => "+{figures.width(width)}"
+    none => <span class="badge warning">"No prediction"</span>
+  }
+}

@@ -1,0 +1,68 @@
+// The three ways into the plan editor: from a recipe, from a copy of a plan, and to change one.
+import router
+import ../../share/crystal { Hold }
+import ../../share/growth
+import ../../share/temperature { Heat, Scale }
+import ../../src/account
+import ../../src/plans { PlanDetails }
+import ../../src/recipes { Recipe }
+import ./layout { Shell }
+import ./plan_forms { EditPlanForm, NewPlanForm }
+
+view NewPlanScreen(id: Text) at "/recipes/{id}/plan" in Shell {
+  live me = await Server.account.me()
+  live listed = await Server.recipes.list()
+  live recipe = await Server.recipes.one(id)
+
+  <title>"Plan a firing · Rings in the Glaze"</title>
+  <h1>"Plan a firing"</h1>
+  <NewPlanForm
+    start={first_draft(@recipe, @me.scale)}
+    listed={@listed}
+    scale={@me.scale}
+    on.cancel={router.push("/recipes/{id}")}
+  />
+}
+
+// Many crystalline glazes grow well near 1100 °C.
+const usual_heat: Heat = 1100 * 9
+
+// A plan begins with two hours where the recipe grows fastest.
+fn first_draft(recipe: Recipe, scale: Scale) -> PlanDetails {
+  heat = growth.fastest(recipe.curve)?.heat else usual_heat
+  hold = Hold { id: 0, temperature: scale.nearest(heat), minutes: 120 }
+  PlanDetails { name: "New firing", recipe_id: recipe.id, holds: [hold] }
+}
+
+view CopyPlanScreen(id: Text) at "/plans/{id}/copy" in Shell {
+  live me = await Server.account.me()
+  live listed = await Server.recipes.list()
+  live found = await Server.plans.one(id)
+
+  <title>"Plan a firing · Rings in the Glaze"</title>
+  <hgroup>
+    <h1>"Plan a firing"</h1>
+    <p>"This starts as a copy of {@found.sketch.author}'s plan, which stays as it is."</p>
+  </hgroup>
+  <NewPlanForm
+    start={@found.sketch.plan.details}
+    listed={@listed}
+    scale={@me.scale}
+    on.cancel={router.push("/plans/{id}")}
+  />
+}
+
+view EditPlanScreen(id: Text) at "/plans/{id}/edit" in Shell {
+  live me = await Server.account.me()
+  live listed = await Server.recipes.list()
+  live found = await Server.plans.one(id)
+
+  <title>"Edit a plan · Rings in the Glaze"</title>
+  if @found.sketch.is_mine {
+    <h1>"Edit your plan"</h1>
+    <EditPlanForm plan={@found.sketch.plan} listed={@listed} scale={@me.scale}/>
+  } else {
+    <h1>"Only {@found.sketch.author} can change this plan"</h1>
+    <a href="/plans/{id}/copy">"Start your own from a copy"</a>
+  }
+}

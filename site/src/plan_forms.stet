@@ -1,0 +1,123 @@
+// The forms that save a plan. The crystal is redrawn as the holds are typed.
+import drafts
+import editing { Draft }
+import router
+import ../../share/crystal { Hold }
+import ../../share/growth
+import ../../share/temperature { Scale }
+import ../../src/plans { Plan, PlanDetails }
+import ../../src/recipes { Recipe }
+import ./growth_chart { GrowthChart }
+import ./hold_fields { HoldFields }
+import ./layout { Field }
+import ./prediction { Prediction }
+
+pub view NewPlanForm(start: PlanDetails, listed: List<Recipe>, scale: Scale, on.cancel) {
+  var draft = Draft<PlanDetails>.blank().preset((edit details) => details.set(start))
+
+  <form
+    edits={edit @draft}
+    key={start.recipe_id}
+    on.submit={
+      id = await Server.plans.add(form)
+      router.push("/plans/{id}")
+    }
+  >
+    <drafts.Autosave name="new plan"/>
+    <PlanFields details={edit @draft} listed={listed} scale={scale}>
+      <button
+        type="button"
+        on.click={
+          form.reset()
+          on.cancel()
+        }
+      >
+        "Cancel"
+      </button>
+    </PlanFields>
+  </form>
+}
+
+pub view EditPlanForm(plan: Plan, listed: List<Recipe>, scale: Scale) {
+  var draft = Draft.of(plan.details)
+
+  <form
+    edits={edit @draft}
+    key={plan.id}
+    on.submit={
+      await Server.plans.update(plan.id, form)
+      router.push("/plans/{plan.id}")
+    }
+  >
+    <drafts.Autosave name="plan {plan.id}"/>
+    <PlanFields details={edit @draft} listed={listed} scale={scale}>
+      <button
+        type="button"
+        on.click={
+          form.reset()
+          router.push("/plans/{plan.id}")
+        }
+      >
+        "Cancel"
+      </button>
+    </PlanFields>
+  </form>
+}
+
+// `children` is the form's own Cancel button.
+view PlanFields(
+  edit details: Draft<PlanDetails>,
+  listed: List<Recipe>,
+  scale: Scale,
+  children: view(),
+) {
+  live chosen = listed.first_where(recipe => recipe.id == @details.recipe_id.text())
+
+  <div class="plan-layout">
+    <div class="card stack">
+      <Field label="Plan name" value={edit @details.name} required autocomplete="off"/>
+      <label>
+        "Recipe"
+        <select value={edit @details.recipe_id}>
+          for recipe in listed { <option value={recipe.id}>{recipe.details.name}</option> }
+        </select>
+      </label>
+      <hgroup>
+        <h2>"Holds, in firing order"</h2>
+        if @chosen is some(recipe)
+            and growth.tested_range(recipe.curve) is some((coolest, hottest)) {
+          <p>"This recipe has been tested at {scale.show_range(coolest, hottest)}."</p>
+        }
+      </hgroup>
+      <HoldFields holds={edit @details.holds} curve={@chosen?.curve else []}/>
+      <label>"Notes" <textarea rows="2" value={edit @details.notes}></textarea></label>
+      <small class="muted">"Other potters can see your plan, but only you can change it."</small>
+      <footer>children() <button class="primary">"Save plan"</button></footer>
+    </div>
+    if @chosen is some(recipe) {
+      <Preview typed={@details.holds.value()} recipe={recipe} scale={scale}/>
+    }
+  </div>
+}
+
+// `typed` is none while a hold is half typed. The last sketch then stays, dimmed, so that it
+// doesn't flicker at each key.
+view Preview(typed: crystal.Holds?, recipe: Recipe, scale: Scale) {
+  var last_complete = List<Hold>()
+  live predicted = crystal.predict(recipe.curve, @last_complete)
+
+  task follow_typing {
+    restart on typed
+
+    if typed is some(holds) { @last_complete = holds }
+  }
+
+  <div class="stack preview" class.stale={typed is none}>
+    if not @last_complete.is_empty() {
+      <Prediction crystal={@predicted} recipe={recipe} scale={scale}/>
+    }
+    <div class="card">
+      <GrowthChart curve={recipe.curve} scale={scale} rings={@predicted.rings}/>
+    </div>
+  </div>
+}
