@@ -45,6 +45,8 @@ h2, h3 { font-family: var(--font-heading); font-size: 1.35rem; font-weight: 500 
   padding: 0;
   list-style: none;
 }
+.gallery.plans { --card-width: 15rem; --label-size: 9px }
+.gallery h3 { font-size: 1.2rem }
 .gallery > .card { position: relative; margin: 0; padding: 0; overflow: hidden }
 .gallery > .card:is(:hover, :focus-within) { border-color: var(--ring) }
 .gallery .caption { display: grid; gap: .2rem; padding: .9rem 1rem 1rem; overflow-wrap: anywhere }

@@ -191,6 +191,29 @@ test "only its author is offered Delete, and a reader is told when the plan has 
   })
 }
 
+test "the galleries show each plan with its own recipe's prediction, newest first" with test_tabs {
+  play(() => {
+    (ann, bo, iron) = (joined("ann"), joined("bo"), listed("Iron"))
+    tab = ann.open_tab("/plans")
+    expect tab.is_visible("Nobody else has saved a plan yet.")
+    cobalt = tested_cobalt(ann)
+    _ = planned(ann, iron, [(1100, 60)], name: "First")
+    _ = planned(bo, cobalt, [(1000, 30)], name: "Second")
+    _ = planned(ann, cobalt, [(1100, 60), (1050, 30)], name: "Third")
+    tab.reload()
+    expect tab.texts(css(".mine .caption")) == [
+      "Third 16.0 mm across · 1 h 30 min Cobalt · ann",
+      "First Final width unknown · 1 h Iron · ann",
+    ]
+    expect tab.texts(css(".others .caption")) == ["Second 2.0 mm across · 30 min Cobalt · bo"]
+
+    tab.type("Search plans", "iron")
+    expect tab.texts(css("h3")) == ["First"]
+    tab.visit("/recipes/{cobalt}")
+    expect tab.texts(css("h3")) == ["Third", "Second"]
+  })
+}
+
 // ## The editor
 
 fn type_hold(tab: BrowserTab, number: Int, degrees: Str, minutes: Str) {

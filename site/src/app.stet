@@ -7,6 +7,7 @@ import ./account_screen
 import ./people_screen
 import ./plan_editor_screens
 import ./plan_screen
+import ./plans_screen
 import ./recipe_screen
 import ./recipes_screen
 import ./reset_screens

@@ -43,6 +43,9 @@ pub view Shell(children: view()) in Layout {
         <a href="/" aria-current={if @section == "recipes" { "page" }}>
           <Icon name={icons.flask_conical}/>"Recipes"
         </a>
+        <a href="/plans" aria-current={if @section == "plans" { "page" }}>
+          <Icon name={icons.flame}/>"Plans"
+        </a>
         if @me.is_host {
           <a href="/people" aria-current={if @section == "people" { "page" }}>
             <Icon name={icons.users}/>"People"

@@ -63,7 +63,7 @@ view DeleteButton(plan: Plan) {
         is_destructive: true,
       ) {
         await Server.plans.delete(@decision.seen)
-        router.replace("/")
+        router.replace("/plans")
       }
     }
   >

@@ -6,11 +6,13 @@ import widgets/dialog
 import ../../share/growth
 import ../../share/temperature { Scale }
 import ../../src/account
+import ../../src/plans
 import ../../src/recipes { Recipe }
 import ../../src/tiles
 import ./figures
 import ./growth_chart { GrowthChart }
 import ./layout { Shell }
+import ./plan_gallery { PlanGallery }
 import ./recipe_forms { EditRecipeDialog }
 import ./tile_forms { NewTileDialog }
 import ./tile_table { TileTable }
@@ -19,6 +21,7 @@ view RecipeScreen(id: Text) at "/recipes/{id}" in Shell {
   live me = await Server.account.me()
   live recipe = await Server.recipes.one(id)
   live tested = await Server.tiles.list(id)
+  live sketches = await Server.plans.list(id)
   var is_reporting = false
 
   <title>"{@recipe.details.name} · Rings in the Glaze"</title>
@@ -41,11 +44,19 @@ view RecipeScreen(id: Text) at "/recipes/{id}" in Shell {
         readings={@tested.map(it => it.tile.report.reading)}
       />
     </div>
-    <Formula recipe={@recipe} is_host={@me.is_host} is_unused={@recipe.tile_count == 0}/>
+    <Formula
+      recipe={@recipe}
+      is_host={@me.is_host}
+      is_unused={@tested.is_empty() and @sketches.is_empty()}
+    />
   </div>
   <section>
     <h2>"Test tiles"</h2>
     <TileTable listed={@tested} scale={@me.scale}/>
+  </section>
+  <section>
+    <h2>"Plans for this recipe"</h2>
+    <PlanGallery sketches={@sketches} empty="Nobody has planned a firing yet."/>
   </section>
   if @is_reporting {
     <NewTileDialog recipe={@recipe} scale={@me.scale} on.close={@is_reporting = false}/>
