@@ -15,7 +15,7 @@ h2, h3 { font-family: var(--font-heading); font-size: 1.35rem; font-weight: 500 
 .brand { font-family: var(--font-heading); font-size: 1.1rem; font-weight: 500 }
 .stats dd { font-size: 1.6rem; font-weight: 500 }
 .flow > section { border-top: 1px solid var(--border) }
-.input > select { flex: none; width: auto }
+.input > select { flex: none; width: 3.6rem }
 .short-form { max-width: 28rem }
 .field-pair { display: grid; grid-template-columns: repeat(2, minmax(0, 1fr)); gap: 1rem; align-items: start }
 .as-typed { white-space: pre-line; overflow-wrap: anywhere }
@@ -84,6 +84,18 @@ form:has(.plan-layout) { max-width: none }
   color: var(--primary-foreground);
   background: var(--primary);
 }
+
+.welcome {
+  display: grid;
+  grid-template-columns: repeat(auto-fit, minmax(min(20rem, 100%), 1fr));
+  gap: 2rem;
+  place-content: center;
+  align-items: center;
+  min-height: 100dvh;
+}
+.welcome h1 { font-size: 2.75rem }
+.welcome > .stack { max-width: 24rem; margin-inline: auto }
+.illustration { margin: 0; border-radius: 1.5rem; overflow: hidden }
 
 .sign-in { width: 100%; max-width: 24rem; margin-inline: auto }
 .signed-out { visibility: hidden }

@@ -89,3 +89,13 @@ test "a choice of Fahrenheit follows its potter, and nobody else" with scenarios
     expect bo.send(Server.account.me()).scale is :celsius
   })
 }
+
+test "a visitor joins, and signing out clears every tab" with scenarios, test_tabs {
+  play(() => {
+    tab = open_tab("/plans")
+    join_by_form(tab, "ann")
+    expect tab.is_visible("Firing plans")
+    open_tab("/").click("Sign out")
+    expect tab.is_visible("Sign in") and not tab.is_visible("Firing plans")
+  })
+}

@@ -9,7 +9,9 @@
   stroke-width: .35;
 }
 .ring:first-of-type { filter: drop-shadow(0 0 3px #0007) }
-.needles { fill: none; stroke: #fff; stroke-width: .3; opacity: .3 }
+.needles { fill: none; stroke-width: .35 }
+.glint { stroke: #fff; opacity: .28 }
+.shade { stroke: var(--cool); opacity: .3 }
 .unknown { fill: none; stroke: #ff7a1a; stroke-width: 1.2; stroke-dasharray: 3 2 }
 
 text { fill: #fff; font-size: var(--label-size, 6px) }

@@ -1,4 +1,5 @@
 // A predicted crystal, drawn to scale on a square of its glaze.
+import random
 import ../../share/crystal { Crystal, Ring }
 import ../../share/recipe { Colorant }
 import ./axis { round_up, short }
@@ -27,10 +28,17 @@ fn warmth(crystal: Crystal, ring: Ring) -> Int {
   (ring.hold.temperature.heat() - coolest) * 100 / (hottest - coolest)
 }
 
-// Zinc silicate grows as fine needles that fan out from the center. These fill a circle of radius
-// 100. Turning by the golden angle spreads them evenly, with no pattern to see.
-const needles: Text =
-  List.filled_by(360, i => needle(F64(i) * 2.39996, F64(i * 37 % 70 + 2))).join("")
+// A glaze crystal is made of fine needles that fan out from its center. This path fills a circle
+// of radius 100 with them.
+const needles = scatter_needles()
+
+fn scatter_needles() -> Text {
+  var numbers = random.new(1), path = ""
+  for _ in 0..320 { path += needle(numbers.float() * full_turn, numbers.float() * 75.0) }
+  path
+}
+
+const full_turn = 6.283
 
 fn needle(angle: F64, start: F64) -> Text {
   (x, y) = (angle.cos(), angle.sin())
@@ -65,11 +73,10 @@ pub view CrystalDrawing(crystal: Crystal, colorant: Colorant, is_numbered: Bool 
       }
     }
     if crystal.drawn_width() > 0 {
-      <path
-        class="needles"
-        d={needles}
-        transform="scale({radius(crystal.drawn_width(), @frame) / 100.0})"
-      />
+      <g class="needles" transform="scale({radius(crystal.drawn_width(), @frame) / 100.0})">
+        <path class="glint" d={needles}/>
+        <path class="shade" d={needles} transform="rotate(100)"/>
+      </g>
       for i, ring in crystal.rings key i {
         if ring.rate is none {
           <circle class="unknown" r={short(max(radius(ring.outer, @frame), 2.0))}/>

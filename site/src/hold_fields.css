@@ -6,6 +6,7 @@
   gap: .25rem .5rem;
   align-items: center;
 }
+.unit { padding-inline-end: .5rem; color: var(--muted-foreground) }
 .gain { text-align: end; font-variant-numeric: tabular-nums }
 
 @media (max-width: 34rem) {

@@ -66,7 +66,7 @@ view HoldRow(edit hold: Draft<Hold>, number: Int, curve: List<Point>, is_only: B
           value={edit @hold.minutes}
           required
         />
-        "min"
+        <span class="unit">"min"</span>
       </span>
     </div>
     <span class="gain">
