@@ -42,3 +42,4 @@ Predictions:
 - Each figure is rounded by itself, so the rings' widths may not quite add up to the total that's shown.
 - A recipe can only be removed while it has no tiles and no plans.
 - Recipe names that differ only in capitals or spacing count as the same.
+- A recipe suggests testing the coolest and hottest of its plans' untested holds, and the middle of its widest gap if that's over 25 °C.

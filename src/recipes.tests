@@ -215,3 +215,21 @@ test "the chart places each tile, and its line follows the averages as tiles com
     expect tab.attribute(css(".chart polyline"), "points") == "10,80 60,60 90,60"
   })
 }
+
+test "a recipe suggests tiles where plans need them, and in its widest gap" with test_tabs {
+  play(() => {
+    (ann, cobalt) = (joined("ann"), listed("Cobalt"))
+    for degrees in [1000, 1025] { _ = reported(ann, cobalt, fired(degrees, 60, 5.0)) }
+    tab = ann.open_tab("/recipes/{cobalt}")
+    expect not tab.is_visible("Worth testing next")
+
+    for degrees in [1115, 1085] { _ = reported(ann, cobalt, fired(degrees, 60, 5.0)) }
+    _ = planned(ann, cobalt, [(1130, 60), (1050, 60), (990, 60), (970, 60)])
+    tab.reload()
+    expect tab.texts(css(".next-tests li")) == [
+      "970 °C A plan has a hold here, with no prediction.",
+      "1130 °C A plan has a hold here, with no prediction.",
+      "1055 °C The widest gap is 1025–1085 °C.",
+    ]
+  })
+}

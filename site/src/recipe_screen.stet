@@ -12,6 +12,7 @@ import ../../src/tiles
 import ./figures
 import ./growth_chart { GrowthChart }
 import ./layout { Shell }
+import ./next_tests { NextTests }
 import ./plan_gallery { PlanGallery }
 import ./recipe_forms { EditRecipeDialog }
 import ./tile_forms { NewTileDialog }
@@ -44,11 +45,10 @@ view RecipeScreen(id: Text) at "/recipes/{id}" in Shell {
         readings={@tested.map(it => it.tile.report.reading)}
       />
     </div>
-    <Formula
-      recipe={@recipe}
-      is_host={@me.is_host}
-      is_unused={@tested.is_empty() and @sketches.is_empty()}
-    />
+    <div class="stack">
+      <Formula recipe={@recipe} is_host={@me.is_host} is_unused={@tested.is_empty() and @sketches.is_empty()} />
+      <NextTests curve={@recipe.curve} planned={@sketches.flat_map(it => it.crystal.rings)} scale={@me.scale}/>
+    </div>
   </div>
   <section>
     <h2>"Test tiles"</h2>

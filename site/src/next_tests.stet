@@ -1,0 +1,40 @@
+// Suggests where another test tile would help the group most.
+import ../../share/crystal { Ring }
+import ../../share/growth { Point }
+import ../../share/temperature { Heat, Scale }
+
+// Tests that are within 25 °C of each other don't need one between them.
+const close_enough = 25 * 9
+
+// `planned` has the rings of all the recipe's plans.
+pub view NextTests(curve: List<Point>, planned: List<Ring>, scale: Scale) {
+  (wanted, gap) = (wanted_by_plans(planned), widest_gap(curve))
+  if wanted.is_empty() and gap is none { return }
+
+  <aside class="card stack next-tests">
+    <h2>"Worth testing next"</h2>
+    <ul class="list">
+      for heat in wanted key heat {
+        <li><div>"{scale.show(heat)} " <small>"A plan has a hold here, with no prediction."</small></div></li>
+      }
+      if gap is some((cooler, hotter)) {
+        middle = scale.nearest((cooler + hotter) / 2)
+        <li>
+          <div>"{scale.show(middle.heat())} " <small>"The widest gap is {scale.show_range(cooler, hotter)}."</small></div>
+        </li>
+      }
+    </ul>
+  </aside>
+}
+
+// Tiles at the coolest and the hottest of the untested holds would cover all the rest.
+fn wanted_by_plans(planned: [Ring]) -> List<Heat> {
+  heats = planned.filter(ring => ring.rate is none).map(ring => ring.hold.temperature.heat())
+  (some(coolest), some(hottest)) = (heats.min(), heats.max()) else return []
+  if coolest == hottest { [coolest] } else { [coolest, hottest] }
+}
+
+fn widest_gap(curve: [Point]) -> (Heat, Heat)? {
+  gaps = List.filled_by(max(curve.size - 1, 0), i => (curve[i].heat, curve[i + 1].heat))
+  gaps.filter(gap => gap.1 - gap.0 > close_enough).max_by(gap => gap.1 - gap.0)
+}
