@@ -16,6 +16,7 @@ h2, h3 { font-family: var(--font-heading); font-size: 1.35rem; font-weight: 500 
 .stats dd { font-size: 1.6rem; font-weight: 500 }
 .flow > section { border-top: 1px solid var(--border) }
 .input > select { flex: none; width: 3.6rem }
+.input > .link { margin-inline-end: .5rem }
 .short-form { max-width: 28rem }
 .field-pair { display: grid; grid-template-columns: repeat(2, minmax(0, 1fr)); gap: 1rem; align-items: start }
 .as-typed { white-space: pre-line; overflow-wrap: anywhere }

@@ -18,7 +18,7 @@ pub fn glaze(name: Str) -> RecipeDetails {
 // Has the admin list a recipe, and returns its id.
 pub fn listed(name: Str) -> Text { signed_in("admin").send(Server.recipes.add(glaze(name))) }
 
-fn remixing(id: Str) -> ExportCall<RecipeDetails> {
+pub fn remixing(id: Str) -> ExportCall<RecipeDetails> {
   remixed = RecipeDetails { ..glaze("Cobalt"), ingredients: "More zinc" }
   Server.recipes.update(id, Edit.of(glaze("Cobalt"), remixed))
 }

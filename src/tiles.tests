@@ -1,11 +1,11 @@
 import calls { ExportCall }
 import tasks
 import test_tabs { BrowserTab, css, role }
-import server/scenarios { TestClient, anonymous, wait }
+import server/scenarios { TestClient, anonymous, becomes_true, wait }
 import ../share/growth { Reading, fired }
 import ./account { joined, signed_in }
 import ./main { play }
-import ./recipes { glaze, listed }
+import ./recipes { glaze, listed, remixing }
 
 with scenarios
 
@@ -179,5 +179,21 @@ test "someone else's tile has no buttons, except for a host to remove it" with t
     expect joined("bo").open_tab("/recipes/{cobalt}").count(css("tbody button")) == 0
     host = signed_in("admin").open_tab("/recipes/{cobalt}")
     expect host.count(css("tbody button")) == 1 and host.is_visible("Remove ann's tile at 1100 °C")
+  })
+}
+
+test "Save is stopped once if the ingredients change while a tile is being typed" with test_tabs {
+  play(() => {
+    (ann, cobalt) = (joined("ann"), listed("Cobalt"))
+    tab = ann.open_tab("/recipes/{cobalt}")
+    tab.click("Report a tile")
+    fill_in(tab, "1100", "60", "5")
+    _ = signed_in("admin").send(remixing(cobalt))
+    expect becomes_true(15s, () => tab.is_visible("Ingredients: More zinc"))
+    tab.click("Save tile")
+    expect tab.has_text(css("dialog"), "has changed since")
+    expect ann.send(Server.tiles.list(cobalt)).is_empty()
+    tab.click("Save tile")
+    expect ann.send(Server.tiles.list(cobalt)).size == 1
   })
 }

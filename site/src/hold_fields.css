@@ -4,8 +4,9 @@
   display: grid;
   grid-template-columns: auto minmax(0, 5fr) minmax(0, 4fr) 6.75rem auto;
   gap: .25rem .5rem;
-  align-items: center;
+  align-items: baseline;
 }
+.hold-row > button { align-self: center }
 .unit { padding-inline-end: .5rem; color: var(--muted-foreground) }
 .gain { text-align: end; font-variant-numeric: tabular-nums }
 

@@ -56,10 +56,10 @@ view HoldRow(edit hold: Draft<Hold>, number: Int, curve: List<Point>, is_only: B
   <div class="hold-row">
     <span class="hold-number">"{number}"</span>
     <div>
-      <TemperatureInput name="Temperature of hold {number}" value={edit @hold.temperature}/>
+      <label><TemperatureInput name="Temperature of hold {number}" value={edit @hold.temperature}/></label>
     </div>
     <div>
-      <span class="input">
+      <label class="input">
         <input
           aria-label="Minutes of hold {number}"
           inputmode="numeric"
@@ -67,7 +67,7 @@ view HoldRow(edit hold: Draft<Hold>, number: Int, curve: List<Point>, is_only: B
           required
         />
         <span class="unit">"min"</span>
-      </span>
+      </label>
     </div>
     <span class="gain">
       if @hold.value() is some(typed) { <Gain hold={typed} curve={curve}/> }

@@ -29,6 +29,7 @@ pub view NewTileDialog(recipe: Recipe, scale: Scale, on.close) {
         <h2>"A test tile of {recipe.details.name}"</h2>
         <p>"Only report a firing that had a single growing hold."</p>
       </hgroup>
+      <small class="muted">"Ingredients: {recipe.details.ingredients.lines().join(", ")}"</small>
       <TileFields report={edit @draft}/>
       <FormButtons submit="Save tile" on.cancel={on.close()}/>
     </form>
