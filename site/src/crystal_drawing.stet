@@ -34,7 +34,10 @@ const needles = scatter_needles()
 
 fn scatter_needles() -> Text {
   var numbers = random.new(1), path = ""
-  for _ in 0..320 { path += needle(numbers.float() * full_turn, numbers.float() * 75.0) }
+  for _ in 0..320 {
+    path += needle(numbers.float() * full_turn, numbers.float() * 75.0)
+  }
+
   path
 }
 

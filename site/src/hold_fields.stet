@@ -56,7 +56,9 @@ view HoldRow(edit hold: Draft<Hold>, number: Int, curve: List<Point>, is_only: B
   <div class="hold-row">
     <span class="hold-number">"{number}"</span>
     <div>
-      <label><TemperatureInput name="Temperature of hold {number}" value={edit @hold.temperature}/></label>
+      <label>
+        <TemperatureInput name="Temperature of hold {number}" value={edit @hold.temperature}/>
+      </label>
     </div>
     <div>
       <label class="input">

@@ -9,18 +9,26 @@ const close_enough = 25 * 9
 // `planned` has the rings of all the recipe's plans.
 pub view NextTests(curve: List<Point>, planned: List<Ring>, scale: Scale) {
   (wanted, gap) = (wanted_by_plans(planned), widest_gap(curve))
+
   if wanted.is_empty() and gap is none { return }
 
   <aside class="card stack next-tests">
     <h2>"Worth testing next"</h2>
     <ul class="list">
       for heat in wanted key heat {
-        <li><div>"{scale.show(heat)} " <small>"A plan has a hold here, with no prediction."</small></div></li>
+        <li>
+          <div>
+            "{scale.show(heat)} " <small>"A plan has a hold here, with no prediction."</small>
+          </div>
+        </li>
       }
       if gap is some((cooler, hotter)) {
         middle = scale.nearest((cooler + hotter) / 2)
         <li>
-          <div>"{scale.show(middle.heat())} " <small>"The widest gap is {scale.show_range(cooler, hotter)}."</small></div>
+          <div>
+            "{scale.show(middle.heat())} "
+            <small>"The widest gap is {scale.show_range(cooler, hotter)}."</small>
+          </div>
         </li>
       }
     </ul>

@@ -46,8 +46,16 @@ view RecipeScreen(id: Text) at "/recipes/{id}" in Shell {
       />
     </div>
     <div class="stack">
-      <Formula recipe={@recipe} is_host={@me.is_host} is_unused={@tested.is_empty() and @sketches.is_empty()} />
-      <NextTests curve={@recipe.curve} planned={@sketches.flat_map(it => it.crystal.rings)} scale={@me.scale}/>
+      <Formula
+        recipe={@recipe}
+        is_host={@me.is_host}
+        is_unused={@tested.is_empty() and @sketches.is_empty()}
+      />
+      <NextTests
+        curve={@recipe.curve}
+        planned={@sketches.flat_map(it => it.crystal.rings)}
+        scale={@me.scale}
+      />
     </div>
   </div>
   <section>

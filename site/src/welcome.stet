@@ -10,11 +10,15 @@ pub view Welcome() {
     <div class="stack">
       <hgroup>
         <h1>"Rings in the Glaze"</h1>
-        <p>"Pool your test tiles, see how fast each glaze's crystals grow, and sketch the rings before you fire."</p>
+        <p>
+          "Pool your test tiles, see how fast each glaze's crystals grow, and sketch the rings before you fire."
+        </p>
       </hgroup>
       <SignInForm/>
     </div>
-    <div class="illustration" aria-hidden="true"><CrystalDrawing crystal={illustration()} colorant={:cobalt}/></div>
+    <div class="illustration" aria-hidden="true">
+      <CrystalDrawing crystal={illustration()} colorant={:cobalt}/>
+    </div>
   </main>
 }
 
@@ -25,6 +29,10 @@ fn illustration() -> Crystal {
   minutes = [80, 50, 45, 30, 25, 20, 15, 60]
   crystal.predict(
     [Point { heat: cool.heat(), rate: 4_000 }, Point { heat: hot.heat(), rate: 12_000 }],
-    List.filled_by(minutes.size, id => Hold { id, temperature: if id % 2 == 0 { hot } else { cool }, minutes: minutes[id] }),
+    List.filled_by(minutes.size, id => Hold {
+      id,
+      temperature: if id % 2 == 0 { hot } else { cool },
+      minutes: minutes[id],
+    }),
   )
 }

@@ -1,0 +1,125 @@
+// These make and change plans through the page.
+import test_tabs { BrowserTab, css }
+import server/scenarios
+import ../share/growth { fired }
+import ./account { joined }
+import ./main { play }
+import ./plan_screens { measured, tested_cobalt }
+import ./plans { final_width, planned }
+import ./recipes { listed }
+import ./tiles { reported }
+
+with scenarios
+
+fn type_hold(tab: BrowserTab, number: Int, degrees: Str, minutes: Str) {
+  tab.type("Temperature of hold {number}", degrees)
+  tab.type("Minutes of hold {number}", minutes)
+}
+
+test "the sketch follows the holds as they're typed, moved and removed, and is saved as shown"
+    with test_tabs {
+  play(() => {
+    ann = joined("ann")
+    tab = ann.open_tab("/recipes/{tested_cobalt(ann)}")
+    tab.click("Plan a firing")
+    expect measured(tab) == ["24.0"]
+    tab.click("Add a hold")
+    type_hold(tab, 2, "1170", "30")
+    tab.click("Add a hold")
+    type_hold(tab, 3, "1025", "30")
+    expect tab.texts(css(".gain")) == ["+24.0 mm", "No prediction", "+3.0 mm"]
+    expect tab.is_visible("Final width unknown")
+
+    tab.click("Remove hold 2")
+    expect measured(tab) == ["27.0", "24.0"]
+    tab.focus(css(".holds > li:last-child > button"))
+    for key in ["space", "up", "space"] { tab.press(key) }
+    expect measured(tab) == ["27.0", "3.0"]
+
+    tab.type("Plan name", "Dark eye")
+    tab.click("Save plan")
+    expect tab.texts(css("h1")) == ["Dark eye"] and measured(tab) == ["27.0", "3.0"]
+  })
+}
+
+test "choosing another recipe redraws the plan from that one's tiles" with test_tabs {
+  play(() => {
+    (ann, iron) = (joined("ann"), listed("Iron"))
+    _ = reported(ann, iron, fired(1100, 60, 5.0))
+    tab = ann.open_tab("/plans/{planned(ann, tested_cobalt(ann), [(1100, 60)]).id}")
+    tab.click("Edit plan")
+    tab.type("Recipe", "Iron")
+    expect measured(tab) == ["5.0"]
+    tab.click("Save plan")
+    expect tab.is_visible("ann's plan for Iron") and measured(tab) == ["5.0"]
+  })
+}
+
+test "a hold that doesn't fit is explained, and Cancel leaves the plan as it was" with test_tabs {
+  play(() => {
+    ann = joined("ann")
+    tab = ann.open_tab("/plans/{planned(ann, tested_cobalt(ann), [(1100, 60)]).id}/edit")
+    expect tab.is_disabled("Remove hold 1")
+    type_hold(tab, 1, "110", "60")
+    tab.click("Save plan")
+    expect tab.has_text(css(".hold-row"), "Enter a temperature from 500")
+      and tab.count(css(".stale")) == 1
+    tab.click("Cancel")
+    tab.click("Edit plan")
+    expect tab.value("Temperature of hold 1") == "1100"
+  })
+}
+
+test "an unsaved plan lasts through a reload" with test_tabs {
+  play(() => {
+    ann = joined("ann")
+    tab = ann.open_tab("/recipes/{tested_cobalt(ann)}/plan")
+    tab.click("Add a hold")
+    type_hold(tab, 2, "1000", "30")
+    tab.reload()
+    expect measured(tab) == ["26.0", "24.0"]
+  })
+}
+
+test "another potter can't edit a plan, but can change their own copy" with test_tabs {
+  play(() => {
+    ann = joined("ann")
+    plan = planned(ann, tested_cobalt(ann), [(1100, 60)])
+    tab = joined("bo").open_tab("/plans/{plan.id}")
+    expect not tab.is_visible("Edit plan")
+    tab.visit("/plans/{plan.id}/edit")
+    expect tab.is_visible("Only ann can change this plan")
+    tab.click("Start your own from a copy")
+    tab.type("Minutes of hold 1", "30")
+    tab.click("Save plan")
+    expect tab.is_visible("bo's plan for Cobalt") and tab.is_visible("6.0 mm across")
+    expect ann.send(Server.plans.one(plan.id)).sketch.plan == plan
+  })
+}
+
+test "an edit doesn't overwrite one from another device until the author says so" with test_tabs {
+  play(() => {
+    ann = joined("ann")
+    plan = planned(ann, tested_cobalt(ann), [(1100, 60)])
+    editor = "/plans/{plan.id}/edit"
+    (laptop, phone) = (ann.open_tab(editor), ann.open_tab(editor, browser: "phone"))
+    laptop.type("Minutes of hold 1", "30")
+    phone.type("Minutes of hold 1", "90")
+    laptop.click("Save plan")
+    phone.click("Save plan")
+    expect final_width(ann, plan) == 6_000
+    phone.click("Keep mine")
+    phone.click("Save plan")
+    expect final_width(ann, plan) == 18_000
+  })
+}
+
+test "the largest plan that there can be is still drawn, and takes no more holds" with test_tabs {
+  play(() => {
+    (ann, cobalt) = (joined("ann"), listed("Cobalt"))
+    _ = reported(ann, cobalt, fired(1400, 1, 300.0))
+    tab = ann.open_tab("/plans/{planned(ann, cobalt, List.filled(20, (1400, 2880))).id}/edit")
+    expect tab.is_visible("17280000.0 mm across") and tab.count(css(".ring")) == 20
+    expect tab.is_disabled("Add a hold")
+  })
+}
