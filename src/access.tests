@@ -1,13 +1,14 @@
 import server/access_test { Customer }
 import server/scenarios { anonymous }
 import server/two_worlds
-import ../share/growth { fired }
+import ../share/growth { Reading, fired }
+import ../share/temperature { fahrenheit }
 import ./account { joined, signed_in }
 import ./main { play }
 import ./people { invited }
 import ./plans { planned }
 import ./recipes { listed }
-import ./tiles { reported }
+import ./tiles { correcting, reported }
 
 // This fails if a user can see or change what's another's, or use what's only for staff. It finds
 // each export by itself. If the app is meant to share
@@ -58,7 +59,8 @@ fn set_up_users(name: Str) -> Customer {
   ((clerk, _), (leaver, leaver_id)) =
     (invited("clerk-{name}", :host), invited("left-{name}", :host))
   recipe_id = listed("Glaze of {name}")
-  _ = reported(user, recipe_id, fired(1100, 60, 10.0))
+  tile = reported(user, recipe_id, fired(1100, 60, 10.0))
+  _ = user.send(correcting(tile, Reading { ..tile.report.reading, temperature: fahrenheit(2000) }))
   _ = reported(leaver, recipe_id, fired(1050, 60, 5.0))
   _ = planned(user, recipe_id, [(1100, 60)])
   Customer {
