@@ -54,6 +54,19 @@ test "a plan's rings are drawn to scale, and agree with its figures" with test_t
   })
 }
 
+test "a crystal of any size fits its drawing, and hotter holds are paler" with test_tabs {
+  play(() => {
+    ann = joined("ann")
+    plan = planned(ann, tested_cobalt(ann), [(1100, each(1, 90, 2880)), (1000, 1), (1025, 1)])
+    tab = ann.open_tab("/plans/{plan.id}")
+    expect 50.0 < number_in(tab, ".ring:first-of-type", "r") < 100.0
+    for i, warmth in [25, 0, 100] {
+      style = tab.attribute(css(".ring:nth-of-type({i + 1})"), "style") else ""
+      expect style.contains("--warmth: {warmth}%")
+    }
+  })
+}
+
 test "an untested hold has no prediction until someone's tile covers it" with test_tabs {
   play(() => {
     ann = joined("ann")

@@ -203,6 +203,8 @@ test "the chart places each tile, and its line follows the averages as tiles com
     expect tab.attribute(css(".tick.up", text: "15"), "y") == "25%"
     expect tab.attribute(css(".chart polyline"), "points") == "10,80 60,20 90,60"
     expect position_of(tab, "8.0 mm in 2 h at 1000 °C") == "10% 80%"
+    expect tab.attribute(css("rect.untested:first-of-type"), "width") == "10%"
+    expect tab.attribute(css("rect.untested:last-of-type"), "x") == "90%"
 
     _ = reported(bo, cobalt, fired(1100, 60, 0.0))
     expect becomes_true(15s, () => tab.count(css("circle.tile")) == 4)

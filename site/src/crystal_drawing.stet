@@ -11,7 +11,7 @@ const side = 200.0
 // How many millimeters the side stands for. It goes up in round steps, so that a small change to a
 // plan is seen to grow the crystal.
 fn frame_for(crystal: Crystal) -> F64 {
-  width = max(F64(crystal.drawn_width()) / 1000.0, 1.0)
+  width = max(F64(crystal.drawn_width()) / 1000.0, 0.1)
   step = round_up(width / 5.0)
   (width * 1.15 / step).ceil() * step
 }
