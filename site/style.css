@@ -12,7 +12,7 @@
 
 h1 { font-size: 2rem; font-weight: 500; overflow-wrap: anywhere }
 h2, h3 { font-family: var(--font-heading); font-size: 1.35rem; font-weight: 500 }
-.brand { font-family: var(--font-heading); font-size: 1.1rem; font-weight: 500 }
+.brand { font-family: var(--font-heading); font-size: 1.1rem; font-weight: 500; line-height: 1.1 }
 .stats dd { font-size: 1.6rem; font-weight: 500 }
 .flow > section { border-top: 1px solid var(--border) }
 .input > select { flex: none; width: 3.6rem }

@@ -11,9 +11,10 @@
 .gain { text-align: end; font-variant-numeric: tabular-nums }
 
 @media (max-width: 34rem) {
-  .hold-row { grid-template-columns: minmax(0, 5fr) minmax(0, 4fr) auto }
+  .hold-row { grid-template-columns: minmax(8rem, 5fr) minmax(0, 4fr) auto }
   .hold-number { grid-area: 1 / 1 }
-  .gain { grid-area: 1 / 2 }
+  .gain { grid-area: 1 / 1 / 2 / 3 }
+  .hold-row input { padding-inline-end: 0 }
   .hold-row > button { grid-area: 1 / 3 }
   .hold-row > div:last-of-type { grid-column: span 2 }
 }
