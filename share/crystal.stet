@@ -51,11 +51,24 @@ spec fn is_concentric(rings: [Ring]) -> Bool {
 }
 
 // The width of the rings that have a prediction.
-pub fn Crystal.drawn_width(self) -> Int { @rings.last()?.outer else 0 }
+pub fn Crystal.drawn_width(self) -> Int {
+  claim if is_concentric(@rings) { result == @rings.sum(ring => ring.outer - ring.inner) }
+
+  prove if is_concentric(@rings) {
+    every i in 0..@rings.size {
+      @rings[i].outer == @rings[..i + 1].sum(ring => ring.outer - ring.inner)
+    }
+  }
+
+  @rings.last()?.outer else 0
+}
 
 // One untested hold could add any amount, or dissolve what has grown, so then there's no answer.
 pub fn Crystal.final_width(self) -> Int? {
   claim (result is none) == (any ring in @rings { ring.rate is none })
+  claim if result is some(width) and is_concentric(@rings) {
+    width == @rings.sum(ring => ring.outer - ring.inner)
+  }
 
   if @rings.all(ring => ring.rate is not none) { @drawn_width() } else { none }
 }

@@ -20,8 +20,16 @@ pub fn Reading.has_crystals(self) -> Bool { @width.units > 0 }
 pub fn Reading.rate(self) -> Rate {
   claim if @width == 0.0 { result == 0 } else { result > 0 }
 
+  // A tenth of a millimeter in a minute is 6,000 micrometers an hour.
+  claim is_rounded_down(result, @width.units * 6_000, @minutes)
+
   micrometers = @width.units * 100
   micrometers * 60 / @minutes
+}
+
+// Whether `whole` is this fraction, rounded down.
+pub spec fn is_rounded_down(whole: Int, numerator: Int, denominator: Int) -> Bool {
+  0 <= numerator - whole * denominator < denominator
 }
 
 // A tested temperature, and the average growth there.
@@ -84,12 +92,23 @@ fn average(readings: [Reading]) -> Rate {
 
 // Returns the coolest and the hottest of the tested temperatures.
 pub fn tested_range(curve: [Point]) -> (Heat, Heat)? {
+  // The page tells potters that this is where a hold gets a prediction.
+  claim every heat: Heat {
+    (rate_at(curve, heat) is not none)
+      == (result is some((coolest, hottest)) and coolest <= heat <= hottest)
+  }
+
   heats = curve.map(point => point.heat)
   (try heats.min(), try heats.max())
 }
 
 // Returns none if nothing has grown at any temperature.
 pub fn fastest(curve: [Point]) -> Point? {
+  claim match result {
+    some(peak) => peak.rate > 0 and curve.has(peak) and curve.all(point => point.rate <= peak.rate)
+    none => curve.all(point => point.rate == 0)
+  }
+
   curve.filter(point => point.rate > 0).max_by(point => point.rate)
 }
 
@@ -106,6 +125,14 @@ pub fn rate_at(curve: [Point], heat: Heat) -> Rate? {
     curve.any(point => point.heat == heat and result == point.rate)
   }
 
+  claim every below in curve {
+    every above in curve {
+      if below.heat < heat < above.heat and are_neighbors(curve, below, above) {
+        result is some(rate) and is_on_line(below, above, heat, rate)
+      }
+    }
+  }
+
   cooler = try curve.filter(point => point.heat <= heat).max_by(point => point.heat)
   hotter = try curve.filter(point => point.heat >= heat).min_by(point => point.heat)
   interpolate(cooler, hotter, heat)
@@ -114,10 +141,26 @@ pub fn rate_at(curve: [Point], heat: Heat) -> Rate? {
 fn interpolate(cooler: Point, hotter: Point, heat: Heat) -> Rate {
   require cooler.heat <= heat <= hotter.heat
   claim min(cooler.rate, hotter.rate) <= result <= max(cooler.rate, hotter.rate)
+  claim if cooler.heat < hotter.heat { is_on_line(cooler, hotter, heat, result) }
 
   if heat == cooler.heat { return cooler.rate }
   (cooler.rate * (hotter.heat - heat) + hotter.rate * (heat - cooler.heat))
     / (hotter.heat - cooler.heat)
+}
+
+spec fn are_neighbors(curve: [Point], cooler: Point, hotter: Point) -> Bool {
+  every point in curve {
+    point == cooler or point == hotter or not (cooler.heat <= point.heat <= hotter.heat)
+  }
+}
+
+// The rate has gone as far from the cooler point's to the hotter's as the heat has.
+spec fn is_on_line(cooler: Point, hotter: Point, heat: Int, rate: Int) -> Bool {
+  is_rounded_down(
+    rate - cooler.rate,
+    (hotter.rate - cooler.rate) * (heat - cooler.heat),
+    hotter.heat - cooler.heat,
+  )
 }
 
 // ## From the tiles to a prediction

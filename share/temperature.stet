@@ -27,6 +27,18 @@ pub fn Temperature.heat(self) -> Heat {
   }
 }
 
+// Any two temperatures are as far apart in heat as they are by °F = °C × 9/5 + 32.
+pub proof fn compares_scales_exactly(one: Temperature, other: Temperature) {
+  claim one.heat() - other.heat() == in_fifths_fahrenheit(one) - in_fifths_fahrenheit(other)
+}
+
+spec fn in_fifths_fahrenheit(temperature: Temperature) -> Int {
+  match temperature.scale {
+    :celsius => temperature.degrees * 9 + 32 * 5
+    :fahrenheit => temperature.degrees * 5
+  }
+}
+
 pub fn Scale.degrees(self, heat: Heat) -> F64 {
   match self {
     :celsius => F64(heat) / 9.0
