@@ -45,7 +45,7 @@ pub fn curve_of(readings: [Reading]) -> List<Point> {
     any reading in readings { point.heat == reading.heat() }
   }
 
-  claim every point in result { point.rate == average_at(readings, point.heat) }
+  claim every point in result { is_average_at(readings, point.heat, point.rate) }
   claim every point in result {
     any reading in readings { reading.rate() <= point.rate }
   }
@@ -77,7 +77,24 @@ fn tested_heats(readings: [Reading]) -> List<Heat> {
 }
 
 fn average_at(readings: [Reading], heat: Heat) -> Rate {
+  proved require readings.any(reading => reading.heat() == heat)
+  claim is_average_at(readings, heat, result)
+
   average(readings.filter(reading => reading.heat() == heat))
+}
+
+// Each tile at this temperature counts once, with or without crystals, and no other tile counts.
+spec fn is_average_at(readings: [Reading], heat: Int, rate: Int) -> Bool {
+  claim if result {
+    any reading in readings { reading.heat() == heat and reading.rate() <= rate }
+  }
+
+  claim if result {
+    any reading in readings { reading.heat() == heat and rate <= reading.rate() }
+  }
+
+  here = readings.filter(reading => reading.heat() == heat)
+  is_rounded_down(rate, here.sum(reading => reading.rate()), here.size)
 }
 
 // Every tile counts once, including one with no crystals.
@@ -180,4 +197,27 @@ pub proof fn stays_between_the_slowest_and_fastest_tiles(readings: [Reading], he
         and readings.any(reading => rate <= reading.rate())
     }
   }
+}
+
+pub proof fn no_crystals_never_raise_an_average(
+  readings: [Reading],
+  bare: Reading,
+  before: Rate,
+  after: Rate,
+) {
+  require bare.width == 0.0
+  require is_average_at(readings, bare.heat(), before)
+  require is_average_at(readings + [bare], bare.heat(), after)
+
+  claim after <= before
+}
+
+// A potter is never promised growth at a temperature where every tile came out bare.
+pub proof fn predicts_zero_where_nothing_grew(readings: [Reading], heat: Heat) {
+  require any reading in readings { reading.heat() == heat }
+  require every reading in readings {
+    if reading.heat() == heat { reading.width == 0.0 }
+  }
+
+  claim if curve_of(readings) returns curve { rate_at(curve, heat) == 0 }
 }
