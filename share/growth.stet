@@ -35,8 +35,23 @@ pub spec fn is_rounded_down(whole: Int, numerator: Int, denominator: Int) -> Boo
 // A tested temperature, and the average growth there.
 pub data Point { heat: Heat, rate: Rate }
 
-// Returns a point for each tested temperature, from the coolest to the hottest.
-pub fn curve_of(readings: [Reading]) -> List<Point> {
+// The points go from the coolest to the hottest, and no temperature comes twice.
+pub type Curve = List<Point> where is_ascending(it)
+
+fn is_ascending(points: [Point]) -> Bool {
+  claim result == points.strictly_sorted((cooler, hotter) => cooler.heat < hotter.heat)
+
+  for i in 1..points.size {
+    if points[i - 1].heat >= points[i].heat { return false }
+  }
+
+  true
+}
+
+// Returns a point for each tested temperature.
+pub fn curve_of(readings: [Reading]) -> Curve {
+  // So the points always pass Curve's test. A sum would need 500 billion tiles to overflow.
+  claim never panics except [prelude.Slice.sum]
   claim every reading in readings {
     any point in result { point.heat == reading.heat() }
   }
@@ -58,6 +73,7 @@ pub fn curve_of(readings: [Reading]) -> List<Point> {
 }
 
 fn tested_heats(readings: [Reading]) -> List<Heat> {
+  claim result.strictly_sorted((cooler, hotter) => cooler < hotter)
   claim every reading in readings { result.has(reading.heat()) }
   claim every heat in result {
     any reading in readings { reading.heat() == heat }
@@ -65,6 +81,7 @@ fn tested_heats(readings: [Reading]) -> List<Heat> {
 
   var heats = List<Heat>()
   for done, reading in readings {
+    invariant heats.all_distinct(heat => heat)
     invariant every earlier in readings[..done] { heats.has(earlier.heat()) }
     invariant every heat in heats {
       any other in readings { other.heat() == heat }
@@ -132,6 +149,7 @@ pub fn fastest(curve: [Point]) -> Point? {
 // Reads a rate off the straight line between the nearest tested temperature on each side. Returns
 // none if one side has no test.
 pub fn rate_at(curve: [Point], heat: Heat) -> Rate? {
+  claim never panics
   claim (result is not none)
     == (curve.any(point => point.heat <= heat) and curve.any(point => point.heat >= heat))
   claim if result is some(rate) {

@@ -42,6 +42,13 @@ test "tiles at the same temperature on different scales make one point" {
   expect curve_of([fired(1100, 60, 10.0), other]) == [Point { heat: 9900, rate: 15_000 }]
 }
 
+test "a curve can't be out of order, or have a temperature twice" {
+  (cool, hot) = (Point { heat: 9_000, rate: 1 }, Point { heat: 9_001, rate: 0 })
+  expect is_ascending([]) and is_ascending([hot]) and is_ascending([cool, hot])
+  expect not is_ascending([hot, cool])
+  expect not is_ascending([cool, hot, Point { ..hot, rate: 5 }])
+}
+
 // A plain model, in floats, which walks a degree at a time to the nearest tests.
 fn modeled(readings: [Reading], degrees: Int) -> F64? {
   var low = degrees, high = degrees

@@ -48,6 +48,11 @@ pub fn Scale.degrees(self, heat: Heat) -> F64 {
 
 // The nearest whole degree on this scale.
 pub fn Scale.nearest(self, heat: Heat) -> Temperature {
+  claim result.scale == self
+  claim every other: Temperature {
+    if other.scale == self { (result.heat() - heat).abs() <= (other.heat() - heat).abs() }
+  }
+
   match self {
     :celsius => Temperature { degrees: (heat + 4) / 9, scale: self }
     :fahrenheit => Temperature { degrees: (heat + 2) / 5 + 32, scale: self }

@@ -1,12 +1,12 @@
 // The glaze recipes, which hosts list and everyone reads.
 import calls { Edit, Seen }
 import server/backend { Staff, Tx, User }
-import ../share/growth { Point }
+import ../share/growth { Curve }
 import ../share/recipe { RecipeDetails }
 import ./access
 import ./state { State }
 
-pub data Recipe { key id: Text, details: RecipeDetails, tile_count: Int, curve: List<Point> }
+pub data Recipe { key id: Text, details: RecipeDetails, tile_count: Int, curve: Curve }
 
 pub fn shown(db: State, id: Str) -> Recipe {
   readings = access.tiles_of(db, id).map(((_, tile)) => tile.report.reading)

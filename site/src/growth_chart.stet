@@ -1,7 +1,7 @@
 // Growth per hour against temperature. Everything is placed by percentages, so the chart fits any
 // width while its dots and labels keep their size.
 import ../../share/crystal { Ring }
-import ../../share/growth { Point, Reading }
+import ../../share/growth { Curve, Point, Reading }
 import ../../share/temperature { Heat, Scale }
 import ./axis { Axis, short }
 import ./figures
@@ -30,7 +30,7 @@ fn Plot.y(self, rate: Int) -> F64 { 100.0 - @up.percent(in_millimeters(rate)) }
 
 // Each of `readings` is drawn as a dot, and each of `rings` as a number on the line.
 pub view GrowthChart(
-  curve: List<Point>,
+  curve: Curve,
   scale: Scale,
   readings: List<Reading> = [],
   rings: List<Ring> = [],
@@ -41,7 +41,7 @@ pub view GrowthChart(
       <div class="plot">
         <svg role="img" aria-label="Growth per hour against temperature">
           <Axes plot={plot}/>
-          <Curve plot={plot} curve={curve}/>
+          <Line plot={plot} curve={curve}/>
           for i, reading in readings key i { <TileDot plot={plot} reading={reading}/> }
           for point in curve key point.heat { <AverageDot plot={plot} point={point}/> }
           <HoldMarks plot={plot} rings={rings}/>
@@ -56,10 +56,10 @@ pub view GrowthChart(
 }
 
 // Just the shape of the curve, for a recipe's card.
-pub view Sparkline(curve: List<Point>) {
+pub view Sparkline(curve: Curve) {
   <svg class="sparkline" aria-hidden="true">
     if plot_of(curve, [], :celsius) is some(plot) {
-      <Curve plot={plot} curve={curve}/>
+      <Line plot={plot} curve={curve}/>
       for point in curve key point.heat {
         <circle
           class="average"
@@ -89,7 +89,7 @@ view Axes(plot: Plot) {
   }
 }
 
-view Curve(plot: Plot, curve: List<Point>) {
+view Line(plot: Plot, curve: Curve) {
   line = curve.map(point => "{short(plot.x(point.heat))},{short(plot.y(point.rate))}").join(" ")
 
   <svg viewBox="0 0 100 100" preserveAspectRatio="none">

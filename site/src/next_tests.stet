@@ -1,13 +1,13 @@
 // Suggests where another test tile would help the group most.
 import ../../share/crystal { Ring }
-import ../../share/growth { Point }
+import ../../share/growth { Curve }
 import ../../share/temperature { Heat, Scale }
 
 // Tests that are within 25 °C of each other don't need one between them.
 const close_enough = 25 * 9
 
 // `planned` has the rings of all the recipe's plans.
-pub view NextTests(curve: List<Point>, planned: List<Ring>, scale: Scale) {
+pub view NextTests(curve: Curve, planned: List<Ring>, scale: Scale) {
   (wanted, gap) = (wanted_by_plans(planned), widest_gap(curve))
 
   if wanted.is_empty() and gap is none { return }
@@ -37,12 +37,41 @@ pub view NextTests(curve: List<Point>, planned: List<Ring>, scale: Scale) {
 
 // Tiles at the coolest and the hottest of the untested holds would cover all the rest.
 fn wanted_by_plans(planned: [Ring]) -> List<Heat> {
+  claim every heat in result {
+    any ring in planned { ring.rate is none and ring.hold.temperature.heat() == heat }
+  }
+
+  claim every ring in planned {
+    if ring.rate is none {
+      result.size > 0 and result[0] <= ring.hold.temperature.heat() <= result[result.size - 1]
+    }
+  }
+
   heats = planned.filter(ring => ring.rate is none).map(ring => ring.hold.temperature.heat())
   (some(coolest), some(hottest)) = (heats.min(), heats.max()) else return []
   if coolest == hottest { [coolest] } else { [coolest, hottest] }
 }
 
-fn widest_gap(curve: [Point]) -> (Heat, Heat)? {
+fn widest_gap(curve: Curve) -> (Heat, Heat)? {
+  claim if result is some((cooler, hotter)) {
+    hotter - cooler > 25 * 9 and is_gap(curve, cooler, hotter)
+  }
+
+  claim every low in curve {
+    every high in curve {
+      if high.heat - low.heat > 25 * 9 and is_gap(curve, low.heat, high.heat) {
+        result is some((cooler, hotter)) and high.heat - low.heat <= hotter - cooler
+      }
+    }
+  }
+
   gaps = List.filled_by(max(curve.size - 1, 0), i => (curve[i].heat, curve[i + 1].heat))
   gaps.filter(gap => gap.1 - gap.0 > close_enough).max_by(gap => gap.1 - gap.0)
+}
+
+// Both ends have been tested, and nothing between them has.
+spec fn is_gap(curve: Curve, cooler: Int, hotter: Int) -> Bool {
+  curve.any(point => point.heat == cooler)
+    and curve.any(point => point.heat == hotter)
+    and not curve.any(point => cooler < point.heat < hotter)
 }
