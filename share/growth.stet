@@ -52,24 +52,15 @@ fn is_ascending(points: [Point]) -> Bool {
 pub fn curve_of(readings: [Reading]) -> Curve {
   // So the points always pass Curve's test. A sum would need 500 billion tiles to overflow.
   claim never panics except [prelude.Slice.sum]
-  claim every reading in readings {
-    any point in result { point.heat == reading.heat() }
-  }
-
-  claim every point in result {
-    any reading in readings { point.heat == reading.heat() }
-  }
-
-  claim every point in result { is_average_at(readings, point.heat, point.rate) }
-  claim every point in result {
-    any reading in readings { reading.rate() <= point.rate }
-  }
-
-  claim every point in result {
-    any reading in readings { point.rate <= reading.rate() }
-  }
+  claim is_curve_of(readings, result)
 
   tested_heats(readings).map(heat => Point { heat, rate: average_at(readings, heat) })
+}
+
+// Every tile's temperature has a point, and every point is the average of the tiles there.
+pub spec fn is_curve_of(readings: [Reading], curve: Curve) -> Bool {
+  readings.all(reading => curve.any(point => point.heat == reading.heat()))
+    and curve.all(point => is_average_at(readings, point.heat, point.rate))
 }
 
 fn tested_heats(readings: [Reading]) -> List<Heat> {

@@ -26,6 +26,10 @@ pub fn tiles_of(db: State, recipe_id: Str) -> List<(Text, Tile)> {
     }
   }
 
+  claim identical(result, db.own_tiles(recipe_id)) by {
+    same_members_sorted(result, db.own_tiles(recipe_id), (first, second) => first.0 < second.0)
+  }
+
   db.tiles.all_with_key(it => it.recipe, recipe_id).to_list()
 }
 

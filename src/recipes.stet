@@ -8,7 +8,17 @@ import ./state { State }
 
 pub data Recipe { key id: Text, details: RecipeDetails, tile_count: Int, curve: Curve }
 
+// It has the saved details, and its findings come from its own tiles alone, each counted once.
+pub spec fn Recipe.is_true_to(self, db: State) -> Bool {
+  db.recipes.row(@id)?.details == @details
+    and @tile_count == db.own_tiles(@id).size
+    and growth.is_curve_of(db.own_readings(@id), @curve)
+}
+
 pub fn shown(db: State, id: Str) -> Recipe {
+  claim succeeds == db.recipes.has(id)
+  claim if succeeds { result.id == id and result.is_true_to(db) }
+
   readings = access.tiles_of(db, id).map(((_, tile)) => tile.report.reading)
   Recipe {
     id,
@@ -19,10 +29,20 @@ pub fn shown(db: State, id: Str) -> Recipe {
 }
 
 export query list(_: User, db: State) -> List<Recipe> {
+  claim succeeds and result.all(listed => listed.is_true_to(db))
+  claim succeeds and every id: Text {
+    if db.recipes.has(id) { result.any(listed => listed.id == id) }
+  }
+
   access.recipe_ids(db).map(id => shown(db, id))
 }
 
-export query one(_: User, db: State, id: Text) -> Recipe { shown(db, id) }
+export query one(_: User, db: State, id: Text) -> Recipe {
+  claim succeeds == db.recipes.has(id)
+  claim if succeeds { result.id == id and result.is_true_to(db) }
+
+  shown(db, id)
+}
 
 export mutation add(_: Staff, edit db: State, edit tx: Tx, details: RecipeDetails) -> Text {
   id = tx.new_id()

@@ -68,6 +68,15 @@ pub fn State.has_plans(self, recipe_id: Str) -> Bool {
   @plans.count_by(it => it.recipe, recipe_id) > 0
 }
 
+// The rows of the whole table that name this recipe, each once. Claims use this, and not the index.
+pub spec fn State.own_tiles(self, recipe_id: Str) -> [(Text, Tile)] {
+  @tiles.entries().filter(((_, tile)) => tile.recipe_id == recipe_id)
+}
+
+pub spec fn State.own_readings(self, recipe_id: Str) -> [Reading] {
+  @own_tiles(recipe_id).map(((_, tile)) => tile.report.reading)
+}
+
 pub const database = saved_state.Database<State>.new()
 
 // Users sign in with an email address that they've shown is theirs. Their session is in a cookie.
