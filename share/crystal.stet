@@ -20,9 +20,7 @@ pub data Ring { hold: Hold, rate: Rate?, inner: Int, outer: Int }
 pub data Crystal { rings: List<Ring> }
 
 pub fn predict(curve: [Point], holds: [Hold]) -> Crystal {
-  claim result.rings.size == holds.size
-  claim every i, ring in result.rings { ring.hold == holds[i] and is_grown_by(curve, ring) }
-  claim is_concentric(result.rings)
+  claim result.is_predicted_by(curve, holds)
 
   var rings = List<Ring>()
   for hold in holds {
@@ -33,6 +31,13 @@ pub fn predict(curve: [Point], holds: [Hold]) -> Crystal {
   }
 
   Crystal { rings }
+}
+
+// Each hold has one ring, in the order that they're fired.
+pub spec fn Crystal.is_predicted_by(self, curve: [Point], holds: [Hold]) -> Bool {
+  @rings.size == holds.size
+    and is_concentric(@rings)
+    and every i, ring in @rings { ring.hold == holds[i] and is_grown_by(curve, ring) }
 }
 
 // A ring is as wide as its hold's time at the curve's rate, to within a micrometer.

@@ -3,6 +3,7 @@
 import calls { Edit, Seen }
 import server/backend { Tx, User }
 import ../share/crystal { Crystal }
+import ../share/growth { Curve }
 import ../share/recipe { Colorant }
 import ./access
 import ./account
@@ -25,8 +26,19 @@ pub data Sketch {
   is_mine: Bool,
 }
 
+// It has a saved plan, and the crystal that those holds grow by its own recipe's tiles.
+spec fn Sketch.is_true_to(self, db: State) -> Bool {
+  details = @plan.details
+  db.plans.row(@plan.id)?.details == details and any curve: Curve {
+    growth.is_curve_of(db.own_readings(details.recipe_id), curve)
+      and @crystal.is_predicted_by(curve, details.holds)
+  }
+}
+
 fn sketch(db: State, user: User, glaze: Recipe, id: Str, saved: state.Plan) -> Sketch {
-  proved require glaze.id == saved.details.recipe_id
+  proved require glaze.id == saved.details.recipe_id and glaze.is_true_to(db)
+  proved require db.plans.row(id) == saved
+  claim result.plan.id == id and result.is_true_to(db)
 
   Sketch {
     plan: Plan { id, details: saved.details },
@@ -39,23 +51,61 @@ fn sketch(db: State, user: User, glaze: Recipe, id: Str, saved: state.Plan) -> S
   }
 }
 
+fn sketches_of(db: State, user: User, recipe_id: Str) -> List<Sketch> {
+  claim succeeds == db.recipes.has(recipe_id)
+  claim if succeeds { has_all_plans_of(result, db, recipe_id) }
+  claim if succeeds {
+    result.all(shown => shown.plan.details.recipe_id == recipe_id and shown.is_true_to(db))
+  }
+
+  glaze = recipes.shown(db, recipe_id)
+  access.plans_of(db, recipe_id).map(((id, saved)) => sketch(db, user, glaze, id, saved))
+}
+
 // Gives one recipe's plans, or else every plan. The one that was saved last comes first.
 export query list(user: User, db: State, recipe_id: Text?) -> List<Sketch> {
-  var sketches = List<Sketch>()
-  for listed_id in access.recipe_ids(db) {
-    if recipe_id is some(wanted) and wanted != listed_id { continue }
-    glaze = recipes.shown(db, listed_id)
-    for (id, saved) in access.plans_of(db, listed_id) {
-      sketches.push(sketch(db, user, glaze, id, saved))
+  claim succeeds and result.all(shown => shown.is_true_to(db))
+  claim succeeds
+    and (recipe_id is none or result.all(shown => shown.plan.details.recipe_id == recipe_id))
+  claim succeeds and every listed_id: Text {
+    if db.recipes.has(listed_id) and (recipe_id is none or recipe_id == listed_id) {
+      has_all_plans_of(result, db, listed_id)
     }
+  }
+
+  var sketches = List<Sketch>()
+  listed_ids = access.recipe_ids(db)
+  for done, listed_id in listed_ids {
+    invariant sketches.all(shown => shown.is_true_to(db))
+    invariant recipe_id is none or sketches.all(shown => shown.plan.details.recipe_id == recipe_id)
+    invariant every earlier in listed_ids[..done] {
+      if recipe_id is none or recipe_id == earlier { has_all_plans_of(sketches, db, earlier) }
+    }
+
+    if recipe_id is some(wanted) and wanted != listed_id { continue }
+    sketches += sketches_of(db, user, listed_id)
   }
 
   sketches.sorted_by(it => it.saved_at).reversed()
 }
 
+spec fn has_all_plans_of(sketches: [Sketch], db: State, recipe_id: Str) -> Bool {
+  every id: Text {
+    if db.plans.row(id)?.details.recipe_id == recipe_id {
+      sketches.any(shown => shown.plan.id == id)
+    }
+  }
+}
+
 pub data SketchWithRecipe { sketch: Sketch, recipe: Recipe }
 
 export query one(user: User, db: State, id: Text) -> SketchWithRecipe {
+  claim succeeds == (db.plans.row(id) is some(plan) and db.recipes.has(plan.details.recipe_id))
+  claim if succeeds { result.sketch.plan.id == id and result.sketch.is_true_to(db) }
+  claim if succeeds {
+    result.recipe.id == result.sketch.plan.details.recipe_id and result.recipe.is_true_to(db)
+  }
+
   saved = access.plan(db, id)
   glaze = recipes.shown(db, saved.details.recipe_id)
   SketchWithRecipe { sketch: sketch(db, user, glaze, id, saved), recipe: glaze }
