@@ -48,30 +48,3 @@ test "a curve can't be out of order, or have a temperature twice" {
   expect not is_ascending([hot, cool])
   expect not is_ascending([cool, hot, Point { ..hot, rate: 5 }])
 }
-
-// A plain model, in floats, which walks a degree at a time to the nearest tests.
-fn modeled(readings: [Reading], degrees: Int) -> F64? {
-  var low = degrees, high = degrees
-  while low >= 500 and modeled_average(readings, low) is none { low -= 1 }
-  while high <= 1400 and modeled_average(readings, high) is none { high += 1 }
-  (start, end) = (try modeled_average(readings, low), try modeled_average(readings, high))
-  if low == high { start } else { start + (end - start) * F64(degrees - low) / F64(high - low) }
-}
-
-fn modeled_average(readings: [Reading], degrees: Int) -> F64? {
-  here = readings.filter(it => it.temperature.degrees == degrees)
-  if here.is_empty() { return none }
-  here.sum(it => F64(it.width.units) / 10.0 / (F64(it.minutes) / 60.0)) / F64(here.size)
-}
-
-// The temperatures are close together, so that many tiles share one.
-type Offset = Int where 0 <= it <= 20
-
-test "predictions match the model" (tiles: List<(Offset, Minutes, Width)>, offset: Offset) {
-  readings = tiles.map(((above, minutes, width)) => fired(1000 + above, minutes, width))
-  match (predicted(readings, 1000 + offset), modeled(readings, 1000 + offset)) {
-    // Each of the three divisions can drop less than a micrometer.
-    (some(rate), some(millimeters)) => expect (F64(rate) - millimeters * 1000.0).abs() < 3.0
-    (rate, millimeters) => expect rate is none and millimeters is none
-  }
-}

@@ -1,0 +1,136 @@
+// A slow, plain model of a prediction, from the tiles to the rings. It works in floats and degrees
+// Celsius, and calls none of the code that it checks.
+import ./crystal { Crystal, Hold }
+import ./growth { Curve, Minutes, Reading, Width }
+import ./temperature { Temperature, celsius, fahrenheit }
+
+fn in_celsius(held_at: Temperature) -> F64 {
+  degrees = F64(held_at.degrees)
+  if held_at.scale is :celsius { degrees } else { (degrees - 32.0) / 1.8 }
+}
+
+// Whole degrees that differ at all are at least 0.11 °C apart.
+fn is_same(one: F64, other: F64) -> Bool { (one - other).abs() < 0.001 }
+
+// Growth is in micrometers an hour.
+fn average_growth(tiles: [Reading], degrees: F64) -> F64? {
+  here = tiles.filter(tile => is_same(in_celsius(tile.temperature), degrees))
+  if here.is_empty() { return none }
+  here.sum(tile => F64(tile.width.units) * 100.0 / (F64(tile.minutes) / 60.0)) / F64(here.size)
+}
+
+fn modeled_growth(tiles: [Reading], degrees: F64) -> F64? {
+  if average_growth(tiles, degrees) is some(tested) { return tested }
+  var low = 0.0, high = 2000.0
+  for tile in tiles {
+    fired_at = in_celsius(tile.temperature)
+    if low < fired_at < degrees { low = fired_at }
+    if degrees < fired_at < high { high = fired_at }
+  }
+
+  (start, end) = (try average_growth(tiles, low), try average_growth(tiles, high))
+  start + (end - start) * (degrees - low) / (high - low)
+}
+
+// A tile's growth, an average and a place on the line each drop less than a micrometer an hour.
+const most_growth_dropped = 3.0
+
+// The real code rounds down, so it's never above the model by more than a float's error.
+fn is_just_under(real: Int, modeled: F64, most_dropped: F64) -> Bool {
+  -0.001 < modeled - F64(real) < most_dropped
+}
+
+pub fn expect_curve_as_modeled(curve: Curve, tiles: [Reading]) {
+  for tile in tiles {
+    expect curve.count(point => is_same(F64(point.heat) / 9.0, in_celsius(tile.temperature))) == 1
+  }
+
+  for point in curve {
+    expect average_growth(tiles, F64(point.heat) / 9.0) is some(average)
+      and is_just_under(point.rate, average, 2.0)
+  }
+}
+
+pub fn expect_crystal_as_modeled(grown: Crystal, tiles: [Reading], holds: [Hold]) {
+  expect grown.rings.map(ring => ring.hold) == holds
+  var edge = 0, width = 0.0, most_dropped = 0.0, is_known = true
+  for ring in grown.rings {
+    expect ring.inner == edge
+    if modeled_growth(tiles, in_celsius(ring.hold.temperature)) is some(per_hour) {
+      hours = F64(ring.hold.minutes) / 60.0
+      width += per_hour * hours
+      most_dropped += most_growth_dropped * hours + 1.0
+      expect ring.rate is some(rate) and is_just_under(rate, per_hour, most_growth_dropped)
+      expect is_just_under(ring.outer, width, most_dropped)
+    } else {
+      is_known = false
+      expect ring.rate is none and ring.outer == edge
+    }
+
+    edge = ring.outer
+  }
+
+  expect grown.final_width() == if is_known { some(edge) } else { none }
+}
+
+// Most of these are from 1000 to 1020 °C, so that tiles and holds often share a temperature, or
+// miss one by a fraction of a degree.
+pub type Setting =
+  | close_celsius(CloseCelsius)
+  | close_fahrenheit(CloseFahrenheit)
+  | anywhere(Temperature)
+
+pub type CloseCelsius = Int where 1000 <= it <= 1020
+pub type CloseFahrenheit = Int where 1832 <= it <= 1868
+
+fn Setting.temperature(self) -> Temperature {
+  match self {
+    :close_celsius(degrees) => celsius(degrees)
+    :close_fahrenheit(degrees) => fahrenheit(degrees)
+    :anywhere(held_at) => held_at
+  }
+}
+
+pub type SampleTile = (Setting, Minutes, Width)
+pub type SampleHolds = List<(Setting, Minutes)> where 1 <= it.size <= 20
+
+pub fn reading_from(sample: SampleTile) -> Reading {
+  (setting, minutes, width) = sample
+  Reading { temperature: setting.temperature(), minutes, width }
+}
+
+pub fn holds_from(samples: SampleHolds) -> List<Hold> {
+  List.filled_by(samples.size, id => {
+    (setting, minutes) = samples[id]
+    Hold { id, temperature: setting.temperature(), minutes }
+  })
+}
+
+test "curves and crystals match the model, on both scales" (
+  samples: List<SampleTile>,
+  steps: SampleHolds,
+) {
+  (tiles, holds) = (samples.map(reading_from), holds_from(steps))
+  curve = growth.curve_of(tiles)
+  expect_curve_as_modeled(curve, tiles)
+  expect_crystal_as_modeled(crystal.predict(curve, holds), tiles, holds)
+}
+
+test "a hold at every temperature that can be typed matches the model" {
+  // These are out of order. Two tie across the scales, and two are a ninth of a degree apart.
+  tiles = [
+    Reading { temperature: fahrenheit(2012), minutes: 7, width: 0.0 },
+    Reading { temperature: fahrenheit(2551), minutes: 2880, width: 0.1 },
+    Reading { temperature: celsius(1101), minutes: 1, width: 300.0 },
+    Reading { temperature: celsius(501), minutes: 45, width: 0.0 },
+    Reading { temperature: fahrenheit(2014), minutes: 90, width: 3.3 },
+    Reading { temperature: celsius(1100), minutes: 70, width: 21.7 },
+  ]
+  curve = growth.curve_of(tiles)
+  all_celsius = List.filled_by(901, i => celsius(500 + i))
+  all_fahrenheit = List.filled_by(1621, i => fahrenheit(932 + i))
+  for held_at in all_celsius + all_fahrenheit {
+    holds = [Hold { id: 0, temperature: held_at, minutes: 100 }]
+    expect_crystal_as_modeled(crystal.predict(curve, holds), tiles, holds)
+  }
+}
