@@ -92,14 +92,20 @@ fn Setting.temperature(self) -> Temperature {
 }
 
 pub type SampleTile = (Setting, Minutes, Width)
-pub type SampleHolds = List<(Setting, Minutes)> where 1 <= it.size <= 20
+pub type SampleHold = (Setting, Minutes)
+pub type LaterHolds = List<SampleHold> where it.size < 20
+
+// The first hold stands apart, so that even the smallest generated value is a valid plan.
+pub type SampleHolds = (SampleHold, LaterHolds)
 
 pub fn reading_from(sample: SampleTile) -> Reading {
   (setting, minutes, width) = sample
   Reading { temperature: setting.temperature(), minutes, width }
 }
 
-pub fn holds_from(samples: SampleHolds) -> List<Hold> {
+pub fn holds_from(steps: SampleHolds) -> List<Hold> {
+  (first, later) = steps
+  samples = [first] + later
   List.filled_by(samples.size, id => {
     (setting, minutes) = samples[id]
     Hold { id, temperature: setting.temperature(), minutes }
