@@ -28,6 +28,7 @@ Recipes are never pooled:
 Predictions:
 
 - A tile with no crystals counts as zero growth, and is averaged in like any other.
+- A recipe's curve has each tested temperature once, from the coolest to the hottest. Between two of them, a prediction lies on the straight line that joins the nearest on each side.
 - A hold gets no prediction if it's cooler than its recipe's coolest tile, or hotter than the hottest. Every other hold gets one.
 - No hold is predicted to grow faster than the recipe's fastest tile, or slower than its slowest.
 - Rings are drawn to scale, from the center outward in the order of the holds, and each begins where the last one ended.
@@ -35,6 +36,7 @@ Predictions:
 ## Other rules that you'd notice
 
 - Width is measured right across a crystal, to a tenth of a millimeter, from 0 to 300 mm. Growth is width gained per hour.
+- Growth and rings are rounded down to a thousandth of a millimeter, so anything less is shown as no growth.
 - A hold is from 500 to 1400 °C (932 to 2552 °F) in whole degrees, and lasts from 1 minute to 48 hours. A plan has 1 to 20 of them.
 - Each potter reads temperatures in °C or °F, as they choose. Tiles in either scale are compared exactly, so 2012 °F is 1100 °C, and 1093 °C is just below 2000 °F.
 - A plan keeps its holds and not its prediction, so it's redrawn as tiles come and go.

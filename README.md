@@ -23,23 +23,43 @@ For every mutation (src/state.stet):
 - Only a host lists, edits or removes a recipe.
 - Every tile and plan has a listed recipe, and a tile never moves to another. A recipe that has tiles keeps its ingredients.
 
-For any tiles and holds (share/growth.stet, share/crystal.stet and src/access.stet):
+For what the queries return, whatever is saved (src/recipes.stet and src/plans.stet):
 
-- Looking up a recipe's tiles finds all of its own, and none of another's.
-- A tile has zero growth just when it has no crystals, and an average counts every tile that it's given.
-- A temperature gets a prediction just when there's a tile at or below it and one at or above it. That's never faster than the fastest tile, or slower than the slowest.
+- A recipe's curve and its count of tiles come from all of its own tiles, each counted once, and from no others. Every listed recipe is shown.
+- A plan's crystal comes from its saved holds and its own recipe's tiles, on its screen and in the galleries. A gallery misses no plan, and a recipe's gallery has no other recipe's.
+
+For any tiles and holds (share/), with each division rounded down to a micrometer:
+
+- Temperatures in °C and °F are compared exactly.
+- A tile's growth is its width over its time, which is zero just when it has no crystals.
+- A curve has each tested temperature once, from the coolest to the hottest. Each point is the average of all the tiles at that temperature, with or without crystals, and of no others.
+- A tile with no crystals never raises an average, and where every tile came out bare, the prediction is zero.
+- A temperature gets a prediction just when there's a tile at or below it and one at or above it, which is just when it's in the tested range.
+- That prediction is the average at a tested temperature, and otherwise lies on the straight line between the nearest test on each side. It's never faster than the fastest tile, or slower than the slowest.
+- No point on a curve is faster than the one that's called the fastest.
 - Each hold has one ring, in order, that adds its time at the predicted rate. Rings start at the center, and never overlap or leave a gap.
-- A crystal has no final width just when one of its holds has no prediction.
+- A crystal has no final width just when one of its holds has no prediction. Otherwise that's the sum of what its rings add.
 
-The proofs are about calls that return, and take Stet's store on trust.
+For the suggested tests (site/src/next_tests.stet):
+
+- A gap is chosen just when there's one of over 25 °C. It's the widest, and has no test inside it.
+- The temperatures chosen for plans are those of untested holds, and every other untested hold lies between them.
+
+The proofs are about calls that return, and take Stet's store on trust. They stop at what a query or a function returns, so they don't cover signing in, or what the page does with an answer.
+
+## What's checked as it runs
+
+Each change is refused if it would give two recipes one name, set someone else's temperature scale, or let a potter set someone else's name.
 
 ## What's only tested
 
-- That each chart and plan is handed its own recipe's tiles, and each average the tiles at its temperature.
-- A tile's growth per hour, the straight lines between tests, and the conversion between °C and °F.
-- That visitors see nothing, that only hosts see email addresses, and that recipe names are unique.
-- That what's allowed does get saved, and what happens with stale screens, races, lost replies and crashes.
-- Everything on the page. Its tests measure the rings against the scale bar, and read back the charts, figures and lists.
+- That visitors see nothing, and that only hosts see email addresses.
+- That what's allowed does get saved, just as it was sent, and what happens with stale screens, races, lost replies and crashes.
+- That a recipe's list of tiles has just its own.
+- The order of recipes and plans, and that none is listed twice.
+- The rest of the page, including which recipe's curve the plan editor draws from, and how temperatures and widths are written. Its tests measure the rings against the scale bar, and read back the charts, figures and lists.
+
+share/model.tests also compares curves and rings with a plain model in floats, on both scales and over the whole range. src/model.tests compares the running server with that model, while three people change two recipes' tiles and plans.
 
 ## Where things are
 
