@@ -23,10 +23,14 @@ For every mutation (src/state.stet):
 - Only a host lists, edits or removes a recipe.
 - Every tile and plan has a listed recipe, and a tile never moves to another. A recipe that has tiles keeps its ingredients.
 
-For what the queries return, whatever is saved (src/recipes.stet and src/plans.stet):
+For what the queries return, whatever is saved (src/recipes.stet, src/tiles.stet and src/plans.stet):
 
-- A recipe's curve and its count of tiles come from all of its own tiles, each counted once, and from no others. Every listed recipe is shown.
+- A recipe's curve, and its list and count of tiles, come from all of its own tiles, each counted once, and from no others. Every listed recipe is shown.
 - A plan's crystal comes from its saved holds and its own recipe's tiles, on its screen and in the galleries. A gallery misses no plan, and a recipe's gallery has no other recipe's.
+
+For a new tile or plan, once the call has reached its mutation:
+
+- A tile is accepted just when its recipe is listed with the ingredients that the potter saw, and a plan just when its recipe is listed. Each is stored as it was sent, and no other row of its table changes.
 
 For any tiles and holds (share/), with each division rounded down to a micrometer:
 
@@ -54,8 +58,7 @@ Each change is refused if it would give two recipes one name, set someone else's
 ## What's only tested
 
 - That visitors see nothing, and that only hosts see email addresses.
-- That what's allowed does get saved, just as it was sent, and what happens with stale screens, races, lost replies and crashes.
-- That a recipe's list of tiles has just its own.
+- That the other allowed changes do get saved, just as they were sent, and what happens with stale screens, races, lost replies and crashes.
 - The order of recipes and plans, and that none is listed twice.
 - The rest of the page, including which recipe's curve the plan editor draws from, and how temperatures and widths are written. Its tests measure the rings against the scale bar, and read back the charts, figures and lists.
 

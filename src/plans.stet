@@ -112,6 +112,11 @@ export query one(user: User, db: State, id: Text) -> SketchWithRecipe {
 }
 
 export mutation add(user: User, edit db: State, edit tx: Tx, details: PlanDetails) -> Text {
+  claim succeeds == db.recipes.has(details.recipe_id)
+  claim if succeeds {
+    db.plans.row(result)?.details == details and db.plans.differs_only_at(old db.plans, result)
+  }
+
   _ = access.recipe(db, details.recipe_id)
   id = tx.new_id()
   db.plans.insert(id, state.Plan { author_id: user.id, saved_at: tx.now, details })

@@ -19,6 +19,12 @@ pub data ListedTile {
 }
 
 export query list(user: User, db: State, recipe_id: Text) -> List<ListedTile> {
+  // The chart's dots come from this list, and it's the same whoever asks.
+  claim succeeds and result.size == db.own_tiles(recipe_id).size
+  claim succeeds and every i, (id, saved) in db.own_tiles(recipe_id) {
+    result[i].tile.id == id and result[i].tile.report == saved.report
+  }
+
   access.tiles_of(db, recipe_id).map(((id, saved)) => ListedTile {
     tile: Tile { id, report: saved.report },
     author: account.name_of(db, saved.author_id),
@@ -38,6 +44,13 @@ export mutation add(
   ingredients: Seen<Text>,
   report: Report,
 ) -> Text {
+  claim succeeds == (db.recipes.row(recipe_id)?.details.ingredients == ingredients.value)
+  claim if succeeds {
+    db.tiles.row(result) is some(added) and added.recipe_id == recipe_id and added.report == report
+  }
+
+  claim if succeeds { db.tiles.differs_only_at(old db.tiles, result) }
+
   ingredients.check_unchanged(
     access.recipe(db, recipe_id).details.ingredients,
     message: "The ingredients have just changed. Check that they're the ones that you tested.",
