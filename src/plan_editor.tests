@@ -1,7 +1,8 @@
 // These make and change plans through the page.
 import test_tabs { BrowserTab, css }
 import server/scenarios
-import ../share/growth { fired }
+import ../share/growth { Reading, fired }
+import ../share/temperature { fahrenheit }
 import ./account { joined }
 import ./main { play }
 import ./plan_screens { measured, tested_cobalt }
@@ -39,6 +40,15 @@ test "the sketch follows the holds as they're typed, moved and removed, and is s
     tab.type("Plan name", "Dark eye")
     tab.click("Save plan")
     expect tab.texts(css("h1")) == ["Dark eye"] and measured(tab) == ["27.0", "3.0"]
+  })
+}
+
+test "a new plan starts with a prediction, even if the only tile is on the other scale"
+    with test_tabs {
+  play(() => {
+    (ann, cobalt) = (joined("ann"), listed("Cobalt"))
+    _ = reported(ann, cobalt, Reading { temperature: fahrenheit(2000), minutes: 60, width: 10.0 })
+    expect ann.open_tab("/recipes/{cobalt}/plan").texts(css(".gain")) == ["+20.0 mm"]
   })
 }
 

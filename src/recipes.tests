@@ -1,12 +1,14 @@
 import calls { ExportCall }
 import tasks
-import test_tabs { BrowserTab, css }
+import test_tabs { BrowserTab, css, role }
 import server/scenarios { anonymous, becomes_true }
+import ../share/crystal { Hold }
 import ../share/growth { fired }
+import ../share/temperature { fahrenheit }
 import ./account { joined, signed_in }
 import ./main { play }
 import ./people { invited }
-import ./plans { planned }
+import ./plans { PlanDetails, planned }
 import ./tiles { reported, reporting }
 
 with scenarios
@@ -233,5 +235,26 @@ test "a recipe suggests tiles where plans need them, and in its widest gap" with
       "1130 °C A plan has a hold here, with no prediction.",
       "1055 °C The widest gap is 1025–1085 °C.",
     ]
+  })
+}
+
+test "a suggested tile can be reported as it's written, even for a hold on the other scale"
+    with test_tabs {
+  play(() => {
+    (ann, cobalt) = (joined("ann"), listed("Cobalt"))
+    _ = reported(ann, cobalt, fired(1090, 60, 5.0))
+    holds = [Hold { id: 0, temperature: fahrenheit(2000), minutes: 60 }]
+    _ = ann.send(Server.plans.add(PlanDetails { name: "Halo", recipe_id: cobalt, holds }))
+    tab = ann.open_tab("/recipes/{cobalt}")
+    suggestion = tab.texts(css(".next-tests li"))[0]
+    words = suggestion.words().list()
+
+    tab.click("Report a tile")
+    tab.type(role(:field, "Held at"), words[0])
+    tab.type("Held at, scale", words[1])
+    tab.type("Minutes", "60")
+    tab.type("Crystal width, in mm", "7")
+    tab.click("Save tile")
+    expect tab.has_text(css(".plans"), "7.0 mm across")
   })
 }
