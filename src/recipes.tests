@@ -4,7 +4,7 @@ import test_tabs { BrowserTab, css, role }
 import server/scenarios { anonymous, becomes_true }
 import ../share/crystal { Hold }
 import ../share/growth { fired }
-import ../share/temperature { fahrenheit }
+import ../share/temperature { Scale, celsius, fahrenheit }
 import ./account { joined, signed_in }
 import ./main { play }
 import ./people { invited }
@@ -238,23 +238,34 @@ test "a recipe suggests tiles where plans need them, and in its widest gap" with
   })
 }
 
-test "a suggested tile can be reported as it's written, even for a hold on the other scale"
+// Reports a tile at the temperature that `suggestion` begins with.
+fn fire_as_suggested(tab: BrowserTab, suggestion: Str) {
+  words = suggestion.words().list()
+  tab.click("Report a tile")
+  tab.type(role(:field, "Held at"), words[0])
+  tab.type("Held at, scale", words[1])
+  tab.type("Minutes", "60")
+  tab.type("Crystal width, in mm", "7")
+  tab.click("Save tile")
+}
+
+test "firing what's suggested, as it's written, gives a plan a prediction on either scale"
     with test_tabs {
+  // None of these is a whole degree on the other scale.
+  cool = each(celsius(1001), fahrenheit(1835))
+  hot = each(celsius(1101), fahrenheit(2000))
+  scale = each(Scale.celsius, Scale.fahrenheit)
   play(() => {
     (ann, cobalt) = (joined("ann"), listed("Cobalt"))
-    _ = reported(ann, cobalt, fired(1090, 60, 5.0))
-    holds = [Hold { id: 0, temperature: fahrenheit(2000), minutes: 60 }]
+    _ = reported(ann, cobalt, fired(1090, 60, 7.0))
+    holds = [
+      Hold { id: 0, temperature: cool, minutes: 60 },
+      Hold { id: 1, temperature: hot, minutes: 30 },
+    ]
     _ = ann.send(Server.plans.add(PlanDetails { name: "Halo", recipe_id: cobalt, holds }))
+    ann.send(Server.account.set_scale(scale))
     tab = ann.open_tab("/recipes/{cobalt}")
-    suggestion = tab.texts(css(".next-tests li"))[0]
-    words = suggestion.words().list()
-
-    tab.click("Report a tile")
-    tab.type(role(:field, "Held at"), words[0])
-    tab.type("Held at, scale", words[1])
-    tab.type("Minutes", "60")
-    tab.type("Crystal width, in mm", "7")
-    tab.click("Save tile")
-    expect tab.has_text(css(".plans"), "7.0 mm across")
+    for suggestion in tab.texts(css(".next-tests li")) { fire_as_suggested(tab, suggestion) }
+    expect tab.has_text(css(".plans"), "10.5 mm across")
   })
 }

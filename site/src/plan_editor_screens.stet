@@ -2,7 +2,7 @@
 import router
 import ../../share/crystal { Hold }
 import ../../share/growth
-import ../../share/temperature { Heat, Scale }
+import ../../share/temperature { Heat, Scale, Temperature }
 import ../../src/account
 import ../../src/plans { PlanDetails }
 import ../../src/recipes { Recipe }
@@ -29,6 +29,13 @@ const usual_heat: Heat = 1100 * 9
 
 // A plan begins with two hours where the recipe grows fastest.
 fn first_draft(recipe: Recipe, scale: Scale) -> PlanDetails {
+  // Whichever scale the fastest tile was fired on, the plan starts with a prediction.
+  claim every fired: Temperature {
+    if growth.fastest(recipe.curve)?.heat == fired.heat() {
+      result.holds.all(hold => growth.rate_at(recipe.curve, hold.temperature.heat()) is not none)
+    }
+  }
+
   heat = growth.fastest(recipe.curve)?.heat else usual_heat
   hold = Hold { id: 0, temperature: scale.nearest(heat), minutes: 120 }
   PlanDetails { name: "New firing", recipe_id: recipe.id, holds: [hold] }
