@@ -44,4 +44,5 @@ Predictions:
 - Each figure is rounded by itself, so the rings' widths may not quite add up to the total that's shown.
 - A recipe can only be removed while it has no tiles and no plans.
 - Recipe names that differ only in capitals or spacing count as the same.
-- A recipe suggests testing the coolest and hottest of its plans' untested holds, and the middle of its widest gap if that's over 25 °C.
+- A recipe suggests testing the coolest and hottest of its plans' untested holds, and the middle of its widest gap if that's over 25 °C. A hold that isn't a whole degree on the reader's scale is given on both.
+- A new plan starts with two hours where its recipe grows fastest, or at 1100 °C if nothing has grown. That's rounded to the reader's scale, unless it would then be untested.

@@ -59,6 +59,19 @@ pub fn Scale.nearest(self, heat: Heat) -> Temperature {
   }
 }
 
+// What to set a kiln to, to reach a tile's or a hold's heat exactly. That's on the other scale if
+// this one has no whole degree there.
+pub fn Scale.setting_for(self, heat: Heat) -> Temperature {
+  claim every fired: Temperature {
+    if fired.heat() == heat {
+      result.heat() == heat and (fired.scale != self or result.scale == self)
+    }
+  }
+
+  other = if self is :celsius { Scale.fahrenheit } else { Scale.celsius }
+  if @nearest(heat).heat() == heat { @nearest(heat) } else { other.nearest(heat) }
+}
+
 // A converted temperature keeps its tenths. Otherwise a hold at 1093 °C could be told that it's
 // cooler than a tile at "1093 °C".
 fn Scale.number(self, heat: Heat) -> Text { @degrees(heat).to_fixed(1).without_trailing_zeros() }
@@ -67,4 +80,10 @@ pub fn Scale.show(self, heat: Heat) -> Text { "{@number(heat)} {@symbol}" }
 
 pub fn Scale.show_range(self, low: Heat, high: Heat) -> Text {
   if low == high { @show(low) } else { "{@number(low)}–{@show(high)}" }
+}
+
+// For a temperature that the reader is asked to fire at. It begins with one that they can type.
+pub fn Scale.show_setting(self, heat: Heat) -> Text {
+  setting = @setting_for(heat)
+  if setting.scale == self { @show(heat) } else { "{setting.scale.show(heat)} ({@show(heat)})" }
 }

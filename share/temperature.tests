@@ -28,6 +28,11 @@ test "a converted temperature keeps its tenths" {
   expect Scale.fahrenheit.show_range(celsius(1001).heat(), celsius(1100).heat()) == "1833.8–2012 °F"
 }
 
+test "a setting is on the reader's scale where that has a whole degree" {
+  expect Scale.celsius.show_setting(fahrenheit(2012).heat()) == "1100 °C"
+  expect Scale.celsius.show_setting(fahrenheit(2000).heat()) == "2000 °F (1093.3 °C)"
+}
+
 test "the nearest whole degree is under half a degree away" (scale: Scale, heat: Heat) {
   expect (F64(scale.nearest(heat).degrees) - scale.degrees(heat)).abs() < 0.5
 }

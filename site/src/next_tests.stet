@@ -18,7 +18,8 @@ pub view NextTests(curve: Curve, planned: List<Ring>, scale: Scale) {
       for heat in wanted key heat {
         <li>
           <div>
-            "{scale.show(heat)} " <small>"A plan has a hold here, with no prediction."</small>
+            "{scale.show_setting(heat)} "
+            <small>"A plan has a hold here, with no prediction."</small>
           </div>
         </li>
       }

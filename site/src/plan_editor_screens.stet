@@ -37,7 +37,12 @@ fn first_draft(recipe: Recipe, scale: Scale) -> PlanDetails {
   }
 
   heat = growth.fastest(recipe.curve)?.heat else usual_heat
-  hold = Hold { id: 0, temperature: scale.nearest(heat), minutes: 120 }
+  var temperature = scale.nearest(heat)
+  if growth.rate_at(recipe.curve, temperature.heat()) is none {
+    temperature = scale.setting_for(heat)
+  }
+
+  hold = Hold { id: 0, temperature, minutes: 120 }
   PlanDetails { name: "New firing", recipe_id: recipe.id, holds: [hold] }
 }
 
