@@ -96,6 +96,20 @@ test "a plan with nothing to draw says why" with test_tabs {
   })
 }
 
+test "the slowest growth isn't shown as none at all" with test_tabs {
+  play(() => {
+    (ann, cobalt) = (joined("ann"), listed("Cobalt"))
+    for reading in [fired(1100, 2880, 0.1), fired(1100, 60, 0.0), fired(1100, 60, 0.0)] {
+      _ = reported(ann, cobalt, reading)
+    }
+
+    tab = ann.open_tab("/")
+    expect tab.has_text(css(".caption"), "Fastest at 1100 °C, < 0.1 mm/h")
+    tab.visit("/plans/{planned(ann, cobalt, [(1100, 5)]).id}")
+    expect tab.is_visible("< 0.1 mm across") and tab.count(css(".ring")) == 1
+  })
+}
+
 test "only its author is offered Delete, and a reader is told when the plan has gone"
     with test_tabs {
   play(() => {
