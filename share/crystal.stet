@@ -22,6 +22,9 @@ pub data Crystal { rings: List<Ring> }
 pub fn predict(curve: [Point], holds: [Hold]) -> Crystal {
   claim result.is_predicted_by(curve, holds)
 
+  // However short a hold is, it leaves a ring if anything grows at its temperature.
+  claim result.rings.all(ring => (ring.outer > ring.inner) == ((ring.rate else 0) > 0))
+
   var rings = List<Ring>()
   for hold in holds {
     rate = growth.rate_at(curve, hold.temperature.heat())

@@ -230,3 +230,20 @@ pub proof fn predicts_zero_where_nothing_grew(readings: [Reading], heat: Heat) {
 
   claim if curve_of(readings) returns curve { rate_at(curve, heat) == 0 }
 }
+
+// Nor are they told that nothing grows, where the nearest test on either side grew a crystal.
+pub proof fn predicts_growth_beside_any_crystal(readings: [Reading], grown: Reading, heat: Heat) {
+  require readings.has(grown) and grown.width > 0.0
+  require every reading in readings {
+    not (grown.heat() < reading.heat() <= heat or heat <= reading.heat() < grown.heat())
+  }
+
+  claim if curve_of(readings) returns curve { rate_at(curve, heat) != 0 }
+}
+
+// A recipe says "No crystals so far" just when that's so.
+pub proof fn has_a_peak_just_when_something_grew(readings: [Reading]) {
+  claim if curve_of(readings) returns curve {
+    (fastest(curve) is none) == readings.all(reading => reading.width == 0.0)
+  }
+}
