@@ -36,7 +36,7 @@ Predictions:
 ## Other rules that you'd notice
 
 - Width is measured right across a crystal, to a tenth of a millimeter, from 0 to 300 mm. Growth is width gained per hour.
-- Growth and rings are rounded down to a thousandth of a millimeter, so anything less is shown as no growth.
+- Growth and rings are rounded up to a thousandth of a millimeter, so the slowest growth reads "< 0.1 mm", and never as none.
 - A hold is from 500 to 1400 °C (932 to 2552 °F) in whole degrees, and lasts from 1 minute to 48 hours. A plan has 1 to 20 of them.
 - Each potter reads temperatures in °C or °F, as they choose. Tiles in either scale are compared exactly, so 2012 °F is 1100 °C, and 1093 °C is just below 2000 °F.
 - A plan keeps its holds and not its prediction, so it's redrawn as tiles come and go.

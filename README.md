@@ -32,15 +32,15 @@ For a new tile or plan, once the call has reached its mutation:
 
 - A tile is accepted just when its recipe is listed with the ingredients that the potter saw, and a plan just when its recipe is listed. Each is stored as it was sent, and no other row of its table changes.
 
-For any tiles and holds (share/), with each division rounded down to a micrometer:
+For any tiles and holds (share/), with each division rounded up to a micrometer:
 
 - Temperatures in °C and °F are compared exactly.
 - A tile's growth is its width over its time, which is zero just when it has no crystals.
 - A curve has each tested temperature once, from the coolest to the hottest. Each point is the average of all the tiles at that temperature, with or without crystals, and of no others.
-- A tile with no crystals never raises an average, and where every tile came out bare, the prediction is zero.
+- A tile with no crystals never raises an average, and where every tile came out bare, the prediction is zero. It's never zero if the nearest test on either side grew a crystal, and any growth leaves a ring.
 - A temperature gets a prediction just when there's a tile at or below it and one at or above it, which is just when it's in the tested range.
 - That prediction is the average at a tested temperature, and otherwise lies on the straight line between the nearest test on each side. It's never faster than the fastest tile, or slower than the slowest.
-- No point on a curve is faster than the one that's called the fastest.
+- No point on a curve is faster than the one that's called the fastest. There's no such point just when every tile came out bare.
 - Each hold has one ring, in order, that adds its time at the predicted rate. Rings start at the center, and never overlap or leave a gap.
 - A crystal has no final width just when one of its holds has no prediction. Otherwise that's the sum of what its rings add.
 

@@ -29,8 +29,8 @@ pub fn predict(curve: [Point], holds: [Hold]) -> Crystal {
   for hold in holds {
     rate = growth.rate_at(curve, hold.temperature.heat())
     inner = rings.last()?.outer else 0
-    outer = if rate is some(per_hour) { inner + per_hour * hold.minutes / 60 } else { inner }
-    rings.push(Ring { hold, rate, inner, outer })
+    gain = if rate is some(per_hour) { (per_hour * hold.minutes).ceil_div(60) } else { 0 }
+    rings.push(Ring { hold, rate, inner, outer: inner + gain })
   }
 
   Crystal { rings }
@@ -46,7 +46,7 @@ pub spec fn Crystal.is_predicted_by(self, curve: [Point], holds: [Hold]) -> Bool
 // A ring is as wide as its hold's time at the curve's rate, to within a micrometer.
 spec fn is_grown_by(curve: [Point], ring: Ring) -> Bool {
   ring.rate == growth.rate_at(curve, ring.hold.temperature.heat()) and match ring.rate {
-    some(rate) => 0 <= rate * ring.hold.minutes - (ring.outer - ring.inner) * 60 < 60
+    some(rate) => growth.is_rounded_up(ring.outer - ring.inner, rate * ring.hold.minutes, 60)
     none => ring.outer == ring.inner
   }
 }

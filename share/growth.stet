@@ -1,4 +1,5 @@
-// Turns one recipe's test tiles into its growth per hour at any temperature.
+// Turns one recipe's test tiles into its growth per hour at any temperature. Every division rounds
+// up, so that zero always means that nothing grew.
 import ./temperature { Heat, Temperature }
 
 pub type Minutes = Int where 1 <= it <= 48 * 60, "Enter from 1 to 2,880 minutes, which is 48 hours."
@@ -21,15 +22,15 @@ pub fn Reading.rate(self) -> Rate {
   claim if @width == 0.0 { result == 0 } else { result > 0 }
 
   // A tenth of a millimeter in a minute is 6,000 micrometers an hour.
-  claim is_rounded_down(result, @width.units * 6_000, @minutes)
+  claim is_rounded_up(result, @width.units * 6_000, @minutes)
 
   micrometers = @width.units * 100
-  micrometers * 60 / @minutes
+  (micrometers * 60).ceil_div(@minutes)
 }
 
-// Whether `whole` is this fraction, rounded down.
-pub spec fn is_rounded_down(whole: Int, numerator: Int, denominator: Int) -> Bool {
-  0 <= numerator - whole * denominator < denominator
+// Whether `whole` is this fraction, rounded up.
+pub spec fn is_rounded_up(whole: Int, numerator: Int, denominator: Int) -> Bool {
+  0 <= whole * denominator - numerator < denominator
 }
 
 // A tested temperature, and the average growth there.
@@ -102,17 +103,17 @@ spec fn is_average_at(readings: [Reading], heat: Int, rate: Int) -> Bool {
   }
 
   here = readings.filter(reading => reading.heat() == heat)
-  is_rounded_down(rate, here.sum(reading => reading.rate()), here.size)
+  is_rounded_up(rate, here.sum(reading => reading.rate()), here.size)
 }
 
 // Every tile counts once, including one with no crystals.
 fn average(readings: [Reading]) -> Rate {
   require readings.size > 0
-  claim 0 <= readings.sum(reading => reading.rate()) - result * readings.size < readings.size
+  claim is_rounded_up(result, readings.sum(reading => reading.rate()), readings.size)
   claim any reading in readings { reading.rate() <= result }
   claim any reading in readings { result <= reading.rate() }
 
-  readings.sum(reading => reading.rate()) / readings.size
+  readings.sum(reading => reading.rate()).ceil_div(readings.size)
 }
 
 // Returns the coolest and the hottest of the tested temperatures.
@@ -159,6 +160,10 @@ pub fn rate_at(curve: [Point], heat: Heat) -> Rate? {
     }
   }
 
+  claim every near in curve {
+    if near.rate > 0 and is_nearest(curve, near, heat) { result != 0 }
+  }
+
   cooler = try curve.filter(point => point.heat <= heat).max_by(point => point.heat)
   hotter = try curve.filter(point => point.heat >= heat).min_by(point => point.heat)
   interpolate(cooler, hotter, heat)
@@ -170,8 +175,9 @@ fn interpolate(cooler: Point, hotter: Point, heat: Heat) -> Rate {
   claim if cooler.heat < hotter.heat { is_on_line(cooler, hotter, heat, result) }
 
   if heat == cooler.heat { return cooler.rate }
-  (cooler.rate * (hotter.heat - heat) + hotter.rate * (heat - cooler.heat))
-    / (hotter.heat - cooler.heat)
+  (cooler.rate * (hotter.heat - heat) + hotter.rate * (heat - cooler.heat)).ceil_div(
+    hotter.heat - cooler.heat
+  )
 }
 
 spec fn are_neighbors(curve: [Point], cooler: Point, hotter: Point) -> Bool {
@@ -180,9 +186,16 @@ spec fn are_neighbors(curve: [Point], cooler: Point, hotter: Point) -> Bool {
   }
 }
 
+// No other point lies from this one to `heat`.
+spec fn is_nearest(curve: [Point], near: Point, heat: Int) -> Bool {
+  every point in curve {
+    point == near or not (near.heat <= point.heat <= heat or heat <= point.heat <= near.heat)
+  }
+}
+
 // The rate has gone as far from the cooler point's to the hotter's as the heat has.
 spec fn is_on_line(cooler: Point, hotter: Point, heat: Int, rate: Int) -> Bool {
-  is_rounded_down(
+  is_rounded_up(
     rate - cooler.rate,
     (hotter.rate - cooler.rate) * (heat - cooler.heat),
     hotter.heat - cooler.heat,
@@ -239,6 +252,12 @@ pub proof fn predicts_growth_beside_any_crystal(readings: [Reading], grown: Read
   }
 
   claim if curve_of(readings) returns curve { rate_at(curve, heat) != 0 }
+
+  prove if curve_of(readings) returns curve {
+    every near in curve {
+      if near.heat == grown.heat() { near.rate > 0 and is_nearest(curve, near, heat) }
+    }
+  }
 }
 
 // A recipe says "No crystals so far" just when that's so.

@@ -32,12 +32,12 @@ fn modeled_growth(tiles: [Reading], degrees: F64) -> F64? {
   start + (end - start) * (degrees - low) / (high - low)
 }
 
-// A tile's growth, an average and a place on the line each drop less than a micrometer an hour.
-const most_growth_dropped = 3.0
+// A tile's growth, an average and a place on the line each gain less than a micrometer an hour.
+const most_growth_added = 3.0
 
-// The real code rounds down, so it's never above the model by more than a float's error.
-fn is_just_under(real: Int, modeled: F64, most_dropped: F64) -> Bool {
-  -0.001 < modeled - F64(real) < most_dropped
+// The real code rounds up, so it's never below the model by more than a float's error.
+fn is_just_over(real: Int, modeled: F64, most_added: F64) -> Bool {
+  -0.001 < F64(real) - modeled < most_added
 }
 
 pub fn expect_curve_as_modeled(curve: Curve, tiles: [Reading]) {
@@ -47,21 +47,21 @@ pub fn expect_curve_as_modeled(curve: Curve, tiles: [Reading]) {
 
   for point in curve {
     expect average_growth(tiles, F64(point.heat) / 9.0) is some(average)
-      and is_just_under(point.rate, average, 2.0)
+      and is_just_over(point.rate, average, 2.0)
   }
 }
 
 pub fn expect_crystal_as_modeled(grown: Crystal, tiles: [Reading], holds: [Hold]) {
   expect grown.rings.map(ring => ring.hold) == holds
-  var edge = 0, width = 0.0, most_dropped = 0.0, is_known = true
+  var edge = 0, width = 0.0, most_added = 0.0, is_known = true
   for ring in grown.rings {
     expect ring.inner == edge
     if modeled_growth(tiles, in_celsius(ring.hold.temperature)) is some(per_hour) {
       hours = F64(ring.hold.minutes) / 60.0
       width += per_hour * hours
-      most_dropped += most_growth_dropped * hours + 1.0
-      expect ring.rate is some(rate) and is_just_under(rate, per_hour, most_growth_dropped)
-      expect is_just_under(ring.outer, width, most_dropped)
+      most_added += most_growth_added * hours + 1.0
+      expect ring.rate is some(rate) and is_just_over(rate, per_hour, most_growth_added)
+      expect is_just_over(ring.outer, width, most_added)
     } else {
       is_known = false
       expect ring.rate is none and ring.outer == edge
