@@ -1,12 +1,13 @@
 // These make and change plans through the page.
+import calls { Edit }
 import test_tabs { BrowserTab, css }
-import server/scenarios
+import server/scenarios { wait }
 import ../share/growth { Reading, fired }
 import ../share/temperature { fahrenheit }
 import ./account { joined }
 import ./main { play }
 import ./plan_screens { measured, tested_cobalt }
-import ./plans { final_width, planned }
+import ./plans { PlanDetails, final_width, planned }
 import ./recipes { listed }
 import ./tiles { reported }
 
@@ -104,6 +105,20 @@ test "another potter can't edit a plan, but can change their own copy" with test
     tab.click("Save plan")
     expect tab.is_visible("bo's plan for Cobalt") and tab.is_visible("6.0 mm across")
     expect ann.send(Server.plans.one(plan.id)).sketch.plan == plan
+  })
+}
+
+test "a copy that's being typed stays when the original moves to another recipe" with test_tabs {
+  play(() => {
+    ann = joined("ann")
+    plan = planned(ann, tested_cobalt(ann), [(1100, 60)])
+    tab = joined("bo").open_tab("/plans/{plan.id}/copy")
+    tab.type("Minutes of hold 1", "30")
+    moved = PlanDetails { ..plan.details, recipe_id: listed("Iron") }
+    _ = ann.send(Server.plans.update(plan.id, Edit.of(plan.details, moved)))
+    wait(15s)
+    tab.click("Save plan")
+    expect tab.is_visible("bo's plan for Cobalt") and tab.is_visible("6.0 mm across")
   })
 }
 
