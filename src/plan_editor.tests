@@ -1,14 +1,15 @@
 // These make and change plans through the page.
-import calls { Edit }
+import calls { Edit, Seen }
 import test_tabs { BrowserTab, css }
-import server/scenarios { wait }
+import server/scenarios { TestClient, wait }
+import ../share/crystal { schedule }
 import ../share/growth { Reading, fired }
 import ../share/temperature { fahrenheit }
-import ./account { joined }
+import ./account { joined, signed_in }
 import ./main { play }
 import ./plan_screens { measured, tested_cobalt }
-import ./plans { PlanDetails, final_width, planned }
-import ./recipes { listed }
+import ./plans { Plan, PlanDetails, final_width, planned }
+import ./recipes { glaze, listed }
 import ./tiles { reported }
 
 with scenarios
@@ -108,17 +109,39 @@ test "another potter can't edit a plan, but can change their own copy" with test
   })
 }
 
-test "a copy that's being typed stays when the original moves to another recipe" with test_tabs {
+fn change(author: TestClient, plan: Plan, details: PlanDetails) {
+  _ = author.send(Server.plans.update(plan.id, Edit.of(plan.details, details)))
+}
+
+type Meanwhile = new_peak | other_holds | other_recipe | plan_deleted | recipe_removed
+
+test "whatever others change meanwhile, a new plan is saved as it was typed" with test_tabs {
+  (is_copy, meanwhile) = (each(false, true), each(Meanwhile.all))
   play(() => {
-    ann = joined("ann")
-    plan = planned(ann, tested_cobalt(ann), [(1100, 60)])
-    tab = joined("bo").open_tab("/plans/{plan.id}/copy")
-    tab.type("Minutes of hold 1", "30")
-    moved = PlanDetails { ..plan.details, recipe_id: listed("Iron") }
-    _ = ann.send(Server.plans.update(plan.id, Edit.of(plan.details, moved)))
+    (ann, bo, iron) = (joined("ann"), joined("bo"), listed("Iron"))
+    (cobalt, nickel) = (tested_cobalt(ann), listed("Nickel"))
+    plan = planned(ann, iron, [(1100, 120)])
+    tab = bo.open_tab(if is_copy { "/plans/{plan.id}/copy" } else { "/recipes/{iron}/plan" })
+    tab.type("Plan name", "Dark eye")
+    tab.type("Recipe", "Cobalt")
+    tab.click("Add a hold")
+    type_hold(tab, 2, "1000", "30")
+
+    match meanwhile {
+      :new_peak => _ = reported(ann, iron, fired(1050, 60, 40.0))
+      :other_holds => change(ann, plan, PlanDetails { ..plan.details, holds: schedule([(990, 5)]) })
+      :other_recipe => change(ann, plan, PlanDetails { ..plan.details, recipe_id: nickel })
+      :plan_deleted => ann.send(Server.plans.delete(Seen.of(plan)))
+      :recipe_removed => {
+        ann.send(Server.plans.delete(Seen.of(plan)))
+        signed_in("admin").send(Server.recipes.remove(iron, Seen.of(glaze("Iron"))))
+      }
+    }
+
     wait(15s)
     tab.click("Save plan")
-    expect tab.is_visible("bo's plan for Cobalt") and tab.is_visible("6.0 mm across")
+    expect tab.texts(css("h1")) == ["Dark eye"] and measured(tab) == ["26.0", "24.0"]
+    expect bo.send(Server.plans.list(cobalt)).size == 1
   })
 }
 
