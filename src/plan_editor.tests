@@ -145,6 +145,31 @@ test "whatever others change meanwhile, a new plan is saved as it was typed" wit
   })
 }
 
+test "the editor says when what it would start from has gone" with test_tabs {
+  play(() => {
+    ann = joined("ann")
+    _ = tested_cobalt(ann)
+    tab = ann.open_tab("/plans/missing/copy")
+    expect tab.texts(css("h1")) == ["That plan has been deleted."]
+    tab.visit("/recipes/missing/plan")
+    tab.click("Save plan")
+    expect tab.has_text(css("form"), "That recipe is no longer listed.")
+    tab.type("Recipe", "Cobalt")
+    tab.click("Save plan")
+    expect tab.is_visible("ann's plan for Cobalt")
+  })
+}
+
+test "an unsaved copy lasts through a reload" with test_tabs {
+  play(() => {
+    ann = joined("ann")
+    tab = ann.open_tab("/plans/{planned(ann, tested_cobalt(ann), [(1100, 60)]).id}/copy")
+    tab.type("Minutes of hold 1", "30")
+    tab.reload()
+    expect measured(tab) == ["6.0"]
+  })
+}
+
 test "an edit doesn't overwrite one from another device until the author says so" with test_tabs {
   play(() => {
     ann = joined("ann")

@@ -1,23 +1,26 @@
 // The three ways into the plan editor: from a recipe, from a copy of a plan, and to change one.
+// What a new plan starts from may change or go while it's being typed, and the editor has to stay.
+// So neither of those screens awaits a query that can be refused.
+import calls
 import router
 import ../../share/crystal { Hold }
-import ../../share/growth
+import ../../share/growth { Point }
 import ../../share/temperature { Heat, Scale, Temperature }
 import ../../src/account
 import ../../src/plans { PlanDetails }
-import ../../src/recipes { Recipe }
+import ../../src/recipes
 import ./layout { Shell }
 import ./plan_forms { EditPlanForm, NewPlanForm }
 
 view NewPlanScreen(id: Text) at "/recipes/{id}/plan" in Shell {
   live me = await Server.account.me()
   live listed = await Server.recipes.list()
-  live recipe = await Server.recipes.one(id)
+  live recipe = @listed.first_where(it => it.id == id)
 
   <title>"Plan a firing · Rings in the Glaze"</title>
   <h1>"Plan a firing"</h1>
   <NewPlanForm
-    start={first_draft(@recipe, @me.scale)}
+    start={first_draft(id, @recipe?.curve else [], @me.scale)}
     listed={@listed}
     scale={@me.scale}
     on.cancel={router.push("/recipes/{id}")}
@@ -28,40 +31,46 @@ view NewPlanScreen(id: Text) at "/recipes/{id}/plan" in Shell {
 const usual_heat: Heat = 1100 * 9
 
 // A plan begins with two hours where the recipe grows fastest.
-fn first_draft(recipe: Recipe, scale: Scale) -> PlanDetails {
+fn first_draft(recipe_id: Str, curve: [Point], scale: Scale) -> PlanDetails {
   // Whichever scale the fastest tile was fired on, the plan starts with a prediction.
   claim every fired: Temperature {
-    if growth.fastest(recipe.curve)?.heat == fired.heat() {
-      result.holds.all(hold => growth.rate_at(recipe.curve, hold.temperature.heat()) is not none)
+    if growth.fastest(curve)?.heat == fired.heat() {
+      result.holds.all(hold => growth.rate_at(curve, hold.temperature.heat()) is not none)
     }
   }
 
-  heat = growth.fastest(recipe.curve)?.heat else usual_heat
+  heat = growth.fastest(curve)?.heat else usual_heat
   var temperature = scale.nearest(heat)
-  if growth.rate_at(recipe.curve, temperature.heat()) is none {
+  if growth.rate_at(curve, temperature.heat()) is none {
     temperature = scale.setting_for(heat)
   }
 
   hold = Hold { id: 0, temperature, minutes: 120 }
-  PlanDetails { name: "New firing", recipe_id: recipe.id, holds: [hold] }
+  PlanDetails { name: "New firing", recipe_id, holds: [hold] }
 }
 
 view CopyPlanScreen(id: Text) at "/plans/{id}/copy" in Shell {
   live me = await Server.account.me()
   live listed = await Server.recipes.list()
-  live found = await Server.plans.one(id)
+  live found = Server.plans.one(id)
+  live original = calls.keep_previous(@found)
 
   <title>"Plan a firing · Rings in the Glaze"</title>
-  <hgroup>
-    <h1>"Plan a firing"</h1>
-    <p>"This starts as a copy of {@found.sketch.author}'s plan, which stays as it is."</p>
-  </hgroup>
-  <NewPlanForm
-    start={@found.sketch.plan.details}
-    listed={@listed}
-    scale={@me.scale}
-    on.cancel={router.push("/plans/{id}")}
-  />
+  if @original.value?.sketch is some(sketch) {
+    <hgroup>
+      <h1>"Plan a firing"</h1>
+      <p>"This starts as a copy of {sketch.author}'s plan, which stays as it is."</p>
+    </hgroup>
+    <NewPlanForm
+      start={sketch.plan.details}
+      listed={@listed}
+      scale={@me.scale}
+      on.cancel={router.push("/plans/{id}")}
+    />
+  } else if @found.failure is some(error) {
+    <h1>{error.message}</h1>
+    <a href="/plans">"Go to the plans"</a>
+  }
 }
 
 view EditPlanScreen(id: Text) at "/plans/{id}/edit" in Shell {

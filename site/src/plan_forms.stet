@@ -17,7 +17,7 @@ pub view NewPlanForm(start: PlanDetails, listed: List<Recipe>, scale: Scale, on.
 
   <form
     edits={edit @draft}
-    key={start.recipe_id}
+    key={1}
     on.submit={
       id = await Server.plans.add(form)
       router.push("/plans/{id}")
@@ -80,6 +80,9 @@ view PlanFields(
         "Recipe"
         <select value={edit @details.recipe_id}>
           for recipe in listed { <option value={recipe.id}>{recipe.details.name}</option> }
+          if @chosen is none {
+            <option value={@details.recipe_id.text()}>"No longer listed"</option>
+          }
         </select>
       </label>
       <hgroup>
