@@ -187,6 +187,22 @@ test "an edit doesn't overwrite one from another device until the author says so
   })
 }
 
+test "a hold can be added after two devices have removed them all between them" with test_tabs {
+  play(() => {
+    ann = joined("ann")
+    editor = "/plans/{planned(ann, tested_cobalt(ann), [(1100, 60), (1000, 30)]).id}/edit"
+    (laptop, phone) = (ann.open_tab(editor), ann.open_tab(editor, browser: "phone"))
+    laptop.click("Remove hold 1")
+    phone.click("Remove hold 2")
+    laptop.click("Save plan")
+    wait(15s)
+    expect phone.count(css(".hold-row")) == 0
+    phone.click("Add a hold")
+    type_hold(phone, 1, "1050", "60")
+    expect measured(phone) == ["8.0"]
+  })
+}
+
 test "the largest plan that there can be is still drawn, and takes no more holds" with test_tabs {
   play(() => {
     (ann, cobalt) = (joined("ann"), listed("Cobalt"))

@@ -41,9 +41,7 @@ fn first_draft(recipe_id: Str, curve: [Point], scale: Scale) -> PlanDetails {
 
   heat = growth.fastest(curve)?.heat else usual_heat
   var temperature = scale.nearest(heat)
-  if growth.rate_at(curve, temperature.heat()) is none {
-    temperature = scale.setting_for(heat)
-  }
+  if growth.rate_at(curve, temperature.heat()) is none { temperature = scale.setting_for(heat) }
 
   hold = Hold { id: 0, temperature, minutes: 120 }
   PlanDetails { name: "New firing", recipe_id, holds: [hold] }
