@@ -187,19 +187,37 @@ test "an edit doesn't overwrite one from another device until the author says so
   })
 }
 
-test "a hold can be added after two devices have removed them all between them" with test_tabs {
+type RowEdit = remove_first | remove_second | add
+
+fn edit_rows(tab: BrowserTab, how: RowEdit) {
+  tab.click(match how {
+    :remove_first => "Remove hold 1"
+    :remove_second => "Remove hold 2"
+    :add => "Add a hold"
+  })
+}
+
+// Each device keeps to 1 to 20 holds, but between them they can leave none, or 21.
+test "however two devices' holds merge, the plan can still be put right and saved" with test_tabs {
+  set_time_limit(5m)
+  (size, on_laptop, on_phone) = (each(2, 19), each(RowEdit.all), each(RowEdit.all))
   play(() => {
     ann = joined("ann")
-    editor = "/plans/{planned(ann, tested_cobalt(ann), [(1100, 60), (1000, 30)]).id}/edit"
+    plan = planned(ann, tested_cobalt(ann), List.filled(size, (1100, 60)))
+    editor = "/plans/{plan.id}/edit"
     (laptop, phone) = (ann.open_tab(editor), ann.open_tab(editor, browser: "phone"))
-    laptop.click("Remove hold 1")
-    phone.click("Remove hold 2")
+    edit_rows(laptop, on_laptop)
+    edit_rows(phone, on_phone)
     laptop.click("Save plan")
     wait(15s)
-    expect phone.count(css(".hold-row")) == 0
+
+    while phone.count(css(".hold-row")) >= 20 { phone.click("Remove hold 1") }
     phone.click("Add a hold")
-    type_hold(phone, 1, "1050", "60")
-    expect measured(phone) == ["8.0"]
+    rows = phone.count(css(".hold-row"))
+    type_hold(phone, rows, "1050", "60")
+    phone.click("Save plan")  // This is stopped once, to point out the laptop's change.
+    if phone.is_visible("Save plan") { phone.click("Save plan") }
+    expect final_width(ann, plan) == (rows - 1) * 12_000 + 8_000
   })
 }
 
