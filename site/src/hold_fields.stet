@@ -4,18 +4,20 @@ import icons { Icon }
 import extra/sortable { Sortable }
 import ../../share/crystal { Hold, Holds, max_holds }
 import ../../share/growth { Point }
+import ../../share/temperature { Scale }
 import ./figures
 import ./temperature_input { TemperatureInput }
 
-pub view HoldFields(edit holds: Draft<Holds>, curve: List<Point>) {
+// A change from another device merges into the draft, so it may have no holds, or too many.
+pub view HoldFields(edit holds: Draft<Holds>, curve: List<Point>, scale: Scale) {
   live ids = @holds.filter_map(hold => hold.id.value())
 
   // Potters make rings by going back and forth, so a new hold repeats the one before the last.
   fn add_hold() {
-    earlier = copy @holds[max(@holds.size - 2, 0)]
+    earlier = copy @holds.get(max(@holds.size - 2, 0))
     edit added = @holds.add()
-    if earlier.value() is some(hold) { added.set(hold) }
-    if earlier.temperature.scale.value() is some(scale) { added.temperature.scale.set(scale) }
+    if earlier?.value() is some(hold) { added.set(hold) }
+    added.temperature.scale.set(earlier?.temperature.scale.value() else scale)
     added.id.set(Random.below(1 << 50))
   }
 

@@ -92,7 +92,7 @@ view PlanFields(
           <p>"This recipe has been tested at {scale.show_range(coolest, hottest)}."</p>
         }
       </hgroup>
-      <HoldFields holds={edit @details.holds} curve={@chosen?.curve else []}/>
+      <HoldFields holds={edit @details.holds} curve={@chosen?.curve else []} scale={scale}/>
       <label>"Notes" <textarea rows="2" value={edit @details.notes}></textarea></label>
       <small class="muted">"Other potters can see your plan, but only you can change it."</small>
       <footer>children() <button class="primary">"Save plan"</button></footer>
