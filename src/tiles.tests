@@ -160,6 +160,18 @@ test "a mistake is explained, and nothing is saved" with test_tabs {
   })
 }
 
+test "a half-typed tile outlasts a stray Escape" with test_tabs {
+  play(() => {
+    tab = joined("ann").open_tab("/recipes/{listed("Cobalt")}")
+    tab.click("Report a tile")
+    fill_in(tab, "1100", "90", "18.6")
+    tab.press("escape")
+    tab.click("Report a tile")
+    tab.click("Save tile")
+    expect cells(tab) == ["1100 °C", "1 h 30 min", "18.6 mm", "12.4 mm/h", "ann"]
+  })
+}
+
 test "a tile is added once, whatever the network does" with test_tabs {
   play(() => {
     tab = joined("ann").open_tab("/recipes/{listed("Cobalt")}")
