@@ -40,6 +40,7 @@ Predictions:
 - A hold is from 500 to 1400 °C (932 to 2552 °F) in whole degrees, and lasts from 1 minute to 48 hours. A plan has 1 to 20 of them.
 - Each potter reads temperatures in °C or °F, as they choose. Tiles in either scale are compared exactly, so 2012 °F is 1100 °C, and 1093 °C is just below 2000 °F.
 - A new plan stays in its editor even if the plan that it was copied from changes or is deleted, or its first recipe is removed.
+- A half-typed tile, recipe or plan is kept on the device until it's saved or canceled. Escape or a click outside only puts its dialog away.
 - A plan keeps its holds and not its prediction, so it's redrawn as tiles come and go.
 - Time spent heating or cooling between holds adds nothing.
 - Each figure is rounded by itself, so the rings' widths may not quite add up to the total that's shown.

@@ -1,4 +1,5 @@
 // The dialogs in which a host lists a recipe or edits one.
+import drafts
 import editing { Draft }
 import router
 import widgets/dialog
@@ -19,6 +20,7 @@ pub view NewRecipeDialog(on.close) {
       }
     >
       <h2>"New recipe"</h2>
+      <drafts.Autosave name="new recipe"/>
       <RecipeFields details={edit @draft} has_tiles={false}/>
       <FormButtons submit="Save recipe" on.cancel={on.close()}/>
     </form>
@@ -47,6 +49,7 @@ pub view EditRecipeDialog(glaze: Recipe, on.close) {
       }
     >
       <h2>"Edit this recipe"</h2>
+      <drafts.Autosave name="recipe {glaze.id}"/>
       <RecipeFields details={edit @draft} has_tiles={@has_tiles}/>
       <FormButtons submit="Save recipe" on.cancel={on.close()}/>
     </form>

@@ -1,5 +1,6 @@
 // The dialogs in which a potter reports a test tile or corrects one.
 import calls
+import drafts
 import editing { Draft }
 import widgets/dialog
 import widgets/toasts
@@ -29,6 +30,7 @@ pub view NewTileDialog(recipe: Recipe, scale: Scale, on.close) {
         <h2>"A test tile of {recipe.details.name}"</h2>
         <p>"Only report a firing that had a single growing hold."</p>
       </hgroup>
+      <drafts.Autosave name="new tile"/>
       <small class="muted">"Ingredients: {recipe.details.ingredients.lines().join(", ")}"</small>
       <TileFields report={edit @draft}/>
       <FormButtons submit="Save tile" on.cancel={on.close()}/>
@@ -49,6 +51,7 @@ pub view CorrectTileDialog(tile: Tile, on.close) {
       }
     >
       <h2>"Correct your tile"</h2>
+      <drafts.Autosave name="tile {tile.id}"/>
       <TileFields report={edit @draft}/>
       <FormButtons submit="Save tile" on.cancel={on.close()}/>
     </form>
