@@ -220,6 +220,20 @@ test "the chart places each tile, and its line follows the averages as tiles com
   })
 }
 
+test "an average can be read without a mouse" with test_tabs {
+  play(() => {
+    (ann, cobalt) = (joined("ann"), listed("Cobalt"))
+    for reading in [fired(1000, 60, 3.0), fired(1000, 60, 6.0), fired(1100, 60, 12.0)] {
+      _ = reported(ann, cobalt, reading)
+    }
+
+    tab = ann.open_tab("/recipes/{cobalt}")
+    tab.focus("Report a tile")
+    tab.press("tab")
+    expect becomes_true(2s, () => tab.texts(role(:tooltip)) == ["On average, 4.5 mm/h at 1000 °C"])
+  })
+}
+
 test "a recipe suggests tiles where plans need them, and in its widest gap" with test_tabs {
   play(() => {
     (ann, cobalt) = (joined("ann"), listed("Cobalt"))
