@@ -145,3 +145,21 @@ test "the galleries show each plan with its own recipe's prediction, newest firs
     expect tab.texts(css("h3")) == ["Third", "Second"]
   })
 }
+
+test "the keyboard reaches every tooltip on every screen" with test_tabs {
+  play(() => {
+    host = signed_in("admin")
+    cobalt = tested_cobalt(host)
+    plan = "/plans/{planned(host, cobalt, [(1050, 60), (990, 60)]).id}"
+    tab = host.open_tab("/")
+    for address in [
+      "/", "/recipes/{cobalt}", "/recipes/{cobalt}/plan", "/plans", plan, "{plan}/edit",
+      "{plan}/copy", "/people", "/account",
+    ] {
+      tab.visit(address)
+
+      // A tile's dot only repeats its row in the table.
+      expect tab.count(css("[data-tip]:not(a[href], button, [tabindex='0'], circle.tile)")) == 0
+    }
+  })
+}
