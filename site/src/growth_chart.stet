@@ -39,7 +39,7 @@ pub view GrowthChart(
     <figure class="chart">
       <p class="unit">"Growth, mm per hour"</p>
       <div class="plot">
-        <svg role="img" aria-label="Growth per hour against temperature">
+        <svg role="group" aria-label="Growth per hour against temperature">
           <Axes plot={plot}/>
           <Line plot={plot} curve={curve}/>
           for i, reading in readings key i { <TileDot plot={plot} reading={reading}/> }
@@ -111,13 +111,19 @@ view TileDot(plot: Plot, reading: Reading) {
   />
 }
 
+// An average is written nowhere else, so its dot takes the keyboard's focus.
 view AverageDot(plot: Plot, point: Point) {
+  summary = "On average, {figures.rate(point.rate)} at {plot.scale.show(point.heat)}"
+
   <circle
     class="average"
+    role="img"
+    tabindex="0"
+    aria-label={summary}
     cx="{short(plot.x(point.heat))}%"
     cy="{short(plot.y(point.rate))}%"
     r="3.5"
-    data-tip="On average, {figures.rate(point.rate)} at {plot.scale.show(point.heat)}"
+    data-tip={summary}
   />
 }
 
