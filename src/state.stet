@@ -32,20 +32,26 @@ pub data Report { reading: Reading, notes: Notes = "" }
 
 pub data Tile { recipe_id: Text, author_id: Text, reported_at: Moment, report: Report }
 
-pub data TileIndexes { recipe: store.Index<Text> }
+pub data TileIndexes { recipe: store.Index<Text>, recipe_and_author: store.Index<(Text, Text)> }
 
 pub TileIndexes is store.Indexes<Text, Tile> {
-  fn add_keys(edit self, _id: Text, tile: Tile) { @recipe.add(tile.recipe_id) }
+  fn add_keys(edit self, _id: Text, tile: Tile) {
+    @recipe.add(tile.recipe_id)
+    @recipe_and_author.add((tile.recipe_id, tile.author_id))
+  }
 }
 
 pub data PlanDetails { name: Name, recipe_id: Text, holds: Holds, notes: Notes = "" }
 
 pub data Plan { author_id: Text, saved_at: Moment, details: PlanDetails }
 
-pub data PlanIndexes { recipe: store.Index<Text> }
+pub data PlanIndexes { recipe: store.Index<Text>, author: store.Index<Text> }
 
 pub PlanIndexes is store.Indexes<Text, Plan> {
-  fn add_keys(edit self, _id: Text, plan: Plan) { @recipe.add(plan.details.recipe_id) }
+  fn add_keys(edit self, _id: Text, plan: Plan) {
+    @recipe.add(plan.details.recipe_id)
+    @author.add(plan.author_id)
+  }
 }
 
 // Everyone who is signed in may see all of these rows, so no table is private.
@@ -66,6 +72,17 @@ pub fn State.has_tiles(self, recipe_id: Str) -> Bool {
 
 pub fn State.has_plans(self, recipe_id: Str) -> Bool {
   @plans.count_by(it => it.recipe, recipe_id) > 0
+}
+
+// The screens load every plan, and all of a recipe's tiles. These keep what one potter can add to
+// either to under 5 MB, which test/flood.mjs measures.
+pub const max_plans_each = 500
+pub const max_tiles_each = 1_000  // for each recipe
+
+pub fn State.plans_by(self, author_id: Str) -> Int { @plans.count_by(it => it.author, author_id) }
+
+pub fn State.tiles_by(self, author_id: Str, recipe_id: Str) -> Int {
+  @tiles.count_by(it => it.recipe_and_author, (Text(recipe_id), Text(author_id)))
 }
 
 // The rows of the whole table that name this recipe, each once. Claims use this, and not the index.
@@ -146,6 +163,25 @@ pub State is saved_state.Stored {
     kept_own_plans =
       tx.keeps_rule("only its author saves, changes or deletes a plan", only_own_plans)
     proved require kept_own_plans
+
+    // These only test a new row, so someone who is already over a limit can still edit theirs.
+    few_plans = plans.all_new_values(
+      before.plans,
+      plan => plan.author_id,
+      id => after.plans_by(id) <= max_plans_each,
+    )
+
+    kept_few_plans = tx.keeps_rule("no potter has too many plans", few_plans)
+    proved require kept_few_plans
+
+    few_tiles = tiles.all_new_values(
+      before.tiles,
+      tile => (tile.author_id, tile.recipe_id),
+      ((author_id, recipe_id)) => after.tiles_by(author_id, recipe_id) <= max_tiles_each,
+    )
+
+    kept_few_tiles = tx.keeps_rule("no potter has too many tiles of one recipe", few_tiles)
+    proved require kept_few_tiles
   }
 
   // These are also tested on all the rows that a new release starts with.

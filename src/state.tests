@@ -98,3 +98,23 @@ test "a recipe that has tiles keeps its ingredients" {
 test "a recipe that's in use isn't removed" {
   expect not is_allowed("hal", db => db.recipes.remove(each("tested", "planned")))
 }
+
+test "a potter can have 500 plans, whatever others have, and no more" {
+  (user, count) = (each("ann", "bo"), each(499, 500, 501))
+  adding = is_allowed(user, db => {
+    for i in 0..count {
+      db.plans.put("{i}", plan_by(user, if i == 0 { "unused" } else { "planned" }))
+    }
+  })
+
+  expect adding == (count + (if user == "ann" { 1 } else { 0 }) <= 500)
+}
+
+test "a potter can have 1,000 tiles of each recipe, whatever others have, and no more" {
+  (user, recipe_id, count) = (each("ann", "bo"), each("tested", "unused"), each(999, 1_000, 1_001))
+  adding = is_allowed(user, db => {
+    for i in 0..count { db.tiles.put("{i}", tile_by(user, recipe_id)) }
+  })
+
+  expect adding == (count + (if (user, recipe_id) == ("ann", "tested") { 1 } else { 0 }) <= 1_000)
+}
