@@ -44,6 +44,7 @@ Predictions:
 - A plan keeps its holds and not its prediction, so it's redrawn as tiles come and go.
 - Time spent heating or cooling between holds adds nothing.
 - Each figure is rounded by itself, so the rings' widths may not quite add up to the total that's shown.
+- A potter can keep 500 plans, and 1,000 tiles of each recipe. At a limit they can still change or remove what they have.
 - A recipe can only be removed while it has no tiles and no plans.
 - Recipe names that differ only in capitals or spacing count as the same.
 - A recipe suggests testing the coolest and hottest of its plans' untested holds, and the middle of its widest gap if that's over 25 °C. A hold that isn't a whole degree on the reader's scale is given on both.

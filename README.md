@@ -22,6 +22,7 @@ For every mutation (src/state.stet):
 - Only the potter who reported a tile can write it, and only they or a host can remove it.
 - Only a host lists, edits or removes a recipe.
 - Every tile and plan has a listed recipe, and a tile never moves to another. A recipe that has tiles keeps its ingredients.
+- No change takes a potter past 500 plans, or 1,000 tiles of one recipe.
 
 For what the queries return, whatever is saved (src/recipes.stet, src/tiles.stet and src/plans.stet):
 
@@ -30,7 +31,7 @@ For what the queries return, whatever is saved (src/recipes.stet, src/tiles.stet
 
 For a new tile or plan, once the call has reached its mutation:
 
-- A tile is accepted just when its recipe is listed with the ingredients that the potter saw, and a plan just when its recipe is listed. Each is stored as it was sent, and no other row of its table changes.
+- A tile is accepted just when its recipe is listed with the ingredients that the potter saw and they're under their limit. A plan is accepted just when its recipe is listed and they're under theirs. Each is stored as it was sent, and no other row of its table changes.
 
 For any tiles and holds (share/), with each division rounded up to a micrometer:
 

@@ -8,7 +8,7 @@ import ../share/recipe { Colorant }
 import ./access
 import ./account
 import ./recipes { Recipe }
-import ./state { State }
+import ./state { State, max_plans_each }
 
 pub type PlanDetails = state.PlanDetails
 
@@ -112,12 +112,16 @@ export query one(user: User, db: State, id: Text) -> SketchWithRecipe {
 }
 
 export mutation add(user: User, edit db: State, edit tx: Tx, details: PlanDetails) -> Text {
-  claim succeeds == db.recipes.has(details.recipe_id)
+  claim succeeds == (db.recipes.has(details.recipe_id) and old db.plans_by(user.id) < 500)
   claim if succeeds {
     db.plans.row(result)?.details == details and db.plans.differs_only_at(old db.plans, result)
   }
 
   _ = access.recipe(db, details.recipe_id)
+  if db.plans_by(user.id) >= max_plans_each {
+    fail calls.invalid("You can keep {max_plans_each} plans. Delete one to make room.")
+  }
+
   id = tx.new_id()
   db.plans.insert(id, state.Plan { author_id: user.id, saved_at: tx.now, details })
   id

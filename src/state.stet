@@ -79,9 +79,24 @@ pub fn State.has_plans(self, recipe_id: Str) -> Bool {
 pub const max_plans_each = 500
 pub const max_tiles_each = 1_000  // for each recipe
 
-pub fn State.plans_by(self, author_id: Str) -> Int { @plans.count_by(it => it.author, author_id) }
+pub fn State.plans_by(self, author_id: Str) -> Int {
+  spec counted = @plans.rows_with(it => it.author, author_id)
+  claim result == min(counted.size(), 1 << 50)
+  claim every id: Text { counted.has(id) == (@plans.row(id)?.author_id == author_id) }
+
+  @plans.count_by(it => it.author, author_id)
+}
 
 pub fn State.tiles_by(self, author_id: Str, recipe_id: Str) -> Int {
+  spec counted = @tiles.rows_with(it => it.recipe_and_author, (Text(recipe_id), Text(author_id)))
+  claim result == min(counted.size(), 1 << 50)
+  claim every id: Text {
+    counted.has(id)
+      == (@tiles.row(id) is some(tile)
+        and tile.recipe_id == recipe_id
+        and tile.author_id == author_id)
+  }
+
   @tiles.count_by(it => it.recipe_and_author, (Text(recipe_id), Text(author_id)))
 }
 

@@ -3,7 +3,7 @@ import calls { Edit, Seen }
 import server/backend { Tx, User }
 import ./access
 import ./account
-import ./state { State }
+import ./state { State, max_tiles_each }
 
 pub type Report = state.Report
 
@@ -44,7 +44,9 @@ export mutation add(
   ingredients: Seen<Text>,
   report: Report,
 ) -> Text {
-  claim succeeds == (db.recipes.row(recipe_id)?.details.ingredients == ingredients.value)
+  claim succeeds
+    == (db.recipes.row(recipe_id)?.details.ingredients == ingredients.value
+      and old db.tiles_by(user.id, recipe_id) < 1_000)
   claim if succeeds {
     db.tiles.row(result) is some(added) and added.recipe_id == recipe_id and added.report == report
   }
@@ -55,6 +57,12 @@ export mutation add(
     access.recipe(db, recipe_id).details.ingredients,
     message: "The ingredients have just changed. Check that they're the ones that you tested.",
   )
+
+  if db.tiles_by(user.id, recipe_id) >= max_tiles_each {
+    fail calls.invalid(
+      "You've reached the limit of {max_tiles_each.with_commas()} tiles for one recipe."
+    )
+  }
 
   id = tx.new_id()
   db.tiles.insert(id, state.Tile { recipe_id, author_id: user.id, reported_at: tx.now, report })

@@ -67,13 +67,15 @@ const holds = Array.from({ length: 20 }, (_, id) => ({
   minutes: 2_880,
 }));
 
-await flood("plans/add", () => ({ details: { name: "🔥".repeat(80), recipe_id, holds, notes } }));
-await flood("tiles/add", (i) => ({
+const details = { name: "🔥".repeat(80), recipe_id, holds, notes };
+const plans = await flood("plans/add", () => ({ details }));
+const tiles = await flood("tiles/add", (i) => ({
   recipe_id,
   ingredients,
   report: { reading: { temperature: temperatureOf(i), minutes: 1, width: 300 }, notes },
 }));
 
+assert.deepEqual({ plans, tiles }, { plans: 500, tiles: 1_000 });
 await expectReadable("plans/list", {});
 await expectReadable("plans/list", { recipe_id });
 await expectReadable("tiles/list", { recipe_id });
