@@ -27,11 +27,12 @@ For every mutation (src/state.stet):
 For what the queries return, whatever is saved (src/recipes.stet, src/tiles.stet and src/plans.stet):
 
 - A recipe's curve, and its list and count of tiles, come from all of its own tiles, each counted once, and from no others. Every listed recipe is shown.
-- A plan's crystal comes from its saved holds and its own recipe's tiles, on its screen and in the galleries. A gallery misses no plan, and a recipe's gallery has no other recipe's.
+- A plan's crystal comes from its saved holds and its own recipe's tiles, and has that recipe's name, on its screen and in the galleries. A gallery misses no plan, and a recipe's gallery has no other recipe's.
 
-For a new tile or plan, once the call has reached its mutation:
+For tiles and plans, once the call has reached its mutation:
 
-- A tile is accepted just when its recipe is listed with the ingredients that the potter saw and they're under their limit. A plan is accepted just when its recipe is listed and they're under theirs. Each is stored as it was sent, and no other row of its table changes.
+- A new tile is accepted just when its recipe is listed with the ingredients that the potter saw and they're under their limit. A new plan is accepted just when its recipe is listed and they're under theirs. Each is stored as it was sent, and no other row of its table changes.
+- An edit stores what it replies with, and a removal takes the row as it was seen. Neither touches another row of its table. A plan's author can always delete it from a screen that's up to date.
 
 For any tiles and holds (share/), with each division rounded up to a micrometer:
 
@@ -59,7 +60,7 @@ Each change is refused if it would give two recipes one name, set someone else's
 ## What's only tested
 
 - That visitors see nothing, and that only hosts see email addresses.
-- That the other allowed changes do get saved, just as they were sent, and what happens with stale screens, races, lost replies and crashes.
+- That the other allowed changes are accepted, that an edit stores what was typed, and what happens with stale screens, races, lost replies and crashes.
 - The order of recipes and plans, and that none is listed twice.
 - The rest of the page, including which recipe's curve the plan editor draws from, and how temperatures and widths are written. Its tests measure the rings against the scale bar, and read back the charts, figures and lists.
 

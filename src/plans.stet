@@ -26,13 +26,15 @@ pub data Sketch {
   is_mine: Bool,
 }
 
-// It has a saved plan, and the crystal that those holds grow by its own recipe's tiles.
+// It has a saved plan, its recipe's name, and the crystal that it grows by that recipe's tiles.
 spec fn Sketch.is_true_to(self, db: State) -> Bool {
   details = @plan.details
-  db.plans.row(@plan.id)?.details == details and any curve: Curve {
-    growth.is_curve_of(db.own_readings(details.recipe_id), curve)
-      and @crystal.is_predicted_by(curve, details.holds)
-  }
+  db.plans.row(@plan.id)?.details == details
+    and db.recipes.row(details.recipe_id)?.details.name == @recipe_name
+    and any curve: Curve {
+      growth.is_curve_of(db.own_readings(details.recipe_id), curve)
+        and @crystal.is_predicted_by(curve, details.holds)
+    }
 }
 
 fn sketch(db: State, user: User, glaze: Recipe, id: Str, saved: state.Plan) -> Sketch {
@@ -134,6 +136,10 @@ export mutation update(
   id: Text,
   details: Edit<PlanDetails>,
 ) -> PlanDetails {
+  claim if succeeds {
+    db.plans.row(id)?.details == result and db.plans.differs_only_at(old db.plans, id)
+  }
+
   saved = access.own_plan(db, user, id)
   edited = details.over(saved.details)
   _ = access.recipe(db, edited.recipe_id)
@@ -142,6 +148,14 @@ export mutation update(
 }
 
 export mutation delete(user: User, edit db: State, seen: Seen<Plan>) {
+  claim succeeds
+    == ((old db.plans).row(seen.value.id) is some(plan)
+      and plan.author_id == user.id
+      and plan.details == seen.value.details)
+  claim if succeeds {
+    not db.plans.has(seen.value.id) and db.plans.differs_only_at(old db.plans, seen.value.id)
+  }
+
   id = seen.value.id
   seen.check_unchanged(Plan { id, details: access.own_plan(db, user, id).details })
   db.plans.remove(id)

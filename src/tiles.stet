@@ -70,6 +70,10 @@ export mutation add(
 }
 
 export mutation correct(user: User, edit db: State, id: Text, report: Edit<Report>) -> Report {
+  claim if succeeds {
+    db.tiles.row(id)?.report == result and db.tiles.differs_only_at(old db.tiles, id)
+  }
+
   var saved = access.tile(db, user, id, :correct)
   saved.report = report.over(saved.report)
   db.tiles.put(id, saved)
@@ -77,6 +81,14 @@ export mutation correct(user: User, edit db: State, id: Text, report: Edit<Repor
 }
 
 export mutation remove(user: User, edit db: State, seen: Seen<Tile>) {
+  claim if succeeds {
+    (old db.tiles).row(seen.value.id)?.report == seen.value.report
+  }
+
+  claim if succeeds {
+    not db.tiles.has(seen.value.id) and db.tiles.differs_only_at(old db.tiles, seen.value.id)
+  }
+
   id = seen.value.id
   saved = access.tile(db, user, id, :remove)
   seen.check_unchanged(Tile { id, report: saved.report })
