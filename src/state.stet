@@ -75,7 +75,7 @@ pub fn State.has_plans(self, recipe_id: Str) -> Bool {
 }
 
 // The screens load every plan, and all of a recipe's tiles. These keep what one potter can add to
-// either to under 5 MB, which test/flood.mjs measures.
+// either to about 7 MB, which test/flood.mjs measures.
 pub const max_plans_each = 500
 pub const max_tiles_each = 1_000  // for each recipe
 

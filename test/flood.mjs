@@ -8,7 +8,7 @@ import { setTimeout as sleep } from "node:timers/promises";
 const { PROGRAM, URL } = process.env;
 const [email, password] = ["ann@example.com", "a-password"];
 const mostTries = 30_000;
-const mostBytes = 5_000_000;
+const mostBytes = 7_000_000;
 
 const server = spawn(PROGRAM, {
   env: { ...process.env, ADMIN_EMAIL: email, ADMIN_PASSWORD: password },
@@ -59,7 +59,8 @@ const ingredients = "Frit 50";
 const listing = await call("recipes/add", { details: { name: "Cobalt", ingredients } });
 const recipe_id = JSON.parse(listing.text);
 
-const notes = "🔥".repeat(1_000);
+const widest = "\u0001";  // This takes six bytes in JSON.
+const notes = widest.repeat(1_000);
 const temperatureOf = (i) => ({ degrees: 932 + (i % 1_621), scale: "fahrenheit" });
 const holds = Array.from({ length: 20 }, (_, id) => ({
   id,
@@ -67,7 +68,7 @@ const holds = Array.from({ length: 20 }, (_, id) => ({
   minutes: 2_880,
 }));
 
-const details = { name: "🔥".repeat(80), recipe_id, holds, notes };
+const details = { name: widest.repeat(80), recipe_id, holds, notes };
 const plans = await flood("plans/add", () => ({ details }));
 const tiles = await flood("tiles/add", (i) => ({
   recipe_id,
