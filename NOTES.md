@@ -4,7 +4,11 @@
 
 - **May other potters see a plan?** The brief only limits who changes one. Today everyone who is signed in can read every plan, and start their own from a copy.
 - **Who may join?** Today anyone with an email address can, and their tiles count at once. To take invited people only, see share/joining.stet.
-- **How wide is a crystal if one hold has no prediction?** Today it gets no final width, not even an "at least", since a hold that's too hot can dissolve what has grown. The other holds are still drawn.
+- **How many plans and tiles may there be?** The brief sets no limit. Today each potter has one, given below, but the screens load every plan and all of a recipe's tiles. So a few dozen accounts at their limits could still make those screens fail for everyone. The alternatives are to take invited people only, or to show both a page at a time.
+- **May a host delete a plan?** Today nobody but its author can, even once they've been disabled. So an abusive plan stays in the galleries, and its recipe can't be removed.
+- **May two potters have the same name?** Today they may, even "Admin", and only a host can see their addresses. So a reader can't tell whose tile or plan is whose.
+- **When are a recipe's ingredients fixed?** Today it's at its first tile. If a host changes them while that tile is still in the kiln, only the list in the tile's form would tell its potter. They could be fixed from the start instead.
+- **How wide is a crystal if one hold has no prediction?** Today it gets no final width, not even an "at least", since a hold that's too hot can dissolve what has grown. The other holds are still drawn, as if it had added nothing.
 - **Should a long test count for more than a short one?** Today every tile at a temperature counts equally.
 
 ## Rules that always hold
@@ -14,7 +18,7 @@ Who may do what:
 - A visitor who hasn't signed in sees nothing, and changes nothing.
 - Every potter sees all the recipes, test tiles and plans, and can report tiles and save plans.
 - Only a host lists, edits or removes a recipe. An admin is a host who also gives out roles.
-- Nobody reports a tile or saves a plan in someone else's name.
+- Nobody reports a tile or saves a plan under someone else's account.
 - Only the potter who reported a tile can correct it. They or a host can remove it.
 - Only a plan's author can change or delete it. Not even a host can.
 
@@ -46,6 +50,6 @@ Predictions:
 - Each figure is rounded by itself, so the rings' widths may not quite add up to the total that's shown.
 - A potter can keep 500 plans, and 1,000 tiles of each recipe. At a limit they can still change or remove what they have.
 - A recipe can only be removed while it has no tiles and no plans.
-- Recipe names that differ only in capitals or spacing count as the same.
+- Recipe names that differ only in capitals or extra spaces count as the same.
 - A recipe suggests testing the coolest and hottest of its plans' untested holds, and the middle of its widest gap if that's over 25 °C. A hold that isn't a whole degree on the reader's scale is given on both.
 - A new plan starts with two hours where its recipe grows fastest, or at 1100 °C if nothing has grown. That's rounded to the reader's scale, unless it would then be untested.

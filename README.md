@@ -51,6 +51,11 @@ For the suggested tests (site/src/next_tests.stet):
 - A gap is chosen just when there's one of over 25 °C. It's the widest, and has no test inside it.
 - The temperatures chosen for plans are those of untested holds, and every other untested hold lies between them.
 
+For the temperatures that the page offers:
+
+- Given a curve on which something has grown, the first hold that's offered for a new plan has a prediction.
+- The setting that's offered for a tile's or a hold's temperature is exactly that temperature, on the reader's scale if it has a whole degree there.
+
 The proofs are about calls that return, and take Stet's store on trust. They stop at what a query or a function returns, so they don't cover signing in, or what the page does with an answer.
 
 ## What's checked as it runs
@@ -62,9 +67,10 @@ Each change is refused if it would give two recipes one name, set someone else's
 - That visitors see nothing, and that only hosts see email addresses.
 - That the other allowed changes are accepted, that an edit stores what was typed, and what happens with stale screens, races, lost replies and crashes.
 - The order of recipes and plans, and that none is listed twice.
+- That what's typed outlasts a closed dialog, a reload and other people's changes, and that the keyboard reaches the tooltips.
 - The rest of the page, including which recipe's curve the plan editor draws from, and how temperatures and widths are written. Its tests measure the rings against the scale bar, and read back the charts, figures and lists.
 
-share/model.tests also compares curves and rings with a plain model in floats, on both scales and over the whole range. src/model.tests compares the running server with that model, while three people change two recipes' tiles and plans.
+share/model.tests also compares curves and rings with a plain model in floats, on both scales and over the whole range. src/model.tests compares the running server with that model, while three people change two recipes' tiles and plans. test/flood.mjs fills one potter's limits on the built server, and checks that the screens' queries are still answered.
 
 ## Where things are
 

@@ -24,7 +24,7 @@ pub RecipeIndexes is store.Indexes<Text, Recipe> {
   }
 }
 
-// Names that differ only in capitals or spacing have the same key.
+// Names that differ only in capitals or extra spaces have the same key.
 pub fn name_key(name: Str) -> Text { unicode.words(name).map(unicode.name_key).join(" ") }
 
 // What a potter says about a test tile.
