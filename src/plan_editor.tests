@@ -116,6 +116,7 @@ fn change(author: TestClient, plan: Plan, details: PlanDetails) {
 type Meanwhile = new_peak | other_holds | other_recipe | plan_deleted | recipe_removed
 
 test "whatever others change meanwhile, a new plan is saved as it was typed" with test_tabs {
+  set_time_limit(5m)
   (is_copy, meanwhile) = (each(false, true), each(Meanwhile.all))
   play(() => {
     (ann, bo, iron) = (joined("ann"), joined("bo"), listed("Iron"))

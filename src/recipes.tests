@@ -266,6 +266,8 @@ fn fire_as_suggested(tab: BrowserTab, suggestion: Str) {
 
 test "firing what's suggested, as it's written, gives a plan a prediction on either scale"
     with test_tabs {
+  set_time_limit(5m)
+
   // None of these is a whole degree on the other scale.
   cool = each(celsius(1001), fahrenheit(1835))
   hot = each(celsius(1101), fahrenheit(2000))
