@@ -133,8 +133,10 @@ pub State is saved_state.Stored {
     State { names, scales, recipes, tiles, plans } = after
     is_host = tx.role >= Role.host.rank()
 
-    only_own_name = names.all_changes(before.names, (id, _, _) => id == tx.user_id)
-    tx.guard_rule("only a host can set someone else's name", only_own_name or is_host)
+    // Every account gets its name as it's made, so this also stops anyone from joining uninvited.
+    same_names = names.all_changes(before.names, (_, _, _) => false)
+    kept_names = tx.keeps_rule("only a host gives or removes a name", is_host or same_names)
+    proved require kept_names
 
     only_own_scale = scales.all_changes(before.scales, (id, _, _) => id == tx.user_id)
     tx.guard_rule("everyone chooses their own temperature scale", only_own_scale)

@@ -19,6 +19,7 @@ fn plan_by(author_id: Str, recipe_id: Str = "planned", name: Str = "Halo") -> Pl
 
 fn sample_state() -> State {
   var db = State {}
+  db.names.insert("ann", "Ann")
   db.recipes.insert("unused", recipe_named("Unused"))
   db.recipes.insert("tested", recipe_named("Tested"))
   db.tiles.insert("ann's", tile_by("ann"))
@@ -37,9 +38,11 @@ fn is_allowed(user_id: Str, make_edit: fn(edit State)) -> Bool {
   tx.broken_rule is none
 }
 
-test "only a host can set someone else's name" {
-  expect is_allowed(each("ann", "hal"), db => db.names.put("ann", "Ann"))
-  expect not is_allowed("bo", db => db.names.put("ann", "Ann"))
+test "only a host gives or removes a name, so a newcomer can't add their own" {
+  user = each("ann", "bo", "hal")
+  expect is_allowed(user, db => db.names.put("bo", "Bo")) == (user == "hal")
+  expect is_allowed(user, db => db.names.put("ann", "Annie")) == (user == "hal")
+  expect is_allowed(user, db => db.names.remove("ann")) == (user == "hal")
 }
 
 test "everyone chooses their own temperature scale" {
