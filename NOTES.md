@@ -3,8 +3,6 @@
 ## Open questions
 
 - **May other potters see a plan?** The brief only limits who changes one. Today everyone who is signed in can read every plan, and start their own from a copy.
-- **Who may join?** Today anyone with an email address can, and their tiles count at once. To take invited people only, see share/joining.stet.
-- **How many plans and tiles may there be?** The brief sets no limit. Today each potter has one, given below, but the screens load every plan and all of a recipe's tiles. So a few dozen accounts at their limits could still make those screens fail for everyone. The alternatives are to take invited people only, or to show both a page at a time.
 - **May a host delete a plan?** Today nobody but its author can, even once they've been disabled. So an abusive plan stays in the galleries, and its recipe can't be removed.
 - **May two potters have the same name?** Today they may, even "Admin", and only a host can see their addresses. So a reader can't tell whose tile or plan is whose.
 - **When are a recipe's ingredients fixed?** Today it's at its first tile. If a host changes them while that tile is still in the kiln, only the list in the tile's form would tell its potter. They could be fixed from the start instead.
@@ -15,6 +13,7 @@
 
 Who may do what:
 
+- Nobody gets an account unless a host invites them or the server's settings add them. Accounts from when anyone could join keep working.
 - A visitor who hasn't signed in sees nothing, and changes nothing.
 - Every potter sees all the recipes, test tiles and plans, and can report tiles and save plans.
 - Only a host lists, edits or removes a recipe. An admin is a host who also gives out roles.
@@ -39,6 +38,7 @@ Predictions:
 
 ## Other rules that you'd notice
 
+- A request to join is refused, with or without a code, and nothing is mailed. The welcome page says to ask a host for an invitation.
 - Width is measured right across a crystal, to a tenth of a millimeter, from 0 to 300 mm. Growth is width gained per hour.
 - Growth and rings are rounded up to a thousandth of a millimeter, so the slowest growth reads "< 0.1 mm", and never as none.
 - A hold is from 500 to 1400 °C (932 to 2552 °F) in whole degrees, and lasts from 1 minute to 48 hours. A plan has 1 to 20 of them.
@@ -48,7 +48,7 @@ Predictions:
 - A plan keeps its holds and not its prediction, so it's redrawn as tiles come and go.
 - Time spent heating or cooling between holds adds nothing.
 - Each figure is rounded by itself, so the rings' widths may not quite add up to the total that's shown.
-- A potter can keep 500 plans, and 1,000 tiles of each recipe. At a limit they can still change or remove what they have.
+- A potter can keep 500 plans, and 1,000 tiles of each recipe. At a limit they can still change or remove what they have. The lists aren't paged.
 - A recipe can only be removed while it has no tiles and no plans.
 - Recipe names that differ only in capitals or extra spaces count as the same.
 - A recipe suggests testing the coolest and hottest of its plans' untested holds, and the middle of its widest gap if that's over 25 °C. A hold that isn't a whole degree on the reader's scale is given on both.

@@ -2,13 +2,21 @@
 
 A web app for potters who grow crystals in their glazes. A host lists recipes, and everyone reports single-hold test tiles. The app charts each recipe's growth per hour against temperature, draws the rings that a planned firing might grow, to scale, and suggests what to test next. It works in °C and °F.
 
-A prediction averages the tiles at each tested temperature, and joins those averages with straight lines. It assumes that a crystal widens steadily through a hold, so take it as a sketch. NOTES.md has the rules and the open questions.
+A prediction averages the tiles at each tested temperature, and joins those averages with straight lines. It assumes that a crystal widens steadily through a hold, so take it as a sketch. NOTES.md has the rules.
+
+It's for a circle of potters who know each other, and takes invited people only. The lists of plans and tiles are loaded whole, so it suits a circle of that kind and not the public.
 
 ## Starting it
 
     ADMIN_EMAIL=you@example.com ADMIN_PASSWORD=choose-a-password stet run --watch
 
-Open http://127.0.0.1:8081, sign in as that admin, and list a recipe. Anyone can join as a potter, with a code that's mailed to them, which `stet run` prints instead. On the People screen, hosts invite and disable potters. Admins also make hosts, and can demote or disable each other. The server starts with no settings too, but then has no host.
+Open http://127.0.0.1:8081, sign in as that admin, and list a recipe. Nobody can join by themselves, so invite the first potter:
+
+1. Open People, enter their name and email address under "Invite someone", and press Invite.
+2. They're mailed a link, which lasts a week. If mail isn't set up, `stet run` prints it in its terminal instead, just below `mail: not sent, to` and their address. A built server prints it in its log if you set SMTP=log.
+3. They open the link, choose a password and sign in. To try that yourself, use a private window.
+
+On that screen, hosts also disable potters and withdraw invitations. Admins make hosts too, and can demote or disable each other. The server starts with no settings, but on new data nobody can then sign in.
 
     stet prove --thorough
     stet test --thorough --scripts    # needs Node 22.15 or later, and Chromium
@@ -18,6 +26,7 @@ Open http://127.0.0.1:8081, sign in as that admin, and list a recipe. Anyone can
 
 For every mutation (src/state.stet):
 
+- Only a host gives or removes a person's name, which each account gets as it's made. The compiler also checks that none of Stet's calls for signing up is used, and that only an invitation or the server's settings add an account (src/main.stet).
 - Only a plan's author can save, change or delete it.
 - Only the potter who reported a tile can write it, and only they or a host can remove it.
 - Only a host lists, edits or removes a recipe.
@@ -60,11 +69,11 @@ The proofs are about calls that return, and take Stet's store on trust. They sto
 
 ## What's checked as it runs
 
-Each change is refused if it would give two recipes one name, set someone else's temperature scale, or let a potter set someone else's name.
+Each change is refused if it would give two recipes one name, or set someone else's temperature scale.
 
 ## What's only tested
 
-- That visitors see nothing, and that only hosts see email addresses.
+- That visitors see nothing, that one who asks to join is mailed nothing, and that only hosts see email addresses.
 - That the other allowed changes are accepted, that an edit stores what was typed, and what happens with stale screens, races, lost replies and crashes.
 - The order of recipes and plans, and that none is listed twice.
 - That what's typed outlasts a closed dialog, a reload and other people's changes, and that the keyboard reaches the tooltips.

@@ -1,10 +1,12 @@
-import test_tabs { open_tab }
+import test_tabs { css, open_tab }
 import server/scenarios { TestClient, anonymous, checkpoint }
-import ./account { mailed_code, signed_in }
+import ./account { mailed_code, sign_in_by_form, signed_in }
 import ./main { play }
 import ./people
+import ./recipes { listed }
 import ./reset
 import ./roles { Role }
+import ./tiles { cells, fill_in }
 
 // Returns someone whom the admin has invited, and their account's id.
 pub fn invited(name: Str, role: Role = :potter) -> (TestClient, Text) {
@@ -17,6 +19,29 @@ pub fn invited(name: Str, role: Role = :potter) -> (TestClient, Text) {
 fn id_of(staff: TestClient, name: Str) -> Text {
   everyone = staff.send(Server.people.list())
   copy (everyone.first_where(it => it.email == "{name}@example.com") else panic("not listed")).id
+}
+
+test "a host invites a potter, who follows the link and reports a recipe's first tile"
+    with scenarios, test_tabs {
+  play(() => {
+    ((host, _), cobalt, since) = (invited("hal", :host), listed("Cobalt"), checkpoint())
+    office = host.open_tab("/people")
+    office.type("Their name", "Bo Lind")
+    office.type("Their email", "bo@example.com")
+    office.click("Invite")
+
+    tab = open_tab("/reset#{mailed_code("bo", since)}", browser: "bo's")
+    tab.type("Password", "a-password")
+    tab.click("Set password")
+    tab.click("Sign in with it")
+    sign_in_by_form(tab, "bo", "a-password")
+    tab.click("Cobalt")
+    tab.click("Report a tile")
+    fill_in(tab, "1100", "120", "24.0")
+    tab.click("Save tile")
+    expect tab.texts(css(".stats dd")) == ["1", "1100 °C", "1100 °C", "12.0 mm/h"]
+    expect cells(tab) == ["1100 °C", "2 h", "24.0 mm", "12.0 mm/h", "Bo Lind"]
+  })
 }
 
 test "an admin invites someone as a host, demotes them, and disables them"

@@ -98,14 +98,14 @@ test "a tile counts once, even if the server crashes or its disk fails" {
 
 // ## Through the page
 
-fn fill_in(tab: BrowserTab, degrees: Str, minutes: Str, width: Str) {
+pub fn fill_in(tab: BrowserTab, degrees: Str, minutes: Str, width: Str) {
   tab.type(role(:field, "Held at"), degrees)
   tab.type("Minutes", minutes)
   tab.type("Crystal width, in mm", width)
 }
 
 // Returns the measurements and the potter from each row of the table.
-fn cells(tab: BrowserTab) -> List<Text> { tab.texts(css("tbody td:nth-child(-n+5)")) }
+pub fn cells(tab: BrowserTab) -> List<Text> { tab.texts(css("tbody td:nth-child(-n+5)")) }
 
 test "a potter reports a tile, corrects it and removes it" with test_tabs {
   play(() => {

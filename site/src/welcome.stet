@@ -15,6 +15,7 @@ pub view Welcome() {
         </p>
       </hgroup>
       <SignInForm/>
+      <p class="muted">"New here? Ask a host for an invitation."</p>
     </div>
     <div class="illustration" aria-hidden="true">
       <CrystalDrawing crystal={illustration()} colorant={:cobalt}/>
