@@ -25,6 +25,9 @@ pub fn remixing(id: Str) -> ExportCall<RecipeDetails> {
   Server.recipes.update(id, Edit.of(glaze("Cobalt"), remixed))
 }
 
+const ingredients_are_fixed =
+  "A recipe's ingredients can't change. List the changed mix under a new name."
+
 test "a host lists recipes, which potters see by name and visitors don't" {
   play(() => {
     (host, _) = invited("hal", :host)
@@ -80,6 +83,22 @@ test "a recipe that has a tile can be renamed, but not remixed" {
     _ = reported(joined("ann"), cobalt, fired(1100, 60, 5.0))
     expect host.send(remixing(cobalt)) fails e and e.message.contains("ingredients can't change")
     _ = host.send(Server.recipes.update(cobalt, Edit.of(glaze("Cobalt"), glaze("COBALT"))))
+  })
+}
+
+test "an unused recipe keeps its ingredients, and the rest of it can be edited" {
+  play(() => {
+    host = signed_in("admin")
+    mixed = RecipeDetails { name: "Cobalt", ingredients: "Frit 50, zinc 25, silica 25" }
+    id = host.send(Server.recipes.add(mixed))
+    remixed = RecipeDetails { name: "Cobalt 2", ingredients: "Frit 50, zinc 20, silica 30" }
+    expect host.send(Server.recipes.update(id, Edit.of(mixed, remixed))) fails e
+      and e.message == ingredients_are_fixed
+    expect host.send(Server.recipes.one(id)).details == mixed
+
+    edited = RecipeDetails { ..mixed, name: "Cobalt 2", colorant: :copper, notes: "Apply thickly" }
+    _ = host.send(Server.recipes.update(id, Edit.of(mixed, edited)))
+    expect host.send(Server.recipes.one(id)).details == edited
   })
 }
 
