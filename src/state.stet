@@ -146,13 +146,14 @@ pub State is saved_state.Stored {
       tx.keeps_rule("only a host lists, edits or removes a recipe", is_host or same_recipes)
     proved require kept_recipes
 
-    same_glaze = recipes.all_changes(before.recipes, (id, old_recipe, new_recipe) => {
+    // A potter may have mixed a glaze days before they report its first tile.
+    same_glaze = recipes.all_changes(before.recipes, (_, old_recipe, new_recipe) => {
       old_recipe is none
+        or new_recipe is none
         or old_recipe?.details.ingredients == new_recipe?.details.ingredients
-        or not after.has_tiles(id)
     })
 
-    kept_same_glaze = tx.keeps_rule("a recipe that has tiles keeps its ingredients", same_glaze)
+    kept_same_glaze = tx.keeps_rule("a listed recipe's ingredients never change", same_glaze)
     proved require kept_same_glaze
 
     only_own_tiles = tiles.all_changes(before.tiles, (_, old_tile, new_tile) => {

@@ -92,10 +92,10 @@ test "a plan belongs to a listed recipe" {
   expect not is_allowed("ann", db => db.plans.put(each("new", "ann's"), plan_by("ann", "missing")))
 }
 
-test "a recipe that has tiles keeps its ingredients" {
-  expect is_allowed("hal", db => db.recipes.put("tested", recipe_named("Renamed")))
-  expect is_allowed("hal", db => db.recipes.put("planned", recipe_named("Planned", "More zinc")))
-  expect not is_allowed("hal", db => db.recipes.put("tested", recipe_named("Tested", "More zinc")))
+test "a listed recipe keeps its ingredients, whether or not it's in use" {
+  id = each("unused", "planned", "tested")
+  expect is_allowed("hal", db => db.recipes.put(id, recipe_named("Renamed")))
+  expect not is_allowed("hal", db => db.recipes.put(id, recipe_named(id, "More zinc")))
 }
 
 test "a recipe that's in use isn't removed" {
