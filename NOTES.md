@@ -5,7 +5,6 @@
 - **May other potters see a plan?** The brief only limits who changes one. Today everyone who is signed in can read every plan, and start their own from a copy.
 - **May a host delete a plan?** Today nobody but its author can, even once they've been disabled. So an abusive plan stays in the galleries, and its recipe can't be removed.
 - **May two potters have the same name?** Today they may, even "Admin", and only a host can see their addresses. So a reader can't tell whose tile or plan is whose.
-- **When are a recipe's ingredients fixed?** Today it's at its first tile. If a host changes them while that tile is still in the kiln, only the list in the tile's form would tell its potter. They could be fixed from the start instead.
 - **How wide is a crystal if one hold has no prediction?** Today it gets no final width, not even an "at least", since a hold that's too hot can dissolve what has grown. The other holds are still drawn, as if it had added nothing.
 - **Should a long test count for more than a short one?** Today every tile at a temperature counts equally.
 
@@ -25,7 +24,7 @@ Recipes are never pooled:
 
 - A recipe's chart and predictions come from its own tiles alone.
 - Every tile and plan belongs to a listed recipe, and a tile never moves to another.
-- A recipe's ingredients can't change while it has tiles. A changed glaze is a new recipe.
+- A listed recipe's ingredients never change. A changed glaze is a new recipe.
 - No two recipes have the same name.
 
 Predictions:
@@ -49,6 +48,8 @@ Predictions:
 - Time spent heating or cooling between holds adds nothing.
 - Each figure is rounded by itself, so the rings' widths may not quite add up to the total that's shown.
 - A potter can keep 500 plans, and 1,000 tiles of each recipe. At a limit they can still change or remove what they have. The lists aren't paged.
+- A recipe's name, color and firing notes can be edited. An edit that also changes its ingredients is refused whole.
+- A tile that's sent for a removed recipe is refused, even if another now has its name.
 - A recipe can only be removed while it has no tiles and no plans.
 - Recipe names that differ only in capitals or extra spaces count as the same.
 - A recipe suggests testing the coolest and hottest of its plans' untested holds, and the middle of its widest gap if that's over 25 °C. A hold that isn't a whole degree on the reader's scale is given on both.

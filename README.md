@@ -18,6 +18,10 @@ Open http://127.0.0.1:8081, sign in as that admin, and list a recipe. Nobody can
 
 On that screen, hosts also disable potters and withdraw invitations. Admins make hosts too, and can demote or disable each other. The server starts with no settings, but on new data nobody can then sign in.
 
+A recipe's ingredients are fixed from the moment it's listed, so list a changed mix under a new name. To correct a typing slip, remove the unused recipe and list it again. **Don't give an old recipe's name to a different mix,** even after renaming or removing the old one. The app can't know what a potter mixed, so their tile of the old glaze would count for the new one.
+
+To check a change:
+
     stet prove --thorough
     stet test --thorough --scripts    # needs Node 22.15 or later, and Chromium
     stet accept                       # after changing a saved type
@@ -30,7 +34,8 @@ For every mutation (src/state.stet):
 - Only a plan's author can save, change or delete it.
 - Only the potter who reported a tile can write it, and only they or a host can remove it.
 - Only a host lists, edits or removes a recipe.
-- Every tile and plan has a listed recipe, and a tile never moves to another. A recipe that has tiles keeps its ingredients.
+- A listed recipe's ingredients never change.
+- Every tile and plan has a listed recipe, and a tile never moves to another.
 - No change takes a potter past 500 plans, or 1,000 tiles of one recipe.
 
 For what the queries return, whatever is saved (src/recipes.stet, src/tiles.stet and src/plans.stet):

@@ -60,9 +60,9 @@ export mutation update(
   saved = access.recipe(db, id)
   edited = details.over(saved.details)
   check_name_is_free(db, id, edited.name)
-  if edited.ingredients != saved.details.ingredients and db.has_tiles(id) {
+  if edited.ingredients != saved.details.ingredients {
     fail calls.invalid(
-      "This recipe has test tiles, so its ingredients can't change. List the new mix as a recipe of its own.",
+      "A recipe's ingredients can't change. List the changed mix under a new name.",
       field: "ingredients",
     )
   }

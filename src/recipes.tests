@@ -20,7 +20,7 @@ pub fn glaze(name: Str) -> RecipeDetails {
 // Has the admin list a recipe, and returns its id.
 pub fn listed(name: Str) -> Text { signed_in("admin").send(Server.recipes.add(glaze(name))) }
 
-pub fn remixing(id: Str) -> ExportCall<RecipeDetails> {
+fn remixing(id: Str) -> ExportCall<RecipeDetails> {
   remixed = RecipeDetails { ..glaze("Cobalt"), ingredients: "More zinc" }
   Server.recipes.update(id, Edit.of(glaze("Cobalt"), remixed))
 }
@@ -57,11 +57,12 @@ test "a host can edit or remove an unused recipe, and a potter can't" {
     (ann, host, cobalt, iron) =
       (joined("ann"), signed_in("admin"), listed("Cobalt"), listed("Iron"))
     removing = Server.recipes.remove(iron, Seen.of(glaze("Iron")))
-    expect ann.send(remixing(cobalt)) fails e and e.kind is :forbidden
+    renaming = Server.recipes.update(cobalt, Edit.of(glaze("Cobalt"), glaze("Frost")))
+    expect ann.send(renaming) fails e and e.kind is :forbidden
     expect ann.send(removing) fails e and e.kind is :forbidden
-    _ = host.send(remixing(cobalt))
+    _ = host.send(renaming)
     host.send(removing)
-    expect ann.send(Server.recipes.list()).map(it => Text(it.details.ingredients)) == ["More zinc"]
+    expect ann.send(Server.recipes.list()).map(it => it.details) == [glaze("Frost")]
   })
 }
 
@@ -81,7 +82,7 @@ test "a recipe that has a tile can be renamed, but not remixed" {
   play(() => {
     (host, cobalt) = (signed_in("admin"), listed("Cobalt"))
     _ = reported(joined("ann"), cobalt, fired(1100, 60, 5.0))
-    expect host.send(remixing(cobalt)) fails e and e.message.contains("ingredients can't change")
+    expect host.send(remixing(cobalt)) fails e and e.message == ingredients_are_fixed
     _ = host.send(Server.recipes.update(cobalt, Edit.of(glaze("Cobalt"), glaze("COBALT"))))
   })
 }
@@ -102,16 +103,16 @@ test "an unused recipe keeps its ingredients, and the rest of it can be edited" 
   })
 }
 
-test "a tile is refused if the ingredients have changed since the potter saw them" {
+test "a tile is refused if the potter saw other ingredients" {
   play(() => {
-    cobalt = listed("Cobalt")
-    _ = signed_in("admin").send(remixing(cobalt))
+    remixed = RecipeDetails { name: "Cobalt", ingredients: "More zinc" }
+    cobalt = signed_in("admin").send(Server.recipes.add(remixed))
     expect joined("ann").send(reporting(cobalt, fired(1100, 60, 5.0))) fails e
       and e.message.contains("The ingredients have just changed.")
   })
 }
 
-test "when a first tile races a change of ingredients, just one of them is saved" {
+test "when a first tile races its recipe's removal, just one of them is saved" {
   play(() => {
     (ann, host, cobalt) = (joined("ann"), signed_in("admin"), listed("Cobalt"))
     simulate(only: [], () => {
@@ -119,7 +120,7 @@ test "when a first tile races a change of ingredients, just one of them is saved
         if i == 0 {
           ann.post_call(reporting(cobalt, fired(1100, 60, 5.0)))
         } else {
-          host.post_call(remixing(cobalt))
+          host.post_call(Server.recipes.remove(cobalt, Seen.of(glaze("Cobalt"))))
         }
       })
 
@@ -135,6 +136,7 @@ test "a host lists a recipe, renames it and removes it" with test_tabs {
     _ = listed("Iron")
     tab = signed_in("admin").open_tab("/")
     tab.click("List a recipe")
+    expect tab.has_text(css("dialog"), "They can't be changed once the recipe is saved.")
     tab.type("Name", "iron")
     tab.type("Ingredients", "Frit 50")
     tab.click("Save recipe")
@@ -189,17 +191,20 @@ test "each recipe's findings come from its own tiles, in the reader's scale" wit
   })
 }
 
-test "a first tile locks the ingredients under a host who is editing them" with test_tabs {
+test "the form for editing has the ingredients read-only, even before the first tile"
+    with test_tabs {
   play(() => {
-    (ann, cobalt) = (joined("ann"), listed("Cobalt"))
-    tab = signed_in("admin").open_tab("/recipes/{cobalt}")
+    (host, cobalt) = (signed_in("admin"), listed("Cobalt"))
+    tab = host.open_tab("/recipes/{cobalt}")
     tab.click("Edit recipe")
-    tab.type("Name", "Cobalt Frost")
-    tab.type("Ingredients", "More zinc")
-    _ = reported(ann, cobalt, fired(1100, 60, 5.0))
-    expect becomes_true(15s, () => tab.has_text(css("dialog"), "These have been tested"))
+    expect tab.value(css("textarea[readonly]")) == glaze("Cobalt").ingredients
+    expect tab.is_visible("These are fixed. List a changed mix under a new name.")
+    tab.type("Name", "Cobalt 2")
+    tab.type("Color for sketches", "copper")
+    tab.type("Firing notes", "Apply thickly")
     tab.click("Save recipe")
-    expect ann.send(Server.recipes.one(cobalt)).details == glaze("Cobalt Frost")
+    expect host.send(Server.recipes.one(cobalt)).details
+      == RecipeDetails { ..glaze("Cobalt 2"), colorant: :copper, notes: "Apply thickly" }
   })
 }
 

@@ -34,8 +34,8 @@ export query list(user: User, db: State, recipe_id: Text) -> List<ListedTile> {
   })
 }
 
-// A host can change a recipe's ingredients until its first tile comes. So the potter says which
-// ones they saw, or their tile could be filed under a glaze that they never mixed.
+// The potter says which ingredients they saw, since their form may have been open since an earlier
+// release, in which a host could change them.
 export mutation add(
   user: User,
   edit db: State,

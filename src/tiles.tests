@@ -3,9 +3,10 @@ import tasks
 import test_tabs { BrowserTab, css, role }
 import server/scenarios { TestClient, anonymous, becomes_true, wait }
 import ../share/growth { Reading, fired }
+import ../share/recipe { RecipeDetails }
 import ./account { joined, signed_in }
 import ./main { play }
-import ./recipes { glaze, listed, remixing }
+import ./recipes { glaze, listed }
 
 with scenarios
 
@@ -194,18 +195,27 @@ test "someone else's tile has no buttons, except for a host to remove it" with t
   })
 }
 
-test "Save is stopped once if the ingredients change while a tile is being typed" with test_tabs {
+test "a tile for a recipe that was removed doesn't count for one that's listed in its place"
+    with test_tabs {
   play(() => {
-    (ann, cobalt) = (joined("ann"), listed("Cobalt"))
-    tab = ann.open_tab("/recipes/{cobalt}")
+    (ann, host) = (joined("ann"), signed_in("admin"))
+    slip = RecipeDetails { name: "Nickel", ingredients: "Frit 500" }
+    first = host.send(Server.recipes.add(slip))
+    tab = ann.open_tab("/recipes/{first}")
     tab.click("Report a tile")
     fill_in(tab, "1100", "60", "5")
-    _ = signed_in("admin").send(remixing(cobalt))
-    expect becomes_true(15s, () => tab.is_visible("Ingredients: More zinc"))
+
+    // The page would otherwise hear of the removal, and close the form.
+    tab.set_network(:offline)
+    host.send(Server.recipes.remove(first, Seen.of(slip)))
+    second = host.send(Server.recipes.add(RecipeDetails { ..slip, ingredients: "Frit 50" }))
     tab.click("Save tile")
-    expect tab.has_text(css("dialog"), "has changed since")
-    expect ann.send(Server.tiles.list(cobalt)).is_empty()
-    tab.click("Save tile")
-    expect ann.send(Server.tiles.list(cobalt)).size == 1
+    tab.set_network(:ok)
+    expect becomes_true(30s, () => tab.is_visible("That recipe is no longer listed."))
+
+    report = Report { reading: fired(1100, 60, 5.0) }
+    expect ann.send(Server.tiles.add(first, Seen.of(Text(slip.ingredients)), report)) fails e
+      and e.message == "That recipe is no longer listed."
+    expect ann.send(Server.recipes.list()).map(it => (it.id, it.tile_count)) == [(second, 0)]
   })
 }

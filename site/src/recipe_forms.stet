@@ -21,7 +21,7 @@ pub view NewRecipeDialog(on.close) {
     >
       <h2>"New recipe"</h2>
       <drafts.Autosave name="new recipe"/>
-      <RecipeFields details={edit @draft} has_tiles={false}/>
+      <RecipeFields details={edit @draft} is_listed={false}/>
       <FormButtons submit="Save recipe" on.cancel={on.close()}/>
     </form>
   </dialog.Dialog>
@@ -29,15 +29,6 @@ pub view NewRecipeDialog(on.close) {
 
 pub view EditRecipeDialog(glaze: Recipe, on.close) {
   var draft = Draft.of(glaze.details)
-  live has_tiles = glaze.tile_count > 0
-
-  // If a first tile comes in meanwhile, it locks the field, and what was typed there can't be
-  // saved.
-  task restore_ingredients {
-    run while @has_tiles
-
-    @draft.ingredients.set(glaze.details.ingredients)
-  }
 
   <dialog.Dialog aria-label="Edit this recipe" on.close={on.close()}>
     <form
@@ -50,24 +41,24 @@ pub view EditRecipeDialog(glaze: Recipe, on.close) {
     >
       <h2>"Edit this recipe"</h2>
       <drafts.Autosave name="recipe {glaze.id}"/>
-      <RecipeFields details={edit @draft} has_tiles={@has_tiles}/>
+      <RecipeFields details={edit @draft} is_listed={true}/>
       <FormButtons submit="Save recipe" on.cancel={on.close()}/>
     </form>
   </dialog.Dialog>
 }
 
-view RecipeFields(edit details: Draft<RecipeDetails>, has_tiles: Bool) {
+view RecipeFields(edit details: Draft<RecipeDetails>, is_listed: Bool) {
   <Field label="Name" value={edit @details.name} required autofocus autocomplete="off"/>
   <div>
     <label>
       "Ingredients"
-      <textarea rows="5" value={edit @details.ingredients} readonly={has_tiles} required></textarea>
+      <textarea rows="5" value={edit @details.ingredients} readonly={is_listed} required></textarea>
     </label>
     <small class="muted">
-      if has_tiles {
-        "These have been tested, so they're fixed. List a changed mix as a new recipe."
+      if is_listed {
+        "These are fixed. List a changed mix under a new name."
       } else {
-        "Write one on each line. They're fixed once a test tile is reported."
+        "Write one on each line, and check them. They can't be changed once the recipe is saved."
       }
     </small>
   </div>
