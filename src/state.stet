@@ -14,6 +14,16 @@ import ./roles { Role }
 pub type UserName = Text
   where not it.is_blank() and it.char_count() <= 100, "Enter a name of up to 100 characters."
 
+// The name of every admin whom the server's settings add.
+pub const admin_name = "Admin"
+
+// This isn't unique, since those admins share a name, and so may accounts from earlier releases.
+pub data NameIndexes { name: store.Index<Text> }
+
+pub NameIndexes is store.Indexes<Text, UserName> {
+  fn add_keys(edit self, _id: Text, name: UserName) { @name.add(name_key(name)) }
+}
+
 pub data Recipe { details: RecipeDetails }
 
 pub data RecipeIndexes { name: store.Index<Text> }
@@ -57,7 +67,7 @@ pub PlanIndexes is store.Indexes<Text, Plan> {
 // Everyone who is signed in may see all of these rows, so no table is private.
 pub type State {
   // By user id. Show these to others, and not email addresses.
-  pub names: store.Table<Text, UserName> = store.Table(),
+  pub names: store.Table<Text, UserName, store.InMemory, NameIndexes> = store.Table(),
   pub scales: store.Table<Text, Scale> = store.Table(),  // by user id
   pub recipes: store.Table<Text, Recipe, store.InMemory, RecipeIndexes> = store.Table(),
   pub tiles: store.Table<Text, Tile, store.InMemory, TileIndexes> = store.Table(),
@@ -65,6 +75,17 @@ pub type State {
 }
 
 pub State is store.Tables
+
+// Invited and disabled accounts count too.
+pub fn State.accounts_named(self, name: Str) -> Int {
+  spec counted = @names.rows_with(it => it.name, name_key(name))
+  claim result == min(counted.size(), 1 << 50)
+  claim every id: Text {
+    counted.has(id) == (@names.row(id) is some(held) and name_key(held) == name_key(name))
+  }
+
+  @names.count_by(it => it.name, name_key(name))
+}
 
 pub fn State.has_tiles(self, recipe_id: Str) -> Bool {
   @tiles.count_by(it => it.recipe, recipe_id) > 0
@@ -137,6 +158,17 @@ pub State is saved_state.Stored {
     same_names = names.all_changes(before.names, (_, _, _) => false)
     kept_names = tx.keeps_rule("only a host gives or removes a name", is_host or same_names)
     proved require kept_names
+
+    // Only an admin from the settings makes their own account, and they're always let in.
+    names_differ = names.all_changes(before.names, (id, old_name, new_name) => {
+      name = new_name else return true
+      is_theirs = old_name is some(held) and name_key(held) == name_key(name)
+      is_from_settings = old_name is none and id == tx.user_id and name == admin_name
+      is_theirs or is_from_settings or after.accounts_named(name) == 1
+    })
+
+    kept_names_differ = tx.keeps_rule("nobody is given another account's name", names_differ)
+    proved require kept_names_differ
 
     only_own_scale = scales.all_changes(before.scales, (id, _, _) => id == tx.user_id)
     tx.guard_rule("everyone chooses their own temperature scale", only_own_scale)

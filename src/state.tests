@@ -20,6 +20,8 @@ fn plan_by(author_id: Str, recipe_id: Str = "planned", name: Str = "Halo") -> Pl
 fn sample_state() -> State {
   var db = State {}
   db.names.insert("ann", "Ann")
+  db.names.insert("other ann", "ann")
+  db.names.insert("first admin", "Admin")
   db.recipes.insert("unused", recipe_named("Unused"))
   db.recipes.insert("tested", recipe_named("Tested"))
   db.tiles.insert("ann's", tile_by("ann"))
@@ -43,6 +45,21 @@ test "only a host gives or removes a name, so a newcomer can't add their own" {
   expect is_allowed(user, db => db.names.put("bo", "Bo")) == (user == "hal")
   expect is_allowed(user, db => db.names.put("ann", "Annie")) == (user == "hal")
   expect is_allowed(user, db => db.names.remove("ann")) == (user == "hal")
+}
+
+test "nobody is given another account's name, however it's spelled" {
+  taken = each("Admin", " aDMIN ")
+  expect not is_allowed("hal", db => db.names.put(each("bo", "ann"), taken))
+  expect not is_allowed("hal", db => db.names.put(each("bo", "hal", "first admin"), "ANN"))
+  expect not is_allowed("hal", db => {
+    db.names.put("bo", "Bo Lind")
+    db.names.put("cy", "bo  LIND")
+  })
+}
+
+test "accounts that share a name keep it, and the settings can add another Admin" {
+  expect is_allowed("hal", db => db.names.put("ann", each("Ann", "ANN")))
+  expect is_allowed("hal", db => db.names.put("hal", "Admin"))
 }
 
 test "everyone chooses their own temperature scale" {
