@@ -4,7 +4,6 @@
 
 - **May other potters see a plan?** The brief only limits who changes one. Today everyone who is signed in can read every plan, and start their own from a copy.
 - **May a host delete a plan?** Today nobody but its author can, even once they've been disabled. So an abusive plan stays in the galleries, and its recipe can't be removed.
-- **May two potters have the same name?** Today they may, even "Admin", and only a host can see their addresses. So a reader can't tell whose tile or plan is whose.
 - **How wide is a crystal if one hold has no prediction?** Today it gets no final width, not even an "at least", since a hold that's too hot can dissolve what has grown. The other holds are still drawn, as if it had added nothing.
 - **Should a long test count for more than a short one?** Today every tile at a temperature counts equally.
 
@@ -13,6 +12,7 @@
 Who may do what:
 
 - Nobody gets an account unless a host invites them or the server's settings add them. Accounts from when anyone could join keep working.
+- No invitation gives someone a name that another account has, whether that's active, invited or disabled.
 - A visitor who hasn't signed in sees nothing, and changes nothing.
 - Every potter sees all the recipes, test tiles and plans, and can report tiles and save plans.
 - Only a host lists, edits or removes a recipe. An admin is a host who also gives out roles.
@@ -51,6 +51,10 @@ Predictions:
 - A recipe's name, color and firing notes can be edited. An edit that also changes its ingredients is refused whole.
 - A tile that's sent for a removed recipe is refused, even if another now has its name.
 - A recipe can only be removed while it has no tiles and no plans.
-- Recipe names that differ only in capitals or extra spaces count as the same.
+- Names that differ only in capitals or extra spaces count as the same, for recipes and for people.
+- An invitation with a name that's taken is refused at the name field. Nothing is saved or mailed, and an earlier link still works.
+- Inviting a waiting person again sends a new link, under their own name or a free one. Withdrawing an invitation frees its name.
+- Accounts that already share a name keep it, and one of them who is still waiting can be invited again under it.
+- An admin whom the server's settings add is always added, as "Admin", even if another account has that name.
 - A recipe suggests testing the coolest and hottest of its plans' untested holds, and the middle of its widest gap if that's over 25 °C. A hold that isn't a whole degree on the reader's scale is given on both.
 - A new plan starts with two hours where its recipe grows fastest, or at 1100 °C if nothing has grown. That's rounded to the reader's scale, unless it would then be untested.

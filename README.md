@@ -12,7 +12,7 @@ It's for a circle of potters who know each other, and takes invited people only.
 
 Open http://127.0.0.1:8081, sign in as that admin, and list a recipe. Nobody can join by themselves, so invite the first potter:
 
-1. Open People, enter their name and email address under "Invite someone", and press Invite.
+1. Open People, enter their name and email address under "Invite someone", and press Invite. The name has to be one that nobody else has.
 2. They're mailed a link, which lasts a week. If mail isn't set up, `stet run` prints it in its terminal instead, just below `mail: not sent, to` and their address. A built server prints it in its log if you set SMTP=log.
 3. They open the link, choose a password and sign in. To try that yourself, use a private window.
 
@@ -31,12 +31,15 @@ To check a change:
 For every mutation (src/state.stet):
 
 - Only a host gives or removes a person's name, which each account gets as it's made. The compiler also checks that none of Stet's calls for signing up is used, and that only an invitation or the server's settings add an account (src/main.stet).
+- Nobody is given a name that another account has, except that an admin from the settings is always "Admin". Which spellings count as one name is only tested.
 - Only a plan's author can save, change or delete it.
 - Only the potter who reported a tile can write it, and only they or a host can remove it.
 - Only a host lists, edits or removes a recipe.
 - A listed recipe's ingredients never change.
 - Every tile and plan has a listed recipe, and a tile never moves to another.
 - No change takes a potter past 500 plans, or 1,000 tiles of one recipe.
+
+For an invitation (src/people.stet), the check of its name passes just when no account has that name, or the person who is invited again already does.
 
 For what the queries return, whatever is saved (src/recipes.stet, src/tiles.stet and src/plans.stet):
 

@@ -4,6 +4,7 @@
 //
 // Nothing here sets a password or an address, since whoever can do that can sign in as anyone, and
 // read what's private to them. People choose their own passwords, by a link that's mailed to them.
+import calls
 import server/backend { After, Staff, Tx }
 import server/members
 import server/password_reset
@@ -12,7 +13,7 @@ import ./account { UserName }
 import ./account_mail
 import ./roles
 import ./roles { Role }
-import ./state { database, State }
+import ./state { database, name_key, State }
 
 // If the role went to whoever joined first, a stranger could take over a new server. If no admin
 // can sign in, a new ADMIN_EMAIL adds another, who can then disable the old ones.
@@ -64,11 +65,31 @@ Invitation is backend.Change {
     if @role is not :potter { roles.check_at_least(staff.role, :admin) }
     member = password_reset.invite(edit tx, @email, members.as_staff(staff), database)
     members.set_role(edit tx, member.id, @role.rank(), members.as_staff(staff), database)
-    db.names.put(member.id, @name)
+    give_name(edit db, member.id, @name)
   }
 }
 
-// Removes someone who hasn't accepted, which ends their link and frees their address.
+// Someone who is invited again can keep their own name, even if it's one that was already shared.
+fn give_name(edit db: State, id: Str, name: UserName) {
+  spec is_theirs = (old db.names).row(id) is some(held) and name_key(held) == name_key(name)
+  spec is_free = every other: Text {
+    if (old db.names).row(other) is some(held) { name_key(held) != name_key(name) }
+  }
+
+  claim succeeds == (is_theirs or is_free)
+  claim if succeeds {
+    db.names.row(id) == name and db.names.differs_only_at(old db.names, id)
+  }
+
+  keeps_own = db.names.get(id) is some(own) and name_key(own) == name_key(name)
+  if not keeps_own and db.accounts_named(name) > 0 {
+    fail calls.invalid("Someone else has that name.", field: "name")
+  }
+
+  db.names.put(id, name)
+}
+
+// Removes someone who hasn't accepted, which ends their link and frees their address and name.
 export mutation withdraw(staff: Staff, edit db: State, edit tx: Tx, id: Text) {
   members.withdraw_invitation(edit tx, id, members.as_staff(staff), database)
   db.names.remove(id)

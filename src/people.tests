@@ -162,7 +162,7 @@ test "a name that's taken is refused at its field" with scenarios, test_tabs {
     tab.type("Their name", "admin")
     tab.type("Their email", "other@example.com")
     tab.click("Invite")
-    expect tab.has_text(css("form > div", text: "Their name"), "Someone else has that name.")
+    expect tab.has_text(css("form > div", showing: "Their name"), "Someone else has that name.")
     expect tab.attribute("Their name", "aria-invalid") == "true"
     expect tab.count(css(".list li")) == 1
   })
