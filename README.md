@@ -87,7 +87,7 @@ Each change is refused if it would give two recipes one name, or set someone els
 - That what's typed outlasts a closed dialog, a reload and other people's changes, and that the keyboard reaches the tooltips.
 - The rest of the page, including which recipe's curve the plan editor draws from, and how temperatures and widths are written. Its tests measure the rings against the scale bar, and read back the charts, figures and lists.
 
-share/model.tests also compares curves and rings with a plain model in floats, on both scales and over the whole range. src/model.tests compares the running server with that model, while three people change two recipes' tiles and plans. test/flood.mjs fills one potter's limits on the built server, and checks that the screens' queries are still answered.
+share/model.tests also compares curves and rings with a plain model in floats, on both scales and over the whole range. src/model.tests compares the running server with that model, while three people change two recipes' tiles and plans. test/flood.mjs fills one potter's limits on the built server, and checks that the screens' queries are still answered. test/old_data.mjs opens data from when anyone could join, and checks that potters who share a name work as before, and that the settings still add an admin.
 
 ## Where things are
 
