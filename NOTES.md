@@ -2,10 +2,7 @@
 
 ## Open questions
 
-- **May other potters see a plan?** The brief only limits who changes one. Today everyone who is signed in can read every plan, and start their own from a copy.
-- **May a host delete a plan?** Today nobody but its author can, even once they've been disabled. So an abusive plan stays in the galleries, and its recipe can't be removed.
-- **How wide is a crystal if one hold has no prediction?** Today it gets no final width, not even an "at least", since a hold that's too hot can dissolve what has grown. The other holds are still drawn, as if it had added nothing.
-- **Should a long test count for more than a short one?** Today every tile at a temperature counts equally.
+None.
 
 ## Rules that always hold
 
@@ -14,11 +11,11 @@ Who may do what:
 - Nobody gets an account unless a host invites them or the server's settings add them. Accounts from when anyone could join keep working.
 - No invitation gives someone a name that another account has, whether that's active, invited or disabled.
 - A visitor who hasn't signed in sees nothing, and changes nothing.
-- Every potter sees all the recipes, test tiles and plans, and can report tiles and save plans.
+- Everyone who is signed in may read every recipe, test tile and plan, and can report tiles and save plans.
 - Only a host lists, edits or removes a recipe. An admin is a host who also gives out roles.
 - Nobody reports a tile or saves a plan under someone else's account.
 - Only the potter who reported a tile can correct it. They or a host can remove it.
-- Only a plan's author can change or delete it. Not even a host can.
+- Only a plan's author can change or delete it. Not even a host can, and that holds once its author is disabled.
 
 Recipes are never pooled:
 
@@ -30,8 +27,10 @@ Recipes are never pooled:
 Predictions:
 
 - A tile with no crystals counts as zero growth, and is averaged in like any other.
+- Every tile at a temperature counts equally, however long its hold.
 - A recipe's curve has each tested temperature once, from the coolest to the hottest. Between two of them, a prediction lies on the straight line that joins the nearest on each side.
 - A hold gets no prediction if it's cooler than its recipe's coolest tile, or hotter than the hottest. Every other hold gets one.
+- A plan with an untested hold has no final width, not even an "at least". Its other holds are still drawn, as if that one had added nothing.
 - No hold is predicted to grow faster than the recipe's fastest tile, or slower than its slowest.
 - Rings are drawn to scale, from the center outward in the order of the holds, and each begins where the last one ended.
 
@@ -42,6 +41,7 @@ Predictions:
 - Growth and rings are rounded up to a thousandth of a millimeter, so the slowest growth reads "< 0.1 mm", and never as none.
 - A hold is from 500 to 1400 °C (932 to 2552 °F) in whole degrees, and lasts from 1 minute to 48 hours. A plan has 1 to 20 of them.
 - Each potter reads temperatures in °C or °F, as they choose. Tiles in either scale are compared exactly, so 2012 °F is 1100 °C, and 1093 °C is just below 2000 °F.
+- Anyone can start a plan of their own from a copy of another's.
 - A new plan stays in its editor even if the plan that it was copied from changes or is deleted, or its first recipe is removed.
 - A half-typed tile, recipe or plan is kept on the device until it's saved or canceled. Escape or a click outside only puts its dialog away.
 - A plan keeps its holds and not its prediction, so it's redrawn as tiles come and go.
@@ -50,7 +50,7 @@ Predictions:
 - A potter can keep 500 plans, and 1,000 tiles of each recipe. At a limit they can still change or remove what they have. The lists aren't paged.
 - A recipe's name, color and firing notes can be edited. An edit that also changes its ingredients is refused whole.
 - A tile that's sent for a removed recipe is refused, even if another now has its name.
-- A recipe can only be removed while it has no tiles and no plans.
+- A recipe can only be removed while it has no tiles and no plans, including a disabled potter's.
 - Names that differ only in capitals or extra spaces count as the same, for recipes and for people.
 - An invitation with a name that's taken is refused at the name field. Nothing is saved or mailed, and an earlier link still works.
 - Inviting a waiting person again sends a new link, under their own name or a free one. Withdrawing an invitation frees its name.

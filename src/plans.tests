@@ -3,7 +3,8 @@ import ../share/crystal { schedule }
 import ../share/growth { fired }
 import ./account { joined, signed_in }
 import ./main { play }
-import ./recipes { listed }
+import ./people { invited }
+import ./recipes { glaze, listed }
 import ./tiles { reported }
 
 with scenarios
@@ -49,6 +50,17 @@ test "others can read a plan, but not even an admin can change or delete it" {
     }
 
     expect anonymous().send(Server.plans.one(plan.id)) fails e and e.kind is :signed_out
+  })
+}
+
+test "a disabled potter's plan stays theirs, and keeps its recipe from being removed" {
+  play(() => {
+    ((ann, ann_id), admin, cobalt) = (invited("ann"), signed_in("admin"), listed("Cobalt"))
+    plan = planned(ann, cobalt, [(1050, 120)])
+    admin.send(Server.people.set_disabled(ann_id, true))
+    expect admin.send(Server.plans.delete(Seen.of(plan))) fails e and e.kind is :forbidden
+    expect admin.send(Server.recipes.remove(cobalt, Seen.of(glaze("Cobalt")))) fails e
+      and e.message == "This recipe has test tiles or plans, so it can't be removed."
   })
 }
 
