@@ -30,8 +30,8 @@ To check a change:
 
 For every mutation (src/state.stet):
 
-- Only a host gives or removes a person's name, which each account gets as it's made. The compiler also checks that none of Stet's calls for signing up is used, and that only an invitation or the server's settings add an account (src/main.stet).
-- Nobody is given a name that another account has, except that an admin from the settings is always "Admin". Which spellings count as one name is only tested.
+- Only a host gives or removes a person's name. The compiler also checks that Stet's calls for making an account are only used for an invitation, or for the admin in the server's settings (src/main.stet).
+- Nobody is given a name that another account has, except that a new admin may name themselves "Admin", as one from the settings does. Which spellings count as one name, and that every account gets one, are only tested.
 - Only a plan's author can save, change or delete it.
 - Only the potter who reported a tile can write it, and only they or a host can remove it.
 - Only a host lists, edits or removes a recipe.
