@@ -27,18 +27,31 @@ Recipes are never pooled:
 Predictions:
 
 - A tile with no crystals counts as zero growth, and is averaged in like any other.
-- Every tile at a temperature counts equally, however long its hold.
+- A point is the average of its pool, which is all of its recipe's tiles within 10 °C (18 °F) of it, inclusive. They count equally, however long their holds. It's zero just when they're all bare.
+- A tile more than 10 °C from a point never affects that point's average or range.
 - A recipe's curve has each tested temperature once, from the coolest to the hottest. Between two of them, a prediction lies on the straight line that joins the nearest on each side.
 - A hold gets no prediction if it's cooler than its recipe's coolest tile, or hotter than the hottest. Every other hold gets one.
 - A plan with an untested hold has no final width, not even an "at least". Its other holds are still drawn, as if that one had added nothing.
 - No hold is predicted to grow faster than the recipe's fastest tile, or slower than its slowest.
 - Rings are drawn to scale, from the center outward in the order of the holds, and each begins where the last one ended.
 
+Ranges:
+
+- A prediction always lies within its range, for a point, a hold and a whole plan.
+- No range goes beyond the slowest and fastest of the tiles that it rests on.
+
 ## Other rules that you'd notice
 
 - A request to join is refused, with or without a code, and nothing is mailed. The welcome page says to ask a host for an invitation.
 - Width is measured right across a crystal, to a tenth of a millimeter, from 0 to 300 mm. Growth is width gained per hour.
 - Growth and rings are rounded up to a thousandth of a millimeter, so the slowest growth reads "< 0.1 mm", and never as none.
+- A point has a range if its pool has at least three tiles. That runs from the slowest to the fastest once a quarter of them, rounded down, are set aside from each end, and is stretched just to include the average.
+- A hold is read from the point at its temperature, or else from the nearest on each side. It has a range only if each of those does, and each end is found and rounded as the prediction is. It rests on the tiles in their pools, each counted once.
+- A predicted hold shows its range, or that there are too few tiles for one, and how many tiles it rests on and how many were bare. An untested hold shows none of that.
+- A plan has a range only if all its holds do, from the sum of their low ends to the sum of their high ends. Its count of tiles is of those that its holds rest on, each once. Rings and gallery cards show no range.
+- The chart shades a band between neighboring points that both have a range, and draws a bar for a range that's in no band.
+- A recipe grows fastest at the coolest of the points that tie, to a thousandth of a millimeter an hour.
+- Rings are shaded from the coolest to the hottest of the plan's predicted holds, including any that's predicted to add nothing. An untested hold's dashed mark is never so small that the center's number hides it.
 - A hold is from 500 to 1400 °C (932 to 2552 °F) in whole degrees, and lasts from 1 minute to 48 hours. A plan has 1 to 20 of them.
 - Each potter reads temperatures in °C or °F, as they choose. Tiles in either scale are compared exactly, so 2012 °F is 1100 °C, and 1093 °C is just below 2000 °F.
 - Anyone can start a plan of their own from a copy of another's.
@@ -56,5 +69,5 @@ Predictions:
 - Inviting a waiting person again sends a new link, under their own name or a free one. Withdrawing an invitation frees its name.
 - Accounts that already share a name keep it, and one of them who is still waiting can be invited again under it.
 - An admin whom the server's settings add is always added, as "Admin", even if another account has that name.
-- A recipe suggests testing the coolest and hottest of its plans' untested holds, and the middle of its widest gap if that's over 25 °C. A hold that isn't a whole degree on the reader's scale is given on both.
+- A recipe suggests testing the coolest and hottest of its plans' untested holds, and the middle of its widest gap if that's over 25 °C. Of the points that have no range, it also suggests the one that most of its plans' holds are read from, if any are, and the coolest on a tie. A hold or a point that isn't a whole degree on the reader's scale is given on both.
 - A new plan starts with two hours where its recipe grows fastest, or at 1100 °C if nothing has grown. That's rounded to the reader's scale, unless it would then be untested.
