@@ -33,7 +33,17 @@ pub spec fn is_rounded_up(whole: Int, numerator: Int, denominator: Int) -> Bool 
   0 <= whole * denominator - numerator < denominator
 }
 
-// A tested temperature, and the average growth there.
+// Kilns differ by several degrees, so a point's pool has every tile within 10 °C of it.
+const pool_reach = 10 * 9
+
+pub fn is_in_pool(tile: Heat, point: Heat) -> Bool {
+  // A heat is in ninths of a degree Celsius, which are fifths of a degree Fahrenheit.
+  claim result == (point - 18 * 5 <= tile <= point + 18 * 5)
+
+  (tile - point).abs() <= pool_reach
+}
+
+// A tested temperature, and the average growth of its pool.
 pub data Point { heat: Heat, rate: Rate }
 
 // The points go from the coolest to the hottest, and no temperature comes twice.
@@ -58,9 +68,10 @@ pub fn curve_of(readings: [Reading]) -> Curve {
   tested_heats(readings).map(heat => Point { heat, rate: average_at(readings, heat) })
 }
 
-// Every tile's temperature has a point, and every point is the average of the tiles there.
+// There's a point at each tile's temperature and at no other, and it's the average of its pool.
 pub spec fn is_curve_of(readings: [Reading], curve: Curve) -> Bool {
   readings.all(reading => curve.any(point => point.heat == reading.heat()))
+    and curve.all(point => readings.any(reading => reading.heat() == point.heat))
     and curve.all(point => is_average_at(readings, point.heat, point.rate))
 }
 
@@ -89,21 +100,21 @@ fn average_at(readings: [Reading], heat: Heat) -> Rate {
   proved require readings.any(reading => reading.heat() == heat)
   claim is_average_at(readings, heat, result)
 
-  average(readings.filter(reading => reading.heat() == heat))
+  average(readings.filter(reading => is_in_pool(reading.heat(), heat)))
 }
 
-// Each tile at this temperature counts once, with or without crystals, and no other tile counts.
-spec fn is_average_at(readings: [Reading], heat: Int, rate: Int) -> Bool {
+// Each tile in the pool counts once, with or without crystals, and no other tile counts.
+spec fn is_average_at(readings: [Reading], heat: Heat, rate: Int) -> Bool {
   claim if result {
-    any reading in readings { reading.heat() == heat and reading.rate() <= rate }
+    any reading in readings { is_in_pool(reading.heat(), heat) and reading.rate() <= rate }
   }
 
   claim if result {
-    any reading in readings { reading.heat() == heat and rate <= reading.rate() }
+    any reading in readings { is_in_pool(reading.heat(), heat) and rate <= reading.rate() }
   }
 
-  here = readings.filter(reading => reading.heat() == heat)
-  is_rounded_up(rate, here.sum(reading => reading.rate()), here.size)
+  pool = readings.filter(reading => is_in_pool(reading.heat(), heat))
+  is_rounded_up(rate, pool.sum(reading => reading.rate()), pool.size)
 }
 
 // Every tile counts once, including one with no crystals.
@@ -128,11 +139,15 @@ pub fn tested_range(curve: [Point]) -> (Heat, Heat)? {
   (try heats.min(), try heats.max())
 }
 
-// Returns none if nothing has grown at any temperature.
-pub fn fastest(curve: [Point]) -> Point? {
+// Returns the coolest of those that tie, or none if nothing has grown at any temperature.
+pub fn fastest(curve: Curve) -> Point? {
   claim match result {
     some(peak) => peak.rate > 0 and curve.has(peak) and curve.all(point => point.rate <= peak.rate)
     none => curve.all(point => point.rate == 0)
+  }
+
+  claim if result is some(peak) {
+    curve.all(point => point.rate < peak.rate or peak.heat <= point.heat)
   }
 
   curve.filter(point => point.rate > 0).max_by(point => point.rate)
@@ -224,21 +239,22 @@ pub proof fn stays_between_the_slowest_and_fastest_tiles(readings: [Reading], he
 pub proof fn no_crystals_never_raise_an_average(
   readings: [Reading],
   bare: Reading,
+  heat: Heat,
   before: Rate,
   after: Rate,
 ) {
   require bare.width == 0.0
-  require is_average_at(readings, bare.heat(), before)
-  require is_average_at(readings + [bare], bare.heat(), after)
+  require is_average_at(readings, heat, before)
+  require is_average_at(readings + [bare], heat, after)
 
   claim after <= before
 }
 
-// A potter is never promised growth at a temperature where every tile came out bare.
+// A potter is never promised growth at a tested temperature whose whole pool came out bare.
 pub proof fn predicts_zero_where_nothing_grew(readings: [Reading], heat: Heat) {
   require any reading in readings { reading.heat() == heat }
   require every reading in readings {
-    if reading.heat() == heat { reading.width == 0.0 }
+    if is_in_pool(reading.heat(), heat) { reading.width == 0.0 }
   }
 
   claim if curve_of(readings) returns curve { rate_at(curve, heat) == 0 }
@@ -256,6 +272,16 @@ pub proof fn predicts_growth_beside_any_crystal(readings: [Reading], grown: Read
   prove if curve_of(readings) returns curve {
     every near in curve {
       if near.heat == grown.heat() { near.rate > 0 and is_nearest(curve, near, heat) }
+    }
+  }
+}
+
+pub proof fn is_zero_just_when_its_pool_is_bare(readings: [Reading]) {
+  claim if curve_of(readings) returns curve {
+    every point in curve {
+      (point.rate == 0) == readings.all(
+        reading => reading.width == 0.0 or not is_in_pool(reading.heat(), point.heat)
+      )
     }
   }
 }

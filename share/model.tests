@@ -12,11 +12,18 @@ fn in_celsius(held_at: Temperature) -> F64 {
 // Whole degrees that differ at all are at least 0.11 °C apart.
 fn is_same(one: F64, other: F64) -> Bool { (one - other).abs() < 0.001 }
 
+fn is_near(tile: Reading, degrees: F64) -> Bool {
+  (in_celsius(tile.temperature) - degrees).abs() < 10.001
+}
+
 // Growth is in micrometers an hour.
+fn growth_of(tile: Reading) -> F64 { F64(tile.width.units) * 100.0 / (F64(tile.minutes) / 60.0) }
+
+// Returns none if no tile was fired at just this temperature.
 fn average_growth(tiles: [Reading], degrees: F64) -> F64? {
-  here = tiles.filter(tile => is_same(in_celsius(tile.temperature), degrees))
-  if here.is_empty() { return none }
-  here.sum(tile => F64(tile.width.units) * 100.0 / (F64(tile.minutes) / 60.0)) / F64(here.size)
+  if not tiles.any(tile => is_same(in_celsius(tile.temperature), degrees)) { return none }
+  pool = tiles.filter(tile => is_near(tile, degrees))
+  pool.sum(growth_of) / F64(pool.size)
 }
 
 fn modeled_growth(tiles: [Reading], degrees: F64) -> F64? {
@@ -73,8 +80,8 @@ pub fn expect_crystal_as_modeled(grown: Crystal, tiles: [Reading], holds: [Hold]
   expect grown.final_width() == if is_known { some(edge) } else { none }
 }
 
-// Most of these are from 1000 to 1020 °C, so that tiles and holds often share a temperature, or
-// miss one by a fraction of a degree.
+// Most of these are from 1000 to 1020 °C, so that tiles and holds often share a temperature or a
+// pool, or miss one by a fraction of a degree.
 pub type Setting =
   | close_celsius(CloseCelsius)
   | close_fahrenheit(CloseFahrenheit)

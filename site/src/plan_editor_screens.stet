@@ -4,7 +4,7 @@
 import calls
 import router
 import ../../share/crystal { Hold }
-import ../../share/growth { Point }
+import ../../share/growth { Curve }
 import ../../share/temperature { Heat, Scale, Temperature }
 import ../../src/account
 import ../../src/plans { PlanDetails }
@@ -31,7 +31,7 @@ view NewPlanScreen(id: Text) at "/recipes/{id}/plan" in Shell {
 const usual_heat: Heat = 1100 * 9
 
 // A plan begins with two hours where the recipe grows fastest.
-fn first_draft(recipe_id: Str, curve: [Point], scale: Scale) -> PlanDetails {
+fn first_draft(recipe_id: Str, curve: Curve, scale: Scale) -> PlanDetails {
   // Whichever scale the fastest tile was fired on, the plan starts with a prediction.
   claim every fired: Temperature {
     if growth.fastest(curve)?.heat == fired.heat() {
