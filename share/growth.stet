@@ -43,8 +43,14 @@ pub fn is_in_pool(tile: Heat, point: Heat) -> Bool {
   (tile - point).abs() <= pool_reach
 }
 
-// A tested temperature, and the average growth of its pool.
-pub data Point { heat: Heat, rate: Rate }
+// A tested temperature, and the average growth of its pool. `range` is how the middle half of the
+// pool came out, or none if it has too few tiles.
+pub data Point { heat: Heat, rate: Rate, range: (Rate, Rate)? = none, pool_size: Int = 1 }
+  where is_within(rate, range)
+
+fn is_within(rate: Rate, range: (Rate, Rate)?) -> Bool {
+  if range is some((low, high)) { low <= rate <= high } else { true }
+}
 
 // The points go from the coolest to the hottest, and no temperature comes twice.
 pub type Curve = List<Point> where is_ascending(it)
@@ -65,14 +71,21 @@ pub fn curve_of(readings: [Reading]) -> Curve {
   claim never panics except [prelude.Slice.sum]
   claim is_curve_of(readings, result)
 
-  tested_heats(readings).map(heat => Point { heat, rate: average_at(readings, heat) })
+  tested_heats(readings).map(heat => point_at(readings, heat))
 }
 
-// There's a point at each tile's temperature and at no other, and it's the average of its pool.
+// There's a point at each tile's temperature and at no other, and it comes from its pool alone.
 pub spec fn is_curve_of(readings: [Reading], curve: Curve) -> Bool {
   readings.all(reading => curve.any(point => point.heat == reading.heat()))
     and curve.all(point => readings.any(reading => reading.heat() == point.heat))
-    and curve.all(point => is_average_at(readings, point.heat, point.rate))
+    and curve.all(point => is_point_of(readings, point))
+}
+
+spec fn is_point_of(readings: [Reading], point: Point) -> Bool {
+  pool = readings.filter(reading => is_in_pool(reading.heat(), point.heat))
+  is_average_at(readings, point.heat, point.rate)
+    and is_middle_range(pool, point.rate, point.range)
+    and point.pool_size == pool.size
 }
 
 fn tested_heats(readings: [Reading]) -> List<Heat> {
@@ -96,11 +109,13 @@ fn tested_heats(readings: [Reading]) -> List<Heat> {
   heats.sorted()
 }
 
-fn average_at(readings: [Reading], heat: Heat) -> Rate {
+fn point_at(readings: [Reading], heat: Heat) -> Point {
   proved require readings.any(reading => reading.heat() == heat)
-  claim is_average_at(readings, heat, result)
+  claim result.heat == heat and is_point_of(readings, result)
 
-  average(readings.filter(reading => is_in_pool(reading.heat(), heat)))
+  pool = readings.filter(reading => is_in_pool(reading.heat(), heat))
+  rate = average(pool)
+  Point { heat, rate, range: middle_range(pool, rate), pool_size: pool.size }
 }
 
 // Each tile in the pool counts once, with or without crystals, and no other tile counts.
@@ -125,6 +140,29 @@ fn average(readings: [Reading]) -> Rate {
   claim any reading in readings { result <= reading.rate() }
 
   readings.sum(reading => reading.rate()).ceil_div(readings.size)
+}
+
+// A few far-off tiles can pull the average out of the middle half, so the range stretches to it.
+fn middle_range(pool: [Reading], mean: Rate) -> (Rate, Rate)? {
+  claim is_middle_range(pool, mean, result)
+
+  if pool.size < 3 { return none }
+  rates = pool.map(reading => reading.rate()).sorted()
+  set_aside = pool.size / 4
+  (min(rates[set_aside], mean), max(rates[pool.size - 1 - set_aside], mean))
+}
+
+// At most a quarter of the pool lies beyond each end. Neither could move in without leaving out
+// more than that, or the average.
+spec fn is_middle_range(pool: [Reading], mean: Int, range: (Rate, Rate)?) -> Bool {
+  (low, high) = range else return pool.size < 3
+  rates = pool.map(reading => reading.rate())
+  pool.size >= 3
+    and low <= mean <= high
+    and 4 * rates.count(rate => rate < low) <= pool.size
+    and 4 * rates.count(rate => rate > high) <= pool.size
+    and (low == mean or 4 * rates.count(rate => rate <= low) > pool.size)
+    and (high == mean or 4 * rates.count(rate => rate >= high) > pool.size)
 }
 
 // Returns the coolest and the hottest of the tested temperatures.
@@ -234,6 +272,20 @@ pub proof fn stays_between_the_slowest_and_fastest_tiles(readings: [Reading], he
         and readings.any(reading => rate <= reading.rate())
     }
   }
+}
+
+// However a distant tile came out, and wherever it comes in the list, a point is the same.
+pub proof fn ignores_a_tile_over_ten_degrees_away(
+  earlier: [Reading],
+  distant: Reading,
+  later: [Reading],
+  before: Point,
+  after: Point,
+) {
+  require before.heat == after.heat and (distant.heat() - before.heat).abs() > 10 * 9
+  require is_point_of(earlier + later, before) and is_point_of(earlier + [distant] + later, after)
+
+  claim after.rate == before.rate and after.range == before.range
 }
 
 pub proof fn no_crystals_never_raise_an_average(

@@ -26,6 +26,15 @@ fn average_growth(tiles: [Reading], degrees: F64) -> F64? {
   pool.sum(growth_of) / F64(pool.size)
 }
 
+// Returns none if the pool is too small.
+fn middle_growth(tiles: [Reading], degrees: F64) -> (F64, F64)? {
+  var rest = tiles.filter(tile => is_near(tile, degrees)).map(growth_of).sorted()
+  if rest.size < 3 { return none }
+  for _ in 0..rest.size / 4 { rest = rest[1..rest.size - 1].list() }
+  rest.push(try average_growth(tiles, degrees))
+  (try rest.min(), try rest.max())
+}
+
 fn modeled_growth(tiles: [Reading], degrees: F64) -> F64? {
   if average_growth(tiles, degrees) is some(tested) { return tested }
   var low = 0.0, high = 2000.0
@@ -47,14 +56,24 @@ fn is_just_over(real: Int, modeled: F64, most_added: F64) -> Bool {
   -0.001 < F64(real) - modeled < most_added
 }
 
+fn is_range_just_over(real: (Int, Int)?, modeled: (F64, F64)?, most_added: F64) -> Bool {
+  (low, high) = real else return modeled is none
+  modeled is some((least, most))
+    and is_just_over(low, least, most_added)
+    and is_just_over(high, most, most_added)
+}
+
 pub fn expect_curve_as_modeled(curve: Curve, tiles: [Reading]) {
   for tile in tiles {
     expect curve.count(point => is_same(F64(point.heat) / 9.0, in_celsius(tile.temperature))) == 1
   }
 
   for point in curve {
-    expect average_growth(tiles, F64(point.heat) / 9.0) is some(average)
+    degrees = F64(point.heat) / 9.0
+    expect average_growth(tiles, degrees) is some(average)
       and is_just_over(point.rate, average, 2.0)
+    expect is_range_just_over(point.range, middle_growth(tiles, degrees), 2.0)
+    expect point.pool_size == tiles.count(tile => is_near(tile, degrees))
   }
 }
 
