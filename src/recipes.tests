@@ -235,7 +235,10 @@ test "the chart places each tile, and its line follows the averages as tiles com
     _ = reported(bo, cobalt, fired(1100, 60, 0.0))
     expect becomes_true(15s, () => tab.count(css("circle.tile")) == 4)
     expect position_of(tab, "No crystals in 1 h at 1100 °C") == "60% 100%"
-    expect position_of(tab, "On average, 8.0 mm/h at 1100 °C") == "60% 60%"
+    expect position_of(
+      tab,
+      "On average, 8.0 mm/h at 1100 °C, from 2 tiles. Too few tiles for a range.",
+    ) == "60% 60%"
     expect tab.attribute(css(".chart polyline"), "points") == "10,80 60,60 90,60"
 
     tab.click("Show °F")
@@ -254,7 +257,11 @@ test "an average can be read without a mouse" with test_tabs {
     tab = ann.open_tab("/recipes/{cobalt}")
     tab.focus("Report a tile")
     tab.press("tab")
-    expect becomes_true(2s, () => tab.texts(role(:tooltip)) == ["On average, 4.5 mm/h at 1000 °C"])
+    expect becomes_true(
+      2s,
+      () => tab.texts(role(:tooltip))
+        == ["On average, 4.5 mm/h at 1000 °C, from 2 tiles. Too few tiles for a range."],
+    )
   })
 }
 

@@ -21,6 +21,15 @@ polyline {
   vector-effect: non-scaling-stroke;
 }
 polygon { fill: var(--line); opacity: .1 }
+/* The outline keeps a range in view even if it's flat, or its points are a degree apart. */
+.band, .bar {
+  fill: var(--line);
+  stroke: var(--line);
+  stroke-width: 2;
+  stroke-linejoin: round;
+  vector-effect: non-scaling-stroke;
+  opacity: .22;
+}
 circle.average { fill: var(--line) }
 circle.tile { fill: var(--tile); fill-opacity: .6 }
 circle.bare { fill: var(--card); stroke: var(--tile); stroke-width: 1.5 }
@@ -28,9 +37,11 @@ circle.hold { fill: var(--tile); stroke: var(--card); stroke-width: 2 }
 text.hold { fill: var(--foreground); font-size: .8rem; font-weight: 600; text-anchor: middle }
 
 figcaption { display: flex; flex-wrap: wrap; gap: .25rem 1.25rem; margin-top: .75rem }
+figcaption p { flex-basis: 100%; max-width: none; margin: 0 }
 .key { display: inline-flex; align-items: center; gap: .4rem }
 .key::before { content: ""; box-sizing: border-box; width: .75rem; height: .75rem }
 .key.average::before { height: 2px; background: var(--line) }
+.key.range::before { background: var(--line); opacity: .22 }
 .key.tile::before { border-radius: 50%; background: var(--tile); opacity: .6 }
 .key.bare::before { border-radius: 50%; border: 1.5px solid var(--tile) }
 .key.untested::before { background: var(--accent) }

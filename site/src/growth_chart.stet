@@ -1,19 +1,19 @@
 // Growth per hour against temperature. Everything is placed by percentages, so the chart fits any
 // width while its dots and labels keep their size.
 import ../../share/crystal { Ring }
-import ../../share/growth { Curve, Point, Reading }
+import ../../share/growth { Curve, Point, Rate, Reading }
 import ../../share/temperature { Heat, Scale }
 import ./axis { Axis, short }
 import ./figures
 
 data Plot { scale: Scale, coolest: Heat, hottest: Heat, across: Axis, up: Axis }
 
-// Returns none if nothing has been tested.
-fn plot_of(curve: [Point], readings: [Reading], scale: Scale) -> Plot? {
+// It leaves room for `other_rates` as well as the line. Returns none if nothing has been tested.
+fn plot_of(curve: [Point], other_rates: [Rate], scale: Scale) -> Plot? {
   (coolest, hottest) = try growth.tested_range(curve)
   (low, high) = (scale.degrees(coolest), scale.degrees(hottest))
   margin = max((high - low) / 8.0, 10.0)
-  top_rate = try (curve.map(point => point.rate) + readings.map(it => it.rate())).max()
+  top_rate = try (curve.map(point => point.rate) + other_rates).max()
   Plot {
     scale,
     coolest,
@@ -35,12 +35,15 @@ pub view GrowthChart(
   readings: List<Reading> = [],
   rings: List<Ring> = [],
 ) {
-  if plot_of(curve, readings, scale) is some(plot) {
+  other_rates = readings.map(it => it.rate()) + curve.filter_map(point => point.range?.1)
+
+  if plot_of(curve, other_rates, scale) is some(plot) {
     <figure class="chart">
       <p class="unit">"Growth, mm per hour"</p>
       <div class="plot">
         <svg role="group" aria-label="Growth per hour against temperature">
           <Axes plot={plot}/>
+          <Ranges plot={plot} curve={curve}/>
           <Line plot={plot} curve={curve}/>
           for i, reading in readings key i { <TileDot plot={plot} reading={reading}/> }
           for point in curve key point.heat { <AverageDot plot={plot} point={point}/> }
@@ -59,7 +62,7 @@ pub view GrowthChart(
 pub view Sparkline(curve: Curve) {
   <svg class="sparkline" aria-hidden="true">
     if plot_of(curve, [], :celsius) is some(plot) {
-      <Line plot={plot} curve={curve}/>
+      <Line plot={plot} curve={curve} is_filled/>
       for point in curve key point.heat {
         <circle
           class="average"
@@ -89,11 +92,39 @@ view Axes(plot: Plot) {
   }
 }
 
-view Line(plot: Plot, curve: Curve) {
-  line = curve.map(point => "{short(plot.x(point.heat))},{short(plot.y(point.rate))}").join(" ")
+fn Plot.corner(self, heat: Heat, rate: Rate) -> Text { "{short(@x(heat))},{short(@y(rate))}" }
+
+// Neighboring points that have ranges share a band, and a lone one gets a bar.
+view Ranges(plot: Plot, curve: Curve) {
+  for i, run in curve.chunks_by(point => point.range is none) key i {
+    (low, high) = run[0].range else continue
+    if run.size == 1 {
+      <rect
+        class="bar"
+        x="{short(plot.x(run[0].heat))}%"
+        y="{short(plot.y(high))}%"
+        width="16"
+        height="{short(max(plot.y(low) - plot.y(high), 0.1))}%"
+        transform="translate(-8 0)"
+      />
+    } else {
+      top = run.filter_map(point => plot.corner(point.heat, try point.range?.1))
+      bottom = run.filter_map(point => plot.corner(point.heat, try point.range?.0))
+      <svg viewBox="0 0 100 100" preserveAspectRatio="none">
+        <polygon class="band" points={(top + bottom.reversed()).join(" ")}/>
+      </svg>
+    }
+  }
+}
+
+// Only a sparkline is filled, since on the chart that would look like a range.
+view Line(plot: Plot, curve: Curve, is_filled: Bool = false) {
+  line = curve.map(point => plot.corner(point.heat, point.rate)).join(" ")
 
   <svg viewBox="0 0 100 100" preserveAspectRatio="none">
-    <polygon points="{short(plot.x(plot.coolest))},100 {line} {short(plot.x(plot.hottest))},100"/>
+    if is_filled {
+      <polygon points="{plot.corner(plot.coolest, 0)} {line} {plot.corner(plot.hottest, 0)}"/>
+    }
     <polyline points={line}/>
   </svg>
 }
@@ -113,7 +144,14 @@ view TileDot(plot: Plot, reading: Reading) {
 
 // An average is written nowhere else, so its dot takes the keyboard's focus.
 view AverageDot(plot: Plot, point: Point) {
-  summary = "On average, {figures.rate(point.rate)} at {plot.scale.show(point.heat)}"
+  range: Text = match point.range {
+    some((low, high)) => "Middle range {figures.width_range(low, high)}/h"
+    none => "Too few tiles for a range"
+  }
+
+  pool = point.pool_size.with_noun("tile", "tiles")
+  summary =
+    "On average, {figures.rate(point.rate)} at {plot.scale.show(point.heat)}, from {pool}. {range}."
 
   <circle
     class="average"
@@ -142,10 +180,14 @@ view HoldMarks(plot: Plot, rings: List<Ring>) {
 view Legend(has_tiles: Bool) {
   <figcaption>
     <span class="key average">"Average"</span>
+    <span class="key range">"Middle range"</span>
     if has_tiles {
       <span class="key tile">"One tile"</span>
       <span class="key bare">"No crystals, counted as zero"</span>
     }
     <span class="key untested">"Untested"</span>
+    <p>
+      "A range is how the middle half of nearby tiles came out, and many firings will fall outside it."
+    </p>
   </figcaption>
 }
