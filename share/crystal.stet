@@ -1,5 +1,5 @@
 // The crystal that a plan's holds are predicted to grow.
-import ./growth { Minutes, Point, Rate }
+import ./growth { Curve, Minutes, Rate }
 import ./temperature { Temperature }
 
 // The id tells a hold from the others in its plan while they're being edited.
@@ -12,6 +12,13 @@ pub type Holds = List<Hold>
 
 fn has_distinct_ids(holds: [Hold]) -> Bool { Set.of(holds.map(hold => hold.id)).size == holds.size }
 
+// The width that it adds at this rate, in micrometers.
+pub fn Hold.gain_at(self, rate: Rate) -> Int {
+  claim growth.is_rounded_up(result, rate * @minutes, 60)
+
+  (rate * @minutes).ceil_div(60)
+}
+
 // What one hold adds. `inner` and `outer` are the crystal's width before and after it, in
 // micrometers. `rate` is none if the hold is outside the tested temperatures.
 pub data Ring { hold: Hold, rate: Rate?, inner: Int, outer: Int }
@@ -19,7 +26,7 @@ pub data Ring { hold: Hold, rate: Rate?, inner: Int, outer: Int }
 // The rings run from the center outward.
 pub data Crystal { rings: List<Ring> }
 
-pub fn predict(curve: [Point], holds: [Hold]) -> Crystal {
+pub fn predict(curve: Curve, holds: [Hold]) -> Crystal {
   claim result.is_predicted_by(curve, holds)
 
   // However short a hold is, it leaves a ring if anything grows at its temperature.
@@ -29,7 +36,7 @@ pub fn predict(curve: [Point], holds: [Hold]) -> Crystal {
   for hold in holds {
     rate = growth.rate_at(curve, hold.temperature.heat())
     inner = rings.last()?.outer else 0
-    gain = if rate is some(per_hour) { (per_hour * hold.minutes).ceil_div(60) } else { 0 }
+    gain = if rate is some(per_hour) { hold.gain_at(per_hour) } else { 0 }
     rings.push(Ring { hold, rate, inner, outer: inner + gain })
   }
 
@@ -37,14 +44,14 @@ pub fn predict(curve: [Point], holds: [Hold]) -> Crystal {
 }
 
 // Each hold has one ring, in the order that they're fired.
-pub spec fn Crystal.is_predicted_by(self, curve: [Point], holds: [Hold]) -> Bool {
+pub spec fn Crystal.is_predicted_by(self, curve: Curve, holds: [Hold]) -> Bool {
   @rings.size == holds.size
     and is_concentric(@rings)
     and every i, ring in @rings { ring.hold == holds[i] and is_grown_by(curve, ring) }
 }
 
 // A ring is as wide as its hold's time at the curve's rate, to within a micrometer.
-spec fn is_grown_by(curve: [Point], ring: Ring) -> Bool {
+spec fn is_grown_by(curve: Curve, ring: Ring) -> Bool {
   ring.rate == growth.rate_at(curve, ring.hold.temperature.heat()) and match ring.rate {
     some(rate) => growth.is_rounded_up(ring.outer - ring.inner, rate * ring.hold.minutes, 60)
     none => ring.outer == ring.inner

@@ -45,8 +45,16 @@ pub fn is_in_pool(tile: Heat, point: Heat) -> Bool {
 
 // A tested temperature, and the average growth of its pool. `range` is how the middle half of the
 // pool came out, or none if it has too few tiles.
-pub data Point { heat: Heat, rate: Rate, range: (Rate, Rate)? = none, pool_size: Int = 1 }
-  where is_within(rate, range)
+pub data Point {
+  heat: Heat,
+  rate: Rate,
+  range: (Rate, Rate)? = none,
+  pool_size: Int = 1,
+
+  // Pools overlap, so to count each tile once, these have only the tiles at just this temperature.
+  tiles_here: Int = 1,
+  bare_here: Int = 0,
+} where is_within(rate, range)
 
 fn is_within(rate: Rate, range: (Rate, Rate)?) -> Bool {
   if range is some((low, high)) { low <= rate <= high } else { true }
@@ -86,6 +94,9 @@ spec fn is_point_of(readings: [Reading], point: Point) -> Bool {
   is_average_at(readings, point.heat, point.rate)
     and is_middle_range(pool, point.rate, point.range)
     and point.pool_size == pool.size
+    and point.tiles_here == readings.count(reading => reading.heat() == point.heat)
+    and point.bare_here
+      == readings.count(reading => reading.heat() == point.heat and reading.width == 0.0)
 }
 
 fn tested_heats(readings: [Reading]) -> List<Heat> {
@@ -115,7 +126,14 @@ fn point_at(readings: [Reading], heat: Heat) -> Point {
 
   pool = readings.filter(reading => is_in_pool(reading.heat(), heat))
   rate = average(pool)
-  Point { heat, rate, range: middle_range(pool, rate), pool_size: pool.size }
+  Point {
+    heat,
+    rate,
+    range: middle_range(pool, rate),
+    pool_size: pool.size,
+    tiles_here: pool.count(reading => reading.heat() == heat),
+    bare_here: pool.count(reading => reading.heat() == heat and not reading.has_crystals()),
+  }
 }
 
 // Each tile in the pool counts once, with or without crystals, and no other tile counts.
@@ -166,7 +184,7 @@ spec fn is_middle_range(pool: [Reading], mean: Int, range: (Rate, Rate)?) -> Boo
 }
 
 // Returns the coolest and the hottest of the tested temperatures.
-pub fn tested_range(curve: [Point]) -> (Heat, Heat)? {
+pub fn tested_range(curve: Curve) -> (Heat, Heat)? {
   // The page tells potters that this is where a hold gets a prediction.
   claim every heat: Heat {
     (rate_at(curve, heat) is not none)
@@ -191,9 +209,30 @@ pub fn fastest(curve: Curve) -> Point? {
   curve.filter(point => point.rate > 0).max_by(point => point.rate)
 }
 
+// Returns the points that a hold is read from, which are the nearest on each side. At a tested
+// temperature, that's the same point twice. Returns none if one side has no test.
+pub fn sources(curve: Curve, heat: Heat) -> (Point, Point)? {
+  claim never panics
+  claim (result is not none)
+    == (curve.any(point => point.heat <= heat) and curve.any(point => point.heat >= heat))
+  claim if result is some((cooler, hotter)) {
+    curve.has(cooler) and curve.has(hotter) and cooler.heat <= heat <= hotter.heat
+  }
+
+  claim if result is some((cooler, hotter)) {
+    every point in curve {
+      is_nearest(curve, point, heat) == (point == cooler or point == hotter)
+    }
+  }
+
+  at = curve.partition_point(point => point.heat < heat)
+  hotter = try curve.get(at)
+  if hotter.heat == heat { (hotter, hotter) } else { (try curve.get(at - 1), hotter) }
+}
+
 // Reads a rate off the straight line between the nearest tested temperature on each side. Returns
 // none if one side has no test.
-pub fn rate_at(curve: [Point], heat: Heat) -> Rate? {
+pub fn rate_at(curve: Curve, heat: Heat) -> Rate? {
   claim never panics
   claim (result is not none)
     == (curve.any(point => point.heat <= heat) and curve.any(point => point.heat >= heat))
@@ -217,9 +256,58 @@ pub fn rate_at(curve: [Point], heat: Heat) -> Rate? {
     if near.rate > 0 and is_nearest(curve, near, heat) { result != 0 }
   }
 
-  cooler = try curve.filter(point => point.heat <= heat).max_by(point => point.heat)
-  hotter = try curve.filter(point => point.heat >= heat).min_by(point => point.heat)
+  (cooler, hotter) = try sources(curve, heat)
   interpolate(cooler, hotter, heat)
+}
+
+// Each end is read off a line of its own, as the rate is.
+pub fn range_at(curve: Curve, heat: Heat) -> (Rate, Rate)? {
+  claim never panics
+  claim (result is not none)
+    == (sources(curve, heat) is some((cooler, hotter))
+      and cooler.range is not none
+      and hotter.range is not none)
+  claim if result is some((low, high)) {
+    rate_at(curve, heat) is some(rate) and low <= rate <= high
+  }
+
+  claim if result is some((low, high))
+      and sources(curve, heat) is some((cooler, hotter))
+      and cooler.ends() is some((cool_low, cool_high))
+      and hotter.ends() is some((hot_low, hot_high)) {
+    if cooler == hotter {
+      result == cooler.range
+    } else {
+      is_on_line(cool_low, hot_low, heat, low) and is_on_line(cool_high, hot_high, heat, high)
+    }
+  }
+
+  (cooler, hotter) = try sources(curve, heat)
+  (cool_low, cool_high) = try cooler.ends()
+  (hot_low, hot_high) = try hotter.ends()
+  (interpolate(cool_low, hot_low, heat), interpolate(cool_high, hot_high, heat))
+}
+
+// The ends of its range, as places on the chart.
+fn Point.ends(self) -> (Point, Point)? {
+  claim match result {
+    some((low, high)) =>
+      @range == (low.rate, high.rate) and low.heat == @heat and high.heat == @heat
+    none => @range is none
+  }
+
+  (low, high) = try @range
+  (Point { heat: @heat, rate: low }, Point { heat: @heat, rate: high })
+}
+
+// Whether a tile at `tile` is in the pool of a point that a hold at `hold` is read from.
+pub fn rests_on(curve: Curve, hold: Heat, tile: Heat) -> Bool {
+  claim result
+    == (rate_at(curve, hold) is not none
+      and curve.any(point => is_nearest(curve, point, hold) and is_in_pool(tile, point.heat)))
+
+  (cooler, hotter) = sources(curve, hold) else return false
+  is_in_pool(tile, cooler.heat) or is_in_pool(tile, hotter.heat)
 }
 
 fn interpolate(cooler: Point, hotter: Point, heat: Heat) -> Rate {
@@ -286,6 +374,16 @@ pub proof fn ignores_a_tile_over_ten_degrees_away(
   require is_point_of(earlier + later, before) and is_point_of(earlier + [distant] + later, after)
 
   claim after.rate == before.rate and after.range == before.range
+}
+
+// A hold at a tested temperature has its point's range, so this covers the points too.
+pub proof fn keeps_a_range_between_its_own_tiles(readings: [Reading], curve: Curve, heat: Heat) {
+  require is_curve_of(readings, curve)
+
+  claim if range_at(curve, heat) is some((low, high)) {
+    readings.any(reading => rests_on(curve, heat, reading.heat()) and reading.rate() <= low)
+      and readings.any(reading => rests_on(curve, heat, reading.heat()) and high <= reading.rate())
+  }
 }
 
 pub proof fn no_crystals_never_raise_an_average(

@@ -40,7 +40,7 @@ test "one degree outside the tests gets no prediction" {
 test "tiles at the same temperature on different scales make one point" {
   other = Reading { temperature: fahrenheit(2012), minutes: 60, width: 20.0 }
   expect curve_of([fired(1100, 60, 10.0), other])
-    == [Point { heat: 9900, rate: 15_000, pool_size: 2 }]
+    == [Point { heat: 9900, rate: 15_000, pool_size: 2, tiles_here: 2 }]
 }
 
 test "a curve can't be out of order, or have a temperature twice" {

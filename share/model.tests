@@ -1,6 +1,7 @@
 // A slow, plain model of a prediction, from the tiles to the rings. It works in floats and degrees
 // Celsius, and calls none of the code that it checks.
 import ./crystal { Crystal, Hold }
+import ./evidence
 import ./growth { Curve, Minutes, Reading, Width }
 import ./temperature { Temperature, celsius, fahrenheit }
 
@@ -99,6 +100,47 @@ pub fn expect_crystal_as_modeled(grown: Crystal, tiles: [Reading], holds: [Hold]
   expect grown.final_width() == if is_known { some(edge) } else { none }
 }
 
+// The tested temperatures that a hold is read from, each with its share in the answer.
+fn shares_of(tiles: [Reading], hold: Hold) -> List<(F64, F64)> {
+  degrees = in_celsius(hold.temperature)
+  tested = tiles.map(tile => in_celsius(tile.temperature))
+  if tested.any(other => is_same(other, degrees)) { return [(degrees, 1.0)] }
+  low = tested.filter(other => other < degrees).max() else return []
+  high = tested.filter(other => other > degrees).min() else return []
+  [(low, (high - degrees) / (high - low)), (high, (degrees - low) / (high - low))]
+}
+
+fn modeled_range(tiles: [Reading], holds: [Hold]) -> (F64, F64)? {
+  var low = 0.0, high = 0.0
+  for hold in holds {
+    if shares_of(tiles, hold).is_empty() { return none }
+    for (degrees, share) in shares_of(tiles, hold) {
+      (slowest, fastest) = try middle_growth(tiles, degrees)
+      low += slowest * share * F64(hold.minutes) / 60.0
+      high += fastest * share * F64(hold.minutes) / 60.0
+    }
+  }
+
+  (low, high)
+}
+
+// This checks each hold by itself, and then all of them together.
+pub fn expect_evidence_as_modeled(curve: Curve, tiles: [Reading], plan: [Hold]) {
+  for holds in plan.map(hold => [hold].list()) + [plan.list()] {
+    most_added = holds.sum(hold => most_growth_added * F64(hold.minutes) / 60.0 + 1.0)
+    expect is_range_just_over(
+      evidence.width_range(curve, holds),
+      modeled_range(tiles, holds),
+      most_added,
+    )
+
+    read_from = holds.flat_map(hold => shares_of(tiles, hold))
+    behind = tiles.filter(tile => read_from.any(((degrees, _)) => is_near(tile, degrees)))
+    counted = evidence.tally(curve, holds)
+    expect counted.tiles == behind.size and counted.bare == behind.count(tile => tile.width == 0.0)
+  }
+}
+
 // Most of these are from 1000 to 1020 °C, so that tiles and holds often share a temperature or a
 // pool, or miss one by a fraction of a degree.
 pub type Setting =
@@ -146,6 +188,7 @@ test "curves and crystals match the model, on both scales" (
   curve = growth.curve_of(tiles)
   expect_curve_as_modeled(curve, tiles)
   expect_crystal_as_modeled(crystal.predict(curve, holds), tiles, holds)
+  expect_evidence_as_modeled(curve, tiles, holds)
 }
 
 test "a hold at every temperature that can be typed matches the model" {
@@ -164,5 +207,6 @@ test "a hold at every temperature that can be typed matches the model" {
   for held_at in all_celsius + all_fahrenheit {
     holds = [Hold { id: 0, temperature: held_at, minutes: 100 }]
     expect_crystal_as_modeled(crystal.predict(curve, holds), tiles, holds)
+    expect_evidence_as_modeled(curve, tiles, holds)
   }
 }

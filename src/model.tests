@@ -4,8 +4,8 @@ import calls { Edit, ExportCall, Seen }
 import server/scenarios { TestClient, kill, start }
 import ../share/growth { Reading }
 import ../share/model {
-  SampleHolds, SampleTile, expect_crystal_as_modeled, expect_curve_as_modeled, holds_from,
-  reading_from,
+  SampleHolds, SampleTile, expect_crystal_as_modeled, expect_curve_as_modeled,
+  expect_evidence_as_modeled, holds_from, reading_from,
 }
 import ./account { joined, signed_in }
 import ./main { play }
@@ -108,7 +108,10 @@ fn Studio.expect_shown_to(self, reader: TestClient) {
   expect sketches.map(it => it.plan) == @plans.map(it => it.plan)
   for sketch in sketches {
     details = sketch.plan.details
-    expect_crystal_as_modeled(sketch.crystal, @readings_of(details.recipe_id), details.holds)
+    readings = @readings_of(details.recipe_id)
+    expect_crystal_as_modeled(sketch.crystal, readings, details.holds)
+    curve = shown.first_where(it => it.id == details.recipe_id)?.curve else panic("it's not listed")
+    expect_evidence_as_modeled(curve, readings, details.holds)
   }
 }
 

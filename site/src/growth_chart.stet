@@ -9,7 +9,7 @@ import ./figures
 data Plot { scale: Scale, coolest: Heat, hottest: Heat, across: Axis, up: Axis }
 
 // It leaves room for `other_rates` as well as the line. Returns none if nothing has been tested.
-fn plot_of(curve: [Point], other_rates: [Rate], scale: Scale) -> Plot? {
+fn plot_of(curve: Curve, other_rates: [Rate], scale: Scale) -> Plot? {
   (coolest, hottest) = try growth.tested_range(curve)
   (low, high) = (scale.degrees(coolest), scale.degrees(hottest))
   margin = max((high - low) / 8.0, 10.0)

@@ -3,13 +3,13 @@ import editing { Draft }
 import icons { Icon }
 import extra/sortable { Sortable }
 import ../../share/crystal { Hold, Holds, max_holds }
-import ../../share/growth { Point }
+import ../../share/growth { Curve }
 import ../../share/temperature { Scale }
 import ./figures
 import ./temperature_input { TemperatureInput }
 
 // A change from another device merges into the draft, so it may have no holds, or too many.
-pub view HoldFields(edit holds: Draft<Holds>, curve: List<Point>, scale: Scale) {
+pub view HoldFields(edit holds: Draft<Holds>, curve: Curve, scale: Scale) {
   live ids = @holds.filter_map(hold => hold.id.value())
 
   // Potters make rings by going back and forth, so a new hold repeats the one before the last.
@@ -54,7 +54,7 @@ pub view HoldFields(edit holds: Draft<Holds>, curve: List<Point>, scale: Scale) 
   </div>
 }
 
-view HoldRow(edit hold: Draft<Hold>, number: Int, curve: List<Point>, is_only: Bool, on.remove) {
+view HoldRow(edit hold: Draft<Hold>, number: Int, curve: Curve, is_only: Bool, on.remove) {
   <div class="hold-row">
     <span class="hold-number">"{number}"</span>
     <div>
@@ -88,7 +88,7 @@ view HoldRow(edit hold: Draft<Hold>, number: Int, curve: List<Point>, is_only: B
   </div>
 }
 
-view Gain(hold: Hold, curve: List<Point>) {
+view Gain(hold: Hold, curve: Curve) {
   alone = crystal.predict(curve, [hold])
 
   match alone.final_width() {
