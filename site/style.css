@@ -74,8 +74,23 @@ form:has(.plan-layout) { max-width: none }
 .preview.stale { opacity: .35 }
 .prediction { margin: 0; padding: 0; overflow: hidden }
 .prediction figcaption { margin: 0; padding: 1rem 1.25rem 1.25rem; font-size: inherit }
-.prediction h2 { margin-bottom: .25rem; font-size: 1.75rem; color: var(--foreground) }
-.prediction p { margin: 0 }
+.prediction .headline {
+  display: flex;
+  flex-wrap: wrap;
+  align-items: baseline;
+  gap: 0 1rem;
+  margin-bottom: .25rem;
+  color: var(--foreground);
+}
+.prediction h2 { font-size: 1.75rem }
+.prediction :is(h2, p) { margin: 0 }
+.evidence { font-size: .8rem; white-space: normal }
+.evidence > span, .hold-gain > span { display: block }
+.hold-row .evidence { grid-column: 1 / -1 }
+@media (min-width: 40rem) {
+  .hold-gain { padding-block: .3rem }
+  .hold-row .evidence { display: flex; flex-wrap: wrap; gap: 0 1rem }
+}
 .hold-number {
   display: inline-grid;
   place-items: center;

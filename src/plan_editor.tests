@@ -14,7 +14,7 @@ import ./tiles { reported }
 
 with scenarios
 
-fn type_hold(tab: BrowserTab, number: Int, degrees: Str, minutes: Str) {
+pub fn type_hold(tab: BrowserTab, number: Int, degrees: Str, minutes: Str) {
   tab.type("Temperature of hold {number}", degrees)
   tab.type("Minutes of hold {number}", minutes)
 }

@@ -2,10 +2,14 @@
 import calls { Seen }
 import test_tabs { BrowserTab, css }
 import server/scenarios { TestClient, becomes_true }
-import ../share/growth { Reading, fired, hour_tiles, one_bare_among_four }
+import ../share/evidence { three_three_and_one }
+import ../share/growth {
+  Reading, fired, hour_tiles, one_bare_among_four, one_crystal_beside_three_bare,
+}
 import ../share/temperature { fahrenheit }
 import ./account { joined }
 import ./main { play }
+import ./plan_editor { type_hold }
 import ./plans { planned }
 import ./recipes { listed }
 import ./tiles { correcting, reported }
@@ -102,5 +106,94 @@ test "no band crosses a point without a range, and a plan's chart has room for t
     expect ["x", "y", "height"].map(name => tab.attribute(css(".bar"), name) else "")
       == ["10%", "20%", "80%"]
     expect tab.attribute(css(".band"), "points") == "60,60 90,85 90,95 60,80"
+  })
+}
+
+// ## Holds and plans
+
+// A saved plan and its editor both have to show these. `total` is the final width and its range.
+fn expect_shown(tab: BrowserTab, gains: [Text], evidence: [Text], total: Str, tiles: Int?) {
+  expect tab.texts(css(".gain, .hold-gain > span, td > .badge")) == gains
+  expect tab.texts(css(".evidence")) == evidence
+  expect tab.texts(css(".headline")) == [total]
+  expect match tiles {
+    some(count) => tab.has_text(css(".prediction"), "from {count} test tiles.")
+    none => not tab.has_text(css(".prediction"), "test tile")
+  }
+}
+
+test "holds beside a bare tile agree, and those just outside the tests show nothing"
+    with test_tabs {
+  play(() => {
+    ann = joined("ann")
+    holds = [(1095, 120), (1092, 120), (1093, 120), (1101, 120)]
+    plan = planned(ann, tested(ann, one_bare_among_four()), holds)
+    expect_shown(
+      ann.open_tab("/plans/{plan.id}{each("", "/edit")}"),
+      ["+21.0 mm", "No prediction", "+21.0 mm", "No prediction"],
+      ["Range 21.0–26.7 mm From 5 tiles, 1 bare", "Range 21.0–26.7 mm From 5 tiles, 1 bare"],
+      "Final width unknown",
+      none,
+    )
+  })
+}
+
+const from_six = "Range 11.0–20.5 mm From 6 tiles, none bare"
+const from_three = "Range 5.0–8.5 mm From 3 tiles, none bare"
+
+test "a plan has the same ranges before and after it's saved, and its card has none"
+    with test_tabs {
+  play(() => {
+    ann = joined("ann")
+    cobalt = tested(ann, three_three_and_one())
+    tab = ann.open_tab("/recipes/{cobalt}/plan")
+    type_hold(tab, 1, "1050", "120")
+    tab.click("Add a hold")
+    type_hold(tab, 2, "1080", "30")
+    for button in ["Save plan", "Cobalt"] {
+      total = "22.0 mm across Range 16.0–29.0 mm"
+      expect_shown(tab, ["+15.5 mm", "+6.5 mm"], [from_six, from_three], total, 6)
+      expect tab.has_text(css(".chart"), "many firings will fall outside it")
+      tab.click(button)
+    }
+
+    expect tab.texts(css(".plans .caption"))
+      == ["New firing 22.0 mm across · 2 h 30 min Cobalt · ann"]
+  })
+}
+
+test "a plan has no range until its own recipe has enough tiles for every hold" with test_tabs {
+  play(() => {
+    (ann, bo) = (joined("ann"), joined("bo"))
+    cobalt = tested(ann, three_three_and_one())
+    plan = planned(ann, cobalt, [(1050, 120), (1080, 30), (1105, 60)])
+    more = hour_tiles([(1130, 3.0), (1130, 7.0)])
+    _ = tested(bo, more, name: "Iron")
+    tab = ann.open_tab("/plans/{plan.id}{each("", "/edit")}")
+    gains: List<Text> = ["+15.5 mm", "+6.5 mm", "+9.0 mm"]
+    too_few = "Too few tiles for a range From 4 tiles, none bare"
+    expect_shown(tab, gains, [from_six, from_three, too_few], "31.0 mm across", 7)
+
+    for reading in more { _ = reported(bo, cobalt, reading) }
+    expect becomes_true(15s, () => tab.has_text(css(".prediction"), "from 9 test tiles"))
+    enough = "Range 6.5–12.0 mm From 6 tiles, none bare"
+    expect_shown(tab, gains, [from_six, from_three, enough], "31.0 mm across Range 22.5–41.0 mm", 9)
+  })
+}
+
+test "a hold whose tiles were all bare has a range of zero, and leaves no ring" with test_tabs {
+  play(() => {
+    ann = joined("ann")
+    plan = planned(ann, tested(ann, one_crystal_beside_three_bare()), [(1170, 60), (1165, 60)])
+    tab = ann.open_tab("/plans/{plan.id}{each("", "/edit")}")
+    expect_shown(
+      tab,
+      ["+0.0 mm", "+1.0 mm"],
+      ["Range 0.0–0.0 mm From 3 tiles, 3 bare", "Range 0.0–3.0 mm From 4 tiles, 3 bare"],
+      "1.0 mm across Range 0.0–3.0 mm",
+      4,
+    )
+
+    expect tab.count(css(".ring")) == 1 and tab.texts(css(".ring-number")) == ["2"]
   })
 }

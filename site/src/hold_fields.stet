@@ -6,6 +6,7 @@ import ../../share/crystal { Hold, Holds, max_holds }
 import ../../share/growth { Curve }
 import ../../share/temperature { Scale }
 import ./figures
+import ./hold_evidence { HoldEvidence }
 import ./temperature_input { TemperatureInput }
 
 // A change from another device merges into the draft, so it may have no holds, or too many.
@@ -85,6 +86,10 @@ view HoldRow(edit hold: Draft<Hold>, number: Int, curve: Curve, is_only: Bool, o
     >
       <Icon name={icons.x}/>
     </button>
+    if @hold.value() is some(typed)
+        and growth.rate_at(curve, typed.temperature.heat()) is not none {
+      <HoldEvidence hold={typed} curve={curve}/>
+    }
   </div>
 }
 

@@ -2,15 +2,18 @@
 import fields
 import extra/data_table { column }
 import ../../share/crystal { Ring }
+import ../../share/growth { Curve }
 import ../../share/temperature { Scale }
 import ./figures
+import ./hold_evidence { HoldEvidence }
 
-data Row { number: Text, held_at: Text, time: Text, rate: Text, gain: Text? }
+data Row { index: Int, number: Text, held_at: Text, time: Text, rate: Text, gain: Text? }
 
 Row is fields.Fields
 
 fn Row.new(index: Int, ring: Ring, scale: Scale) -> Row {
   Row {
+    index,
     number: "{index + 1}",
     held_at: scale.show(ring.hold.temperature.heat()),
     time: figures.duration(ring.hold.minutes),
@@ -27,7 +30,7 @@ const columns = [
   column("gain", "Width added", sortable: false, numeric: true),
 ]
 
-pub view HoldTable(rings: List<Ring>, scale: Scale) {
+pub view HoldTable(rings: List<Ring>, curve: Curve, scale: Scale) {
   live rows = List.filled_by(rings.size, i => Row(i, rings[i], scale))
   live table = data_table.table(@rows, row => row.number, columns)
 
@@ -36,6 +39,10 @@ pub view HoldTable(rings: List<Ring>, scale: Scale) {
       match field {
         "number" => <span class="hold-number">{row.number}</span>
         "gain" if row.gain is none => <span class="badge warning">"No prediction"</span>
+        "gain" => <div class="hold-gain">
+          <span>{@table.cell_text(row, field)}</span>
+          if rings.get(row.index) is some(ring) { <HoldEvidence hold={ring.hold} curve={curve}/> }
+        </div>
         else => "{@table.cell_text(row, field)}"
       }
     }
