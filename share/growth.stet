@@ -303,8 +303,7 @@ fn Point.ends(self) -> (Point, Point)? {
 // Whether a tile at `tile` is in the pool of a point that a hold at `hold` is read from.
 pub fn rests_on(curve: Curve, hold: Heat, tile: Heat) -> Bool {
   claim result
-    == (rate_at(curve, hold) is not none
-      and curve.any(point => is_nearest(curve, point, hold) and is_in_pool(tile, point.heat)))
+    == curve.any(point => is_read_from(curve, hold, point) and is_in_pool(tile, point.heat))
 
   (cooler, hotter) = sources(curve, hold) else return false
   is_in_pool(tile, cooler.heat) or is_in_pool(tile, hotter.heat)
@@ -325,6 +324,10 @@ spec fn are_neighbors(curve: [Point], cooler: Point, hotter: Point) -> Bool {
   every point in curve {
     point == cooler or point == hotter or not (cooler.heat <= point.heat <= hotter.heat)
   }
+}
+
+pub spec fn is_read_from(curve: Curve, hold: Heat, point: Point) -> Bool {
+  rate_at(curve, hold) is not none and is_nearest(curve, point, hold)
 }
 
 // No other point lies from this one to `heat`.

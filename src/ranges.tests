@@ -1,7 +1,8 @@
 // These read pools and ranges back from the page, and compare them with answers worked out by hand.
-import calls { Seen }
+import calls { Edit, Seen }
 import test_tabs { BrowserTab, css }
 import server/scenarios { TestClient, becomes_true }
+import ../share/crystal { schedule }
 import ../share/evidence { three_three_and_one }
 import ../share/growth {
   Reading, fired, hour_tiles, one_bare_among_four, one_crystal_beside_three_bare,
@@ -10,7 +11,7 @@ import ../share/temperature { fahrenheit }
 import ./account { joined }
 import ./main { play }
 import ./plan_editor { type_hold }
-import ./plans { planned }
+import ./plans { PlanDetails, planned }
 import ./recipes { listed }
 import ./tiles { correcting, reported }
 
@@ -195,5 +196,61 @@ test "a hold whose tiles were all bare has a range of zero, and leaves no ring" 
     )
 
     expect tab.count(css(".ring")) == 1 and tab.texts(css(".ring-number")) == ["2"]
+  })
+}
+
+// ## Worth testing next
+
+fn suggestions(potter: TestClient, recipe_id: Str) -> List<Text> {
+  potter.open_tab("/recipes/{recipe_id}").texts(css(".next-tests li"))
+}
+
+test "more tiles are suggested just while a plan uses a point without a range" with test_tabs {
+  play(() => {
+    ann = joined("ann")
+    cobalt = tested(ann, three_three_and_one())
+    gap = "1105 °C The widest gap is 1080–1130 °C."
+    plan = planned(ann, cobalt, [(1050, 120), (1080, 30)])
+    expect suggestions(ann, cobalt) == [gap]
+
+    longer = PlanDetails { ..plan.details, holds: schedule([(1050, 120), (1080, 30), (1105, 60)]) }
+    _ = ann.send(Server.plans.update(plan.id, Edit.of(plan.details, longer)))
+    more = hour_tiles([(1130, 3.0), (1130, 7.0)])
+    _ = tested(ann, more, name: "Iron")
+    expect suggestions(ann, cobalt) == ["1130 °C Plans rely on too few tiles here.", gap]
+
+    for reading in more { _ = reported(ann, cobalt, reading) }
+    expect suggestions(ann, cobalt) == [gap]
+  })
+}
+
+test "the point that most holds are read from is suggested, or the coolest on a tie"
+    with test_tabs {
+  play(() => {
+    (ann, bo) = (joined("ann"), joined("bo"))
+    cobalt = tested(ann, hour_tiles([(1000, 4.0), (1050, 8.0), (1100, 6.0)]))
+    gap = "1025 °C The widest gap is 1000–1050 °C."
+    expect suggestions(ann, cobalt) == [gap]
+    _ = planned(ann, cobalt, [(1020, 60)])
+    expect suggestions(ann, cobalt) == ["1000 °C Plans rely on too few tiles here.", gap]
+    _ = planned(bo, cobalt, [(1070, 60)])
+    expect suggestions(ann, cobalt) == ["1050 °C Plans rely on too few tiles here.", gap]
+
+    // A hold at a point counts once, and each of a plan's holds counts.
+    _ = planned(bo, cobalt, [(1100, 60)])
+    expect suggestions(ann, cobalt)[0].starts_with("1050 °C")
+    _ = planned(bo, cobalt, [(1000, 60), (1100, 60), (1100, 60)])
+    expect suggestions(ann, cobalt)[0].starts_with("1100 °C")
+  })
+}
+
+test "a point with too few tiles is given as a setting, even if nothing else is suggested"
+    with test_tabs {
+  play(() => {
+    ann = joined("ann")
+    in_fahrenheit = Reading { temperature: fahrenheit(2000), minutes: 60, width: 10.0 }
+    cobalt = tested(ann, [in_fahrenheit, fired(1100, 60, 8.0)])
+    _ = planned(ann, cobalt, [(1095, 60)])
+    expect suggestions(ann, cobalt) == ["2000 °F (1093.3 °C) Plans rely on too few tiles here."]
   })
 }

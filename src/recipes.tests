@@ -278,6 +278,7 @@ test "a recipe suggests tiles where plans need them, and in its widest gap" with
     expect tab.texts(css(".next-tests li")) == [
       "970 °C A plan has a hold here, with no prediction.",
       "1130 °C A plan has a hold here, with no prediction.",
+      "1025 °C Plans rely on too few tiles here.",
       "1055 °C The widest gap is 1025–1085 °C.",
     ]
     expect not tab.overflows_horizontally(css(".next-tests *"))

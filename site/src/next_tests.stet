@@ -1,6 +1,6 @@
 // Suggests where another test tile would help the group most.
 import ../../share/crystal { Ring }
-import ../../share/growth { Curve }
+import ../../share/growth { Curve, Point }
 import ../../share/temperature { Heat, Scale }
 
 // Tests that are within 25 °C of each other don't need one between them.
@@ -8,9 +8,10 @@ const close_enough = 25 * 9
 
 // `planned` has the rings of all the recipe's plans.
 pub view NextTests(curve: Curve, planned: List<Ring>, scale: Scale) {
-  (wanted, gap) = (wanted_by_plans(planned), widest_gap(curve))
+  (wanted, thin, gap) =
+    (wanted_by_plans(planned), most_relied_on(curve, planned), widest_gap(curve))
 
-  if wanted.is_empty() and gap is none { return }
+  if wanted.is_empty() and thin is none and gap is none { return }
 
   <aside class="card stack next-tests">
     <h2>"Worth testing next"</h2>
@@ -20,6 +21,14 @@ pub view NextTests(curve: Curve, planned: List<Ring>, scale: Scale) {
           <div>
             "{scale.show_setting(heat)} "
             <small>"A plan has a hold here, with no prediction."</small>
+          </div>
+        </li>
+      }
+      if thin is some(point) {
+        <li>
+          <div>
+            "{scale.show_setting(point.heat)} "
+            <small>"Plans rely on too few tiles here."</small>
           </div>
         </li>
       }
@@ -51,6 +60,38 @@ fn wanted_by_plans(planned: [Ring]) -> List<Heat> {
   heats = planned.filter(ring => ring.rate is none).map(ring => ring.hold.temperature.heat())
   (some(coolest), some(hottest)) = (heats.min(), heats.max()) else return []
   if coolest == hottest { [coolest] } else { [coolest, hottest] }
+}
+
+// Of the points that have no range, returns the one that most holds are read from, if any are.
+fn most_relied_on(curve: Curve, planned: [Ring]) -> Point? {
+  claim if result is some(chosen) {
+    curve.has(chosen) and chosen.range is none and uses(curve, planned, chosen) > 0
+  }
+
+  claim every point in curve {
+    if point.range is none and uses(curve, planned, point) > 0 {
+      result is some(chosen)
+        and uses(curve, planned, point) <= uses(curve, planned, chosen)
+        and (uses(curve, planned, point) < uses(curve, planned, chosen)
+          or chosen.heat <= point.heat)
+    }
+  }
+
+  sources = planned.map(ring => growth.sources(curve, ring.hold.temperature.heat()))
+  curve
+    .filter(point => point.range is none and times_among(sources, point) > 0)
+    .max_by(point => times_among(sources, point))
+}
+
+fn times_among(sources: [(Point, Point)?], point: Point) -> Int {
+  sources.count(
+    pair => pair is some((cooler, hotter))
+      and (cooler.heat == point.heat or hotter.heat == point.heat)
+  )
+}
+
+spec fn uses(curve: Curve, planned: [Ring], point: Point) -> Int {
+  planned.count(ring => growth.is_read_from(curve, ring.hold.temperature.heat(), point))
 }
 
 fn widest_gap(curve: Curve) -> (Heat, Heat)? {
