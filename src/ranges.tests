@@ -1,6 +1,6 @@
 // These read pools and ranges back from the page, and compare them with answers worked out by hand.
 import calls { Edit, Seen }
-import test_tabs { BrowserTab, css }
+import test_tabs { BoundingBox, BrowserTab, css }
 import server/scenarios { TestClient, becomes_true }
 import ../share/crystal { schedule }
 import ../share/evidence { three_three_and_one }
@@ -252,5 +252,62 @@ test "a point with too few tiles is given as a setting, even if nothing else is 
     cobalt = tested(ann, [in_fahrenheit, fired(1100, 60, 8.0)])
     _ = planned(ann, cobalt, [(1095, 60)])
     expect suggestions(ann, cobalt) == ["2000 °F (1093.3 °C) Plans rely on too few tiles here."]
+  })
+}
+
+// ## The drawing
+
+const untested_at_both_ends: List<(Int, Int)> = [(1270, 60), (1080, 60), (1040, 60), (980, 60)]
+
+fn shades(tab: BrowserTab) -> List<Text?> {
+  List.filled_by(
+    tab.count(css(".ring")),
+    i => tab.attribute(css(".ring:nth-of-type({i + 1})"), "style"),
+  )
+}
+
+test "untested holds don't change the rings' shades" with test_tabs {
+  play(() => {
+    ann = joined("ann")
+    cobalt = tested(ann, three_three_and_one())
+    tab = ann.open_tab("/plans/{planned(ann, cobalt, untested_at_both_ends).id}")
+    alone = ann.open_tab("/plans/{planned(ann, cobalt, [(1080, 60), (1040, 60)]).id}")
+    expect shades(tab).size == 2 and shades(tab) == shades(alone)
+  })
+}
+
+fn is_inside(inner: BoundingBox, outer: BoundingBox, margin: F64 = 0.0) -> Bool {
+  outer.x + margin <= inner.x
+    and outer.y + margin <= inner.y
+    and inner.x + inner.width + margin <= outer.x + outer.width
+    and inner.y + inner.height + margin <= outer.y + outer.height
+}
+
+test "on a phone, every figure, dashed mark and ring's number can be seen" with test_tabs {
+  set_time_limit(2m)
+  play(() => {
+    ann = joined("ann")
+    plan = planned(ann, tested(ann, three_three_and_one()), untested_at_both_ends)
+    tab = ann.open_tab("/plans/{plan.id}{each("", "/edit")}")
+    tab.resize(390, 2400)
+    expect_shown(
+      tab,
+      ["No prediction", "+13.0 mm", "+6.0 mm", "No prediction"],
+      ["Range 10.0–17.0 mm From 3 tiles, none bare", "Range 4.0–8.0 mm From 3 tiles, none bare"],
+      "Final width unknown",
+      none,
+    )
+
+    figures = css("td, td *, .gain, .evidence, .evidence *, .hold-row input, .headline *")
+    expect not tab.overflows_horizontally(figures)
+    screen = BoundingBox { x: 0.0, y: 0.0, width: 390.0, height: 2400.0 }
+    expect tab.bounding_boxes(figures).all(box => is_inside(box, screen))
+
+    // The first mark goes around the center's number, and the last around both numbers.
+    expect tab.texts(css(".ring-number")) == ["2", "3"]
+    (marks, numbers) =
+      (tab.bounding_boxes(css(".unknown")), tab.bounding_boxes(css(".ring-number")))
+    expect marks.size == 2 and is_inside(numbers[0], marks[0], margin: 3.0)
+    expect not numbers[1].overlaps(marks[0]) and is_inside(numbers[1], marks[1])
   })
 }

@@ -20,9 +20,10 @@ fn radius(width_in_micrometers: Int, frame: F64) -> F64 {
   F64(width_in_micrometers) / 1000.0 / frame * side / 2.0
 }
 
-// How hot a ring's hold is among the plan's, from 0 to 100. This only chooses its shade.
+// How hot a ring's hold is among the plan's predicted ones, from 0 to 100. This only chooses its
+// shade.
 fn warmth(crystal: Crystal, ring: Ring) -> Int {
-  heats = crystal.rings.map(it => Int(it.hold.temperature.heat()))
+  heats = crystal.rings.filter(it => it.rate is not none).map(it => Int(it.hold.temperature.heat()))
   (some(coolest), some(hottest)) = (heats.min(), heats.max()) else return 50
   if coolest == hottest { return 50 }
   (ring.hold.temperature.heat() - coolest) * 100 / (hottest - coolest)
@@ -59,6 +60,9 @@ pub fn describe(crystal: Crystal) -> Text {
 pub view CrystalDrawing(crystal: Crystal, colorant: Colorant, is_numbered: Bool = false) {
   live frame = frame_for(crystal)
 
+  // An untested first hold is marked at the center, where it has to clear the first ring's number.
+  live least_mark = if is_numbered { number_radius + 3.0 } else { 2.0 }
+
   <svg
     class="crystal glaze-{colorant.name}"
     viewBox="-100 -100 200 200"
@@ -82,7 +86,7 @@ pub view CrystalDrawing(crystal: Crystal, colorant: Colorant, is_numbered: Bool 
       </g>
       for i, ring in crystal.rings key i {
         if ring.rate is none {
-          <circle class="unknown" r={short(max(radius(ring.outer, @frame), 2.0))}/>
+          <circle class="unknown" r={short(max(radius(ring.outer, @frame), @least_mark))}/>
         }
       }
       if is_numbered { <RingNumbers rings={crystal.rings} frame={@frame}/> }
@@ -95,6 +99,8 @@ pub view CrystalDrawing(crystal: Crystal, colorant: Colorant, is_numbered: Bool 
   </svg>
 }
 
+const number_radius = 4.0
+
 // The numbers spiral outward, so that those of thin rings don't cover each other.
 view RingNumbers(rings: List<Ring>, frame: F64) {
   for i, ring in rings key i {
@@ -102,7 +108,7 @@ view RingNumbers(rings: List<Ring>, frame: F64) {
     distance = if ring.inner == 0 { 0.0 } else { radius((ring.inner + ring.outer) / 2, frame) }
     angle = F64(i) * 0.42 - 1.9
     <g class="ring-number" transform="translate({distance * angle.cos()} {distance * angle.sin()})">
-      <circle r="4"/>
+      <circle r={short(number_radius)}/>
       <text>"{i + 1}"</text>
     </g>
   }
