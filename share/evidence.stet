@@ -1,7 +1,7 @@
 // How many tiles a prediction rests on, and how far they agree. Each function takes a plan's holds,
 // or just one of them.
 import ./crystal { Crystal, Hold }
-import ./growth { Curve, Reading }
+import ./growth { Curve, Point, Reading }
 import ./temperature { Heat }
 
 // The middle range of the width that the holds add, in micrometers. Returns none unless every one
@@ -35,6 +35,10 @@ pub data Tally { tiles: Int, bare: Int }
 
 // Counts the tiles that any of the holds rests on, each once.
 pub fn tally(curve: Curve, holds: [Hold]) -> Tally {
+  spec chosen = curve.filter(point => is_behind(curve, holds, point.heat))
+  claim result.tiles == chosen.sum(point => point.tiles_here)
+  claim result.bare == chosen.sum(point => point.bare_here)
+
   behind = curve.filter(point => is_behind(curve, holds, point.heat))
   Tally { tiles: behind.sum(point => point.tiles_here), bare: behind.sum(point => point.bare_here) }
 }
@@ -51,6 +55,19 @@ pub proof fn has_the_prediction_in_its_range(curve: Curve, holds: [Hold], grown:
   claim if width_range(curve, holds) is some((low, high)) {
     grown.final_width() is some(width) and low <= width <= high
   }
+
+  if width_range(curve, holds) is not none {
+    prove every i, ring in grown.rings {
+      gain_range(curve, holds[i]) is some((least, most))
+        and least <= ring.outer - ring.inner <= most
+    }
+
+    prove every n in 0..=holds.size {
+      holds[..n].sum(hold => gain_range(curve, hold)?.0 else 0)
+        <= grown.rings[..n].sum(ring => ring.outer - ring.inner)
+        <= holds[..n].sum(hold => gain_range(curve, hold)?.1 else 0)
+    }
+  }
 }
 
 pub proof fn counts_each_tile_once(readings: [Reading], curve: Curve, holds: [Hold]) {
@@ -59,4 +76,73 @@ pub proof fn counts_each_tile_once(readings: [Reading], curve: Curve, holds: [Ho
   claim tally(curve, holds).tiles == readings.count(tile => is_behind(curve, holds, tile.heat()))
   claim tally(curve, holds).bare
     == readings.count(tile => is_behind(curve, holds, tile.heat()) and tile.width == 0.0)
+
+  adds_up(
+    readings,
+    curve,
+    heat => is_behind(curve, holds, heat),
+    _ => true,
+    point => point.tiles_here,
+  )
+  adds_up(
+    readings,
+    curve,
+    heat => is_behind(curve, holds, heat),
+    tile => tile.width == 0.0,
+    point => point.bare_here,
+  )
+}
+
+// No temperature has two points, so adding up the chosen points' own tiles counts none twice.
+proof fn adds_up(
+  readings: [Reading],
+  points: [Point],
+  is_chosen: fn(Heat) -> Bool,
+  is_counted: fn(Reading) -> Bool,
+  own: fn(Point) -> Int,
+) {
+  require points.strictly_sorted((cooler, hotter) => cooler.heat < hotter.heat)
+  require every point in points {
+    own(point) == readings.count(tile => tile.heat() == point.heat and is_counted(tile))
+  }
+
+  claim points.filter(point => is_chosen(point.heat)).sum(own) == readings.count(tile => {
+    is_chosen(tile.heat()) and is_counted(tile) and points.any(point => point.heat == tile.heat())
+  })
+
+  if points.size > 0 {
+    spec first = points[0]
+    spec rest = points[1..]
+    adds_up(readings, rest, is_chosen, is_counted, own)
+    prove rest.all(point => point.heat != first.heat)
+    prove points.filter(point => is_chosen(point.heat)).sum(own)
+      == (if is_chosen(first.heat) { own(first) } else { 0 })
+        + rest.filter(point => is_chosen(point.heat)).sum(own)
+    prove every tile in readings {
+      points.any(point => point.heat == tile.heat())
+        == (tile.heat() == first.heat or rest.any(point => point.heat == tile.heat()))
+    }
+
+    counts_apart(
+      readings,
+      tile => is_chosen(tile.heat())
+        and is_counted(tile)
+        and points.any(point => point.heat == tile.heat()),
+      tile => is_chosen(first.heat) and tile.heat() == first.heat and is_counted(tile),
+      tile => is_chosen(tile.heat())
+        and is_counted(tile)
+        and rest.any(point => point.heat == tile.heat()),
+    )
+  }
+}
+
+proof fn counts_apart(
+  readings: [Reading],
+  both: fn(Reading) -> Bool,
+  one: fn(Reading) -> Bool,
+  other: fn(Reading) -> Bool,
+) {
+  require every tile in readings { Int(both(tile)) == Int(one(tile)) + Int(other(tile)) }
+
+  claim readings.count(both) == readings.count(one) + readings.count(other)
 }

@@ -1,5 +1,6 @@
 // Turns one recipe's test tiles into its growth per hour at any temperature. Every division rounds
 // up, so that zero always means that nothing grew.
+import ./middle
 import ./temperature { Heat, Temperature }
 
 pub type Minutes = Int where 1 <= it <= 48 * 60, "Enter from 1 to 2,880 minutes, which is 48 hours."
@@ -92,11 +93,14 @@ pub spec fn is_curve_of(readings: [Reading], curve: Curve) -> Bool {
 spec fn is_point_of(readings: [Reading], point: Point) -> Bool {
   pool = readings.filter(reading => is_in_pool(reading.heat(), point.heat))
   is_average_at(readings, point.heat, point.rate)
-    and is_middle_range(pool, point.rate, point.range)
+    and middle.is_range_of(pool.map(reading => reading.rate()), point.rate, point.range)
     and point.pool_size == pool.size
-    and point.tiles_here == readings.count(reading => reading.heat() == point.heat)
-    and point.bare_here
-      == readings.count(reading => reading.heat() == point.heat and reading.width == 0.0)
+    and point.counts_its_own(readings)
+}
+
+pub spec fn Point.counts_its_own(self, readings: [Reading]) -> Bool {
+  @tiles_here == readings.count(reading => reading.heat() == @heat)
+    and @bare_here == readings.count(reading => reading.heat() == @heat and reading.width == 0.0)
 }
 
 fn tested_heats(readings: [Reading]) -> List<Heat> {
@@ -129,7 +133,7 @@ fn point_at(readings: [Reading], heat: Heat) -> Point {
   Point {
     heat,
     rate,
-    range: middle_range(pool, rate),
+    range: middle.range_of(pool.map(reading => reading.rate()), rate),
     pool_size: pool.size,
     tiles_here: pool.count(reading => reading.heat() == heat),
     bare_here: pool.count(reading => reading.heat() == heat and not reading.has_crystals()),
@@ -158,29 +162,6 @@ fn average(readings: [Reading]) -> Rate {
   claim any reading in readings { result <= reading.rate() }
 
   readings.sum(reading => reading.rate()).ceil_div(readings.size)
-}
-
-// A few far-off tiles can pull the average out of the middle half, so the range stretches to it.
-fn middle_range(pool: [Reading], mean: Rate) -> (Rate, Rate)? {
-  claim is_middle_range(pool, mean, result)
-
-  if pool.size < 3 { return none }
-  rates = pool.map(reading => reading.rate()).sorted()
-  set_aside = pool.size / 4
-  (min(rates[set_aside], mean), max(rates[pool.size - 1 - set_aside], mean))
-}
-
-// At most a quarter of the pool lies beyond each end. Neither could move in without leaving out
-// more than that, or the average.
-spec fn is_middle_range(pool: [Reading], mean: Int, range: (Rate, Rate)?) -> Bool {
-  (low, high) = range else return pool.size < 3
-  rates = pool.map(reading => reading.rate())
-  pool.size >= 3
-    and low <= mean <= high
-    and 4 * rates.count(rate => rate < low) <= pool.size
-    and 4 * rates.count(rate => rate > high) <= pool.size
-    and (low == mean or 4 * rates.count(rate => rate <= low) > pool.size)
-    and (high == mean or 4 * rates.count(rate => rate >= high) > pool.size)
 }
 
 // Returns the coolest and the hottest of the tested temperatures.
@@ -285,6 +266,8 @@ pub fn range_at(curve: Curve, heat: Heat) -> (Rate, Rate)? {
   (cooler, hotter) = try sources(curve, heat)
   (cool_low, cool_high) = try cooler.ends()
   (hot_low, hot_high) = try hotter.ends()
+  proof keeps_order(cool_low, hot_low, cooler, hotter, heat)
+  proof keeps_order(cooler, hotter, cool_high, hot_high, heat)
   (interpolate(cool_low, hot_low, heat), interpolate(cool_high, hot_high, heat))
 }
 
@@ -318,6 +301,23 @@ fn interpolate(cooler: Point, hotter: Point, heat: Heat) -> Rate {
   (cooler.rate * (hotter.heat - heat) + hotter.rate * (heat - cooler.heat)).ceil_div(
     hotter.heat - cooler.heat
   )
+}
+
+// A line that's no higher than another at either end is no higher in between.
+proof fn keeps_order(
+  cool_low: Point,
+  hot_low: Point,
+  cool_high: Point,
+  hot_high: Point,
+  heat: Heat,
+) {
+  require cool_low.heat == cool_high.heat <= heat <= hot_low.heat == hot_high.heat
+  require cool_low.rate <= cool_high.rate and hot_low.rate <= hot_high.rate
+
+  claim interpolate(cool_low, hot_low, heat) <= interpolate(cool_high, hot_high, heat)
+
+  prove cool_low.rate * (hot_low.heat - heat) <= cool_high.rate * (hot_low.heat - heat)
+  prove hot_low.rate * (heat - cool_low.heat) <= hot_high.rate * (heat - cool_low.heat)
 }
 
 spec fn are_neighbors(curve: [Point], cooler: Point, hotter: Point) -> Bool {
@@ -377,6 +377,18 @@ pub proof fn ignores_a_tile_over_ten_degrees_away(
   require is_point_of(earlier + later, before) and is_point_of(earlier + [distant] + later, after)
 
   claim after.rate == before.rate and after.range == before.range
+
+  spec pool = (earlier + later).filter(reading => is_in_pool(reading.heat(), before.heat))
+  filter_join(earlier, later, reading => is_in_pool(reading.heat(), before.heat))
+  filter_join(earlier, [distant], reading => is_in_pool(reading.heat(), before.heat))
+  filter_join(earlier + [distant], later, reading => is_in_pool(reading.heat(), before.heat))
+  prove identical(
+    (earlier + [distant] + later).filter(reading => is_in_pool(reading.heat(), after.heat)),
+    pool,
+  )
+
+  prove after.rate == before.rate
+  middle.has_one_range(pool.map(reading => reading.rate()), before.rate, before.range, after.range)
 }
 
 // A hold at a tested temperature has its point's range, so this covers the points too.
@@ -386,6 +398,30 @@ pub proof fn keeps_a_range_between_its_own_tiles(readings: [Reading], curve: Cur
   claim if range_at(curve, heat) is some((low, high)) {
     readings.any(reading => rests_on(curve, heat, reading.heat()) and reading.rate() <= low)
       and readings.any(reading => rests_on(curve, heat, reading.heat()) and high <= reading.rate())
+  }
+
+  if sources(curve, heat) is some((cooler, hotter)) {
+    keeps_a_range_within_its_pool(readings, cooler)
+    keeps_a_range_within_its_pool(readings, hotter)
+  }
+}
+
+proof fn keeps_a_range_within_its_pool(readings: [Reading], point: Point) {
+  require is_point_of(readings, point)
+
+  claim if point.range is some((low, high)) {
+    readings.any(reading => is_in_pool(reading.heat(), point.heat) and reading.rate() <= low)
+      and readings.any(reading => is_in_pool(reading.heat(), point.heat) and high <= reading.rate())
+  }
+
+  spec pool = readings.filter(reading => is_in_pool(reading.heat(), point.heat))
+  spec rates = pool.map(reading => reading.rate())
+  if point.range is some((low, high)) {
+    prove is_average_at(readings, point.heat, point.rate)
+    prove low == point.rate or rates.any(rate => rate <= low)
+    prove high == point.rate or rates.any(rate => rate >= high)
+    prove pool.any(reading => reading.rate() <= low)
+    prove pool.any(reading => reading.rate() >= high)
   }
 }
 

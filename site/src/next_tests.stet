@@ -78,6 +78,7 @@ fn most_relied_on(curve: Curve, planned: [Ring]) -> Point? {
   }
 
   sources = planned.map(ring => growth.sources(curve, ring.hold.temperature.heat()))
+  prove every point in curve { times_among(sources, point) == uses(curve, planned, point) }
   curve
     .filter(point => point.range is none and times_among(sources, point) > 0)
     .max_by(point => times_among(sources, point))
