@@ -44,6 +44,8 @@ pub fn tally(curve: Curve, holds: [Hold]) -> Tally {
 }
 
 fn is_behind(curve: Curve, holds: [Hold], tile: Heat) -> Bool {
+  claim result == any hold in holds { growth.rests_on(curve, hold.temperature.heat(), tile) }
+
   holds.any(hold => growth.rests_on(curve, hold.temperature.heat(), tile))
 }
 

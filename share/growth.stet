@@ -315,9 +315,6 @@ proof fn keeps_order(
   require cool_low.rate <= cool_high.rate and hot_low.rate <= hot_high.rate
 
   claim interpolate(cool_low, hot_low, heat) <= interpolate(cool_high, hot_high, heat)
-
-  prove cool_low.rate * (hot_low.heat - heat) <= cool_high.rate * (hot_low.heat - heat)
-  prove hot_low.rate * (heat - cool_low.heat) <= hot_high.rate * (heat - cool_low.heat)
 }
 
 spec fn are_neighbors(curve: [Point], cooler: Point, hotter: Point) -> Bool {
@@ -379,9 +376,6 @@ pub proof fn ignores_a_tile_over_ten_degrees_away(
   claim after.rate == before.rate and after.range == before.range
 
   spec pool = (earlier + later).filter(reading => is_in_pool(reading.heat(), before.heat))
-  filter_join(earlier, later, reading => is_in_pool(reading.heat(), before.heat))
-  filter_join(earlier, [distant], reading => is_in_pool(reading.heat(), before.heat))
-  filter_join(earlier + [distant], later, reading => is_in_pool(reading.heat(), before.heat))
   prove identical(
     (earlier + [distant] + later).filter(reading => is_in_pool(reading.heat(), after.heat)),
     pool,

@@ -33,6 +33,7 @@ pub proof fn has_one_range(rates: [Rate], average: Rate, one: (Rate, Rate)?, oth
 
   claim one == other
 
+  // If two ends differed, the inner one would leave out over a quarter of the pool.
   if one is some((low, high)) and other is some((other_low, other_high)) {
     prove rates.count(rate => rate <= min(low, other_low))
         <= rates.count(rate => rate < max(low, other_low))
@@ -52,16 +53,11 @@ proof fn ranks(rates: [Rate], sorted: [Rate], at: Int, end: Rate) {
   claim if end >= sorted[at] { rates.count(rate => rate > end) < sorted.size - at }
   claim if end <= sorted[at] { rates.count(rate => rate >= end) >= sorted.size - at }
 
-  prove every i in 0..=at { sorted[i] <= sorted[at] }
-  prove every i in at..sorted.size { sorted[at] <= sorted[i] }
-
   if end <= sorted[at] {
     counts_a_run(rates, sorted, at, sorted.size, rate => rate >= end)
   }
 
   if end >= sorted[at] { counts_a_run(rates, sorted, 0, at + 1, rate => rate <= end) }
-  prove rates.count(rate => rate < end) + rates.count(rate => rate >= end) == rates.size
-  prove rates.count(rate => rate <= end) + rates.count(rate => rate > end) == rates.size
 }
 
 proof fn counts_a_run(rates: [Rate], sorted: [Rate], from: Int, to: Int, test: fn(Rate) -> Bool) {
@@ -70,8 +66,7 @@ proof fn counts_a_run(rates: [Rate], sorted: [Rate], from: Int, to: Int, test: f
 
   claim rates.count(test) >= to - from
 
-  permutation_filter(sorted, rates, test)
-  prove rates.count(test) == sorted.count(test)
   prove every n in from..=to { sorted[..n].count(test) >= n - from }
+
   count_join(sorted[..to], sorted[to..], test)
 }
