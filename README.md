@@ -2,9 +2,17 @@
 
 A web app for potters who grow crystals in their glazes. A host lists recipes, and everyone reports single-hold test tiles. The app charts each recipe's growth per hour against temperature, draws the rings that a planned firing might grow, to scale, and suggests what to test next. It works in °C and °F.
 
-A prediction averages the tiles at each tested temperature, and joins those averages with straight lines. It assumes that a crystal widens steadily through a hold, so take it as a sketch. NOTES.md has the rules.
-
 It's for a circle of potters who know each other, and takes invited people only. The lists of plans and tiles are loaded whole, so it suits a circle of that kind and not the public.
+
+## Pools and ranges
+
+The chart has a point at each tested temperature, joined by straight lines. Kilns differ by several degrees, so each point is the average of its *pool*: all of that recipe's tiles within 10 °C (18 °F) of it. Bare tiles, which grew no crystals, count as zero. **Pooling blurs a sharp change in growth.** If a glaze stops growing just above 1150 °C, a good tile there still lifts the point at 1160 °C, and bare ones at 1160 °C pull down the point at 1150 °C. Near such an edge, look at the tiles' own dots.
+
+A point with at least three tiles in its pool also has a *middle range*. A quarter of the tiles, rounded down, are set aside from each end, and the range runs from the slowest to the fastest of the rest. It stretches to include the average if it has to. It's how the middle half of nearby tiles came out, so **many firings will fall outside it.**
+
+A hold is read from the point at its temperature, or else the nearest on each side, and has a range if each of those does. It says how many tiles it rests on, and how many were bare. If all of a plan's holds have ranges, the plan's runs from the sum of their low ends to the sum of their high ends.
+
+A prediction assumes that a crystal widens steadily through a hold, so take it as a sketch. NOTES.md has the rules.
 
 ## Starting it
 
@@ -55,18 +63,25 @@ For any tiles and holds (share/), with each division rounded up to a micrometer:
 
 - Temperatures in °C and °F are compared exactly.
 - A tile's growth is its width over its time, which is zero just when it has no crystals.
-- A curve has each tested temperature once, from the coolest to the hottest. Each point is the average of all the tiles at that temperature, with or without crystals, and of no others.
-- A tile with no crystals never raises an average, and where every tile came out bare, the prediction is zero. It's never zero if the nearest test on either side grew a crystal, and any growth leaves a ring.
+- A curve has each tested temperature once, from the coolest to the hottest. Each point is the average of all the tiles within 10 °C of it, with or without crystals, and of no others.
+- A tile that's more than 10 °C from a point never affects its average or its range.
+- A tile with no crystals never raises a point's average, and a point is zero just when its whole pool is bare. A prediction is never zero if the nearest test on either side grew a crystal, and any growth leaves a ring.
 - A temperature gets a prediction just when there's a tile at or below it and one at or above it, which is just when it's in the tested range.
-- That prediction is the average at a tested temperature, and otherwise lies on the straight line between the nearest test on each side. It's never faster than the fastest tile, or slower than the slowest.
-- No point on a curve is faster than the one that's called the fastest. There's no such point just when every tile came out bare.
+- That prediction is the point's average at a tested temperature, and otherwise lies on the straight line between the nearest point on each side. It's never faster than the fastest tile, or slower than the slowest.
+- No point on a curve is faster than the one that's called the fastest, which is the coolest of any that tie. There's no such point just when every tile came out bare.
 - Each hold has one ring, in order, that adds its time at the predicted rate. Rings start at the center, and never overlap or leave a gap.
 - A crystal has no final width just when one of its holds has no prediction. Otherwise that's the sum of what its rings add.
+- A point has a range just when its pool has three tiles or more. That's the narrowest one that includes the average, and has at most a quarter of the pool beyond each end.
+- A hold has a range just when it has a prediction and each point that it's read from has a range. Each end is found and rounded as the prediction is. A plan has one just when all its holds do, and its ends are the sums of theirs.
+- A prediction lies within its range, for a point, a hold and a whole plan.
+- No point's or hold's range of growth goes beyond the slowest and fastest of the tiles that it rests on.
+- The counts of tiles and of bare ones, for a hold or a plan, are of just those in the pools that it's read from, each counted once.
 
 For the suggested tests (site/src/next_tests.stet):
 
 - A gap is chosen just when there's one of over 25 °C. It's the widest, and has no test inside it.
 - The temperatures chosen for plans are those of untested holds, and every other untested hold lies between them.
+- A point is chosen for more tiles just when one without a range is used by a plan. Of those, it's the one that most holds are read from, and the coolest on a tie.
 
 For the temperatures that the page offers:
 
@@ -85,13 +100,13 @@ Each change is refused if it would give two recipes one name, or set someone els
 - That the other allowed changes are accepted, that an edit stores what was typed, and what happens with stale screens, races, lost replies and crashes.
 - The order of recipes and plans, and that none is listed twice.
 - That what's typed outlasts a closed dialog, a reload and other people's changes, and that the keyboard reaches the tooltips.
-- The rest of the page, including which recipe's curve the plan editor draws from, and how temperatures and widths are written. Its tests measure the rings against the scale bar, and read back the charts, figures and lists.
+- The rest of the page, including which curve and holds it works out ranges, counts and suggestions from, which recipe's curve the plan editor draws from, the chart's bands, the rings' shades and marks, and how temperatures and widths are written. Its tests measure the rings against the scale bar, and read back the charts, figures and lists.
 
-share/model.tests also compares curves and rings with a plain model in floats, on both scales and over the whole range. src/model.tests compares the running server with that model, while three people change two recipes' tiles and plans. test/flood.mjs fills one potter's limits on the built server, and checks that the screens' queries are still answered. test/old_data.mjs opens data from when anyone could join, and checks that potters who share a name work as before, and that the settings still add an admin.
+share/model.tests also compares curves, rings, ranges and counts of tiles with a plain model in floats, on both scales and over the whole range. src/model.tests compares the running server with that model, while three people change two recipes' tiles and plans. test/flood.mjs fills one potter's limits on the built server, and checks that the screens' queries are still answered. test/old_data.mjs opens data from when anyone could join, and checks that potters who share a name work as before, and that the settings still add an admin.
 
 ## Where things are
 
-- share/ has the arithmetic, which the server and the plan editor both run.
+- share/ has the arithmetic, which the server and the page both run.
 - src/ is the server. Start with state.stet, for the data and its rules, and access.stet, for who may do what.
 - site/ is the page, which starts in site/src/app.stet.
 
