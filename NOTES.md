@@ -2,7 +2,7 @@
 
 ## Open questions
 
-None.
+- Should a hold that's untested, or comes after one, have a width so far? The ticket gives one to "every hold", and makes the last the width of the whole crystal. But an untested hold gets no prediction, and its plan has no final width, not even an "at least". Those rules are kept, so from the first untested hold onward the width so far reads "unknown".
 
 ## Rules that always hold
 
@@ -35,6 +35,12 @@ Predictions:
 - No hold is predicted to grow faster than the recipe's fastest tile, or slower than its slowest.
 - Rings are drawn to scale, from the center outward in the order of the holds, and each begins where the last one ended.
 
+Widths so far:
+
+- A hold's width so far is never less than that of the hold before it.
+- No hold changes the width so far of an earlier one.
+- A saved plan and its editor show the same figures for the same holds.
+
 Ranges:
 
 - A prediction always lies within its range, for a point, a hold and a whole plan.
@@ -47,9 +53,12 @@ Ranges:
 - Growth and rings are rounded up to a thousandth of a millimeter, so the slowest growth reads "< 0.1 mm", and never as none.
 - A point has a range if its pool has at least three tiles. That runs from the slowest to the fastest once a quarter of them, rounded down, are set aside from each end, and is stretched just to include the average.
 - A hold is read from the point at its temperature, or else from the nearest on each side. It has a range only if each of those does, and each end is found and rounded as the prediction is. It rests on the tiles in their pools, each counted once.
-- A predicted hold shows its range, or that there are too few tiles for one, and how many tiles it rests on and how many were bare. An untested hold shows none of that.
+- A predicted hold shows its range, and how many tiles it rests on and how many were bare. If it has no range, it names each point that it's read from that lacks one, on the reader's scale and the cooler first. An untested hold shows none of that.
+- On a saved plan and in its editor, a hold's width so far is the sum of what it and the holds before it add, rounded after adding. That's the width across its ring's outer edge, and it has no range.
+- The width so far is unknown for an untested hold and every later one. While a hold is half typed, neither it nor any later hold shows one.
 - A plan has a range only if all its holds do, from the sum of their low ends to the sum of their high ends. Its count of tiles is of those that its holds rest on, each once. Rings and gallery cards show no range.
 - The chart shades a band between neighboring points that both have a range, and draws a bar for a range that's in no band.
+- On a plan's chart, holds share a label if their numbers or dots would run together on a phone. They do so on a wide screen too.
 - A recipe grows fastest at the coolest of the points that tie, to a thousandth of a millimeter an hour.
 - Rings are shaded from the coolest to the hottest of the plan's predicted holds, including any that's predicted to add nothing. An untested hold's dashed mark is never so small that the center's number hides it.
 - A hold is from 500 to 1400 °C (932 to 2552 °F) in whole degrees, and lasts from 1 minute to 48 hours. A plan has 1 to 20 of them.
@@ -59,7 +68,7 @@ Ranges:
 - A half-typed tile, recipe or plan is kept on the device until it's saved or canceled. Escape or a click outside only puts its dialog away.
 - A plan keeps its holds and not its prediction, so it's redrawn as tiles come and go.
 - Time spent heating or cooling between holds adds nothing.
-- Each figure is rounded by itself, so the rings' widths may not quite add up to the total that's shown.
+- Each figure is rounded by itself, so the rings' widths may not quite add up to the widths so far, or to the total that's shown.
 - A potter can keep 500 plans, and 1,000 tiles of each recipe. At a limit they can still change or remove what they have. The lists aren't paged.
 - A recipe's name, color and firing notes can be edited. An edit that also changes its ingredients is refused whole.
 - A tile that's sent for a removed recipe is refused, even if another now has its name.
