@@ -88,4 +88,11 @@ pub fn Crystal.final_width(self) -> Int? {
   if @rings.all(ring => ring.rate is not none) { @drawn_width() } else { none }
 }
 
+// The width across a ring's outer edge. Like the final width, it's unknown once a hold is untested.
+pub fn Crystal.width_so_far(self, index: Int) -> Int? {
+  require 0 <= index < @rings.size
+
+  if @rings[..index + 1].all(ring => ring.rate is not none) { @rings[index].outer } else { none }
+}
+
 pub fn Crystal.minutes(self) -> Int { @rings.sum(ring => Int(ring.hold.minutes)) }

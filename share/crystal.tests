@@ -33,4 +33,19 @@ test "an untested hold has no ring, and leaves the final width unknown" {
   expect crystal.final_width() is none and crystal.drawn_width() == 16_000
 }
 
+fn widths_so_far(crystal: Crystal) -> List<Int?> {
+  List.filled_by(crystal.rings.size, i => crystal.width_so_far(i))
+}
+
+test "a width so far adds up the holds, and stays the same over one that adds nothing" {
+  expect widths_so_far(grown([(1160, 60), (1100, 90), (1160, 60), (1000, 15)]))
+    == [0, 18_000, 18_000, 19_000]
+}
+
+test "there's no width so far from the first untested hold onward" {
+  untested = (each(999, 1161), 60)
+  expect widths_so_far(grown([(1100, 60), untested, (1000, 60)])) == [12_000, none, none]
+  expect widths_so_far(grown([untested, (1100, 60)])) == [none, none]
+}
+
 test "no growth is still a prediction" { expect grown([(1160, 60)]).final_width() == 0 }

@@ -81,7 +81,7 @@ pub fn expect_curve_as_modeled(curve: Curve, tiles: [Reading]) {
 pub fn expect_crystal_as_modeled(grown: Crystal, tiles: [Reading], holds: [Hold]) {
   expect grown.rings.map(ring => ring.hold) == holds
   var edge = 0, width = 0.0, most_added = 0.0, is_known = true
-  for ring in grown.rings {
+  for i, ring in grown.rings {
     expect ring.inner == edge
     if modeled_growth(tiles, in_celsius(ring.hold.temperature)) is some(per_hour) {
       hours = F64(ring.hold.minutes) / 60.0
@@ -92,6 +92,11 @@ pub fn expect_crystal_as_modeled(grown: Crystal, tiles: [Reading], holds: [Hold]
     } else {
       is_known = false
       expect ring.rate is none and ring.outer == edge
+    }
+
+    expect match grown.width_so_far(i) {
+      some(so_far) => is_known and is_just_over(so_far, width, most_added)
+      none => not is_known
     }
 
     edge = ring.outer

@@ -66,6 +66,7 @@ h2, h3 { font-family: var(--font-heading); font-size: 1.35rem; font-weight: 500 
 }
 @media (min-width: 60rem) {
   .plan-layout { grid-template-columns: minmax(0, 4fr) minmax(0, 5fr) }
+  .plan-layout:has(.hold-table) { grid-template-columns: minmax(0, 4fr) minmax(36rem, 5fr) }
   .plan-layout > :is(.prediction, .preview) { order: -1; position: sticky; top: 4.5rem }
 }
 form:has(.plan-layout) { max-width: none }
@@ -86,9 +87,9 @@ form:has(.plan-layout) { max-width: none }
 .prediction :is(h2, p) { margin: 0 }
 .evidence { font-size: .8rem; white-space: normal }
 .evidence > span, .hold-gain > span { display: block }
-.hold-row .evidence { grid-column: 1 / -1 }
 @media (min-width: 40rem) {
   .hold-gain { padding-block: .3rem }
+  .hold-table :is(th, td):not(:first-child) { padding-inline-start: .25rem }
   .hold-row .evidence { display: flex; flex-wrap: wrap; gap: 0 1rem }
 }
 .hold-number {

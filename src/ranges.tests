@@ -18,7 +18,7 @@ import ./tiles { correcting, reported }
 with scenarios
 
 // Lists a recipe that has these tiles, and returns its id.
-fn tested(potter: TestClient, readings: [Reading], name: Str = "Cobalt") -> Text {
+pub fn tested(potter: TestClient, readings: [Reading], name: Str = "Cobalt") -> Text {
   id = listed(name)
   for reading in readings { _ = reported(potter, id, reading) }
   id
@@ -276,7 +276,7 @@ test "untested holds don't change the rings' shades" with test_tabs {
   })
 }
 
-fn is_inside(inner: BoundingBox, outer: BoundingBox, margin: F64 = 0.0) -> Bool {
+pub fn is_inside(inner: BoundingBox, outer: BoundingBox, margin: F64 = 0.0) -> Bool {
   outer.x + margin <= inner.x
     and outer.y + margin <= inner.y
     and inner.x + inner.width + margin <= outer.x + outer.width

@@ -8,7 +8,17 @@
 }
 .hold-row > button { align-self: center }
 .unit { padding-inline-end: .5rem; color: var(--muted-foreground) }
-.gain { text-align: end; font-variant-numeric: tabular-nums }
+.gain, .running-total { text-align: end; font-variant-numeric: tabular-nums }
+.running-total { margin-inline-start: auto }
+.hold-outcome {
+  grid-column: 1 / -1;
+  display: flex;
+  flex-wrap: wrap;
+  align-items: baseline;
+  gap: 0 1rem;
+  max-width: none;
+  margin: 0;
+}
 
 @media (max-width: 34rem) {
   .hold-row { grid-template-columns: minmax(8rem, 5fr) minmax(0, 4fr) auto }

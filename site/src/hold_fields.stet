@@ -12,6 +12,7 @@ import ./temperature_input { TemperatureInput }
 // A change from another device merges into the draft, so it may have no holds, or too many.
 pub view HoldFields(edit holds: Draft<Holds>, curve: Curve, scale: Scale) {
   live ids = @holds.filter_map(hold => hold.id.value())
+  live grown = crystal.predict(curve, before_half_typed(@holds.map(hold => hold.value())))
 
   // Potters make rings by going back and forth, so a new hold repeats the one before the last.
   fn add_hold() {
@@ -42,6 +43,9 @@ pub view HoldFields(edit holds: Draft<Holds>, curve: Curve, scale: Scale) {
           hold={edit @holds[i]}
           number={i + 1}
           curve={curve}
+          so_far={
+            if i < @grown.rings.size { figures.width_so_far(@grown.width_so_far(i)) } else { none }
+          }
           is_only={@holds.size == 1}
           on.remove={_ = @holds.remove(i)}
         />
@@ -55,7 +59,25 @@ pub view HoldFields(edit holds: Draft<Holds>, curve: Curve, scale: Scale) {
   </div>
 }
 
-view HoldRow(edit hold: Draft<Hold>, number: Int, curve: Curve, is_only: Bool, on.remove) {
+// Each of `rows` is none while it's half typed.
+fn before_half_typed(rows: [Hold?]) -> List<Hold> {
+  var holds = List<Hold>()
+  for row in rows {
+    hold = row else break
+    holds.push(hold)
+  }
+
+  holds
+}
+
+view HoldRow(
+  edit hold: Draft<Hold>,
+  number: Int,
+  curve: Curve,
+  so_far: Text?,
+  is_only: Bool,
+  on.remove,
+) {
   <div class="hold-row">
     <span class="hold-number">"{number}"</span>
     <div>
@@ -86,10 +108,18 @@ view HoldRow(edit hold: Draft<Hold>, number: Int, curve: Curve, is_only: Bool, o
     >
       <Icon name={icons.x}/>
     </button>
-    if @hold.value() is some(typed)
-        and growth.rate_at(curve, typed.temperature.heat()) is not none {
-      <HoldEvidence hold={typed} curve={curve}/>
-    }
+    <p class="hold-outcome">
+      if @hold.value() is some(typed)
+          and growth.rate_at(curve, typed.temperature.heat()) is not none {
+        <HoldEvidence hold={typed} curve={curve}/>
+      }
+      if so_far is some(width) {
+        <span class="running-total">
+          <span class="muted">"Width so far "</span>
+          <span class="so-far">{width}</span>
+        </span>
+      }
+    </p>
   </div>
 }
 

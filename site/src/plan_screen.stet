@@ -40,7 +40,7 @@ view PlanScreen(id: Text) at "/plans/{id}" in Shell {
         <h2>
           "{@details.holds.size.with_noun("hold", "holds")}, {figures.duration(@sketch.crystal.minutes())}"
         </h2>
-        <HoldTable rings={@sketch.crystal.rings} curve={@found.recipe.curve} scale={@me.scale}/>
+        <HoldTable grown={@sketch.crystal} curve={@found.recipe.curve} scale={@me.scale}/>
         if not @details.notes.is_blank() { <p class="as-typed">{@details.notes}</p> }
       </div>
       <div class="card stack">
