@@ -1,5 +1,5 @@
-// How many tiles a prediction rests on, and how far they agree. Each function takes a plan's holds,
-// or just one of them.
+// How many tiles a prediction rests on, and how far they agree. A function that takes holds can be
+// given a whole plan's, or just one of them.
 import ./crystal { Crystal, Hold }
 import ./growth { Curve, Point, Reading }
 import ./temperature { Heat }
@@ -29,6 +29,13 @@ fn gain_range(curve: Curve, hold: Hold) -> (Int, Int)? {
 
   (slowest, fastest) = try growth.range_at(curve, hold.temperature.heat())
   (hold.gain_at(slowest), hold.gain_at(fastest))
+}
+
+// Of the points that a hold is read from, returns those that have no range, the cooler first.
+pub fn points_without_range(curve: Curve, hold: Hold) -> List<Point> {
+  (cooler, hotter) = growth.sources(curve, hold.temperature.heat()) else return []
+  points: List<Point> = if cooler == hotter { [cooler] } else { [cooler, hotter] }
+  points.filter(point => point.range is none)
 }
 
 pub data Tally { tiles: Int, bare: Int }

@@ -131,6 +131,13 @@ fn modeled_range(tiles: [Reading], holds: [Hold]) -> (F64, F64)? {
 
 // This checks each hold by itself, and then all of them together.
 pub fn expect_evidence_as_modeled(curve: Curve, tiles: [Reading], plan: [Hold]) {
+  for hold in plan {
+    thin = shares_of(tiles, hold).filter(((degrees, _)) => middle_growth(tiles, degrees) is none)
+    named = evidence.points_without_range(curve, hold)
+    expect named.size == thin.size
+    for i, point in named { expect is_same(F64(point.heat) / 9.0, thin[i].0) }
+  }
+
   for holds in plan.map(hold => [hold].list()) + [plan.list()] {
     most_added = holds.sum(hold => most_growth_added * F64(hold.minutes) / 60.0 + 1.0)
     expect is_range_just_over(

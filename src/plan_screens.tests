@@ -42,10 +42,10 @@ test "a plan's rings are drawn to scale, and agree with its figures" with test_t
     expect measured(tab) == ["27.0", "25.0", "19.0", "18.0"]
     expect tab.is_visible("27.0 mm across") and tab.is_visible("4 holds, 2 h 40 min")
     expect tab.texts(css("tbody tr")) == [
-      "1 1100 °C 1 h 30 min 12.0 mm/h +18.0 mm Too few tiles for a range From 1 tile, none bare 18.0 mm",
-      "2 1000 °C 15 min 4.0 mm/h +1.0 mm Too few tiles for a range From 1 tile, none bare 19.0 mm",
-      "3 1050 °C 45 min 8.0 mm/h +6.0 mm Too few tiles for a range From 2 tiles, none bare 25.0 mm",
-      "4 1100 °C 10 min 12.0 mm/h +2.0 mm Too few tiles for a range From 1 tile, none bare 27.0 mm",
+      "1 1100 °C 1 h 30 min 12.0 mm/h +18.0 mm Too few tiles near 1100 °C for a range From 1 tile, none bare 18.0 mm",
+      "2 1000 °C 15 min 4.0 mm/h +1.0 mm Too few tiles near 1000 °C for a range From 1 tile, none bare 19.0 mm",
+      "3 1050 °C 45 min 8.0 mm/h +6.0 mm Too few tiles near 1000 °C and 1100 °C for a range From 2 tiles, none bare 25.0 mm",
+      "4 1100 °C 10 min 12.0 mm/h +2.0 mm Too few tiles near 1100 °C for a range From 1 tile, none bare 27.0 mm",
     ]
 
     // The chart runs from 980 to 1180 °C, and from 15 mm/h at the top down to 0.

@@ -172,13 +172,32 @@ test "a plan has no range until its own recipe has enough tiles for every hold" 
     _ = tested(bo, more, name: "Iron")
     tab = ann.open_tab("/plans/{plan.id}{each("", "/edit")}")
     gains: List<Text> = ["+15.5 mm", "+6.5 mm", "+9.0 mm"]
-    too_few = "Too few tiles for a range From 4 tiles, none bare"
+    too_few = "Too few tiles near 1130 °C for a range From 4 tiles, none bare"
     expect_shown(tab, gains, [from_six, from_three, too_few], "31.0 mm across", 7)
 
     for reading in more { _ = reported(bo, cobalt, reading) }
     expect becomes_true(15s, () => tab.has_text(css(".prediction"), "from 9 test tiles"))
     enough = "Range 6.5–12.0 mm From 6 tiles, none bare"
     expect_shown(tab, gains, [from_six, from_three, enough], "31.0 mm across Range 22.5–41.0 mm", 9)
+  })
+}
+
+test "a hold names each of its points that lacks a range, on the reader's scale" with test_tabs {
+  play(() => {
+    ann = joined("ann")
+    cobalt = tested(ann, three_three_and_one() + hour_tiles([(1000, 2.0), (1170, 0.0)]))
+    plan = planned(ann, cobalt, [(1105, 60), (1130, 60), (1150, 60), (1020, 60)])
+    tab = ann.open_tab("/plans/{plan.id}{each("", "/edit")}")
+    expect tab.texts(css(".evidence")) == [
+      "Too few tiles near 1130 °C for a range From 4 tiles, none bare",
+      "Too few tiles near 1130 °C for a range From 1 tile, none bare",
+      "Too few tiles near 1130 °C and 1170 °C for a range From 2 tiles, 1 bare",
+      "Too few tiles near 1000 °C for a range From 4 tiles, none bare",
+    ]
+
+    tab.click("Show °F")
+    expect tab.is_visible("Too few tiles near 2066 °F for a range")
+    expect tab.is_visible("Too few tiles near 2066 °F and 2138 °F for a range")
   })
 }
 

@@ -43,6 +43,7 @@ pub view HoldFields(edit holds: Draft<Holds>, curve: Curve, scale: Scale) {
           hold={edit @holds[i]}
           number={i + 1}
           curve={curve}
+          scale={scale}
           so_far={
             if i < @grown.rings.size { figures.width_so_far(@grown.width_so_far(i)) } else { none }
           }
@@ -74,6 +75,7 @@ view HoldRow(
   edit hold: Draft<Hold>,
   number: Int,
   curve: Curve,
+  scale: Scale,
   so_far: Text?,
   is_only: Bool,
   on.remove,
@@ -111,7 +113,7 @@ view HoldRow(
     <p class="hold-outcome">
       if @hold.value() is some(typed)
           and growth.rate_at(curve, typed.temperature.heat()) is not none {
-        <HoldEvidence hold={typed} curve={curve}/>
+        <HoldEvidence hold={typed} curve={curve} scale={scale}/>
       }
       if so_far is some(width) {
         <span class="running-total">

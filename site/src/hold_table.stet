@@ -54,7 +54,7 @@ pub view HoldTable(grown: Crystal, curve: Curve, scale: Scale) {
         "gain" => <div class="hold-gain">
           <span>{@table.cell_text(row, field)}</span>
           if grown.rings.get(row.index) is some(ring) {
-            <HoldEvidence hold={ring.hold} curve={curve}/>
+            <HoldEvidence hold={ring.hold} curve={curve} scale={scale}/>
           }
         </div>
         else => "{@table.cell_text(row, field)}"
