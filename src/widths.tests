@@ -1,13 +1,13 @@
 // These read each hold's width so far back from the page, and compare it with an answer worked out
 // by hand.
-import test_tabs { BrowserTab, css }
+import test_tabs { BoundingBox, BrowserTab, css }
 import server/scenarios { TestClient, becomes_true, wait }
 import ../share/evidence { three_three_and_one }
 import ../share/growth { fired }
 import ./account { joined }
 import ./main { play }
 import ./plans { planned }
-import ./ranges { tested }
+import ./ranges { is_inside, tested }
 import ./recipes { listed }
 import ./tiles { reported }
 
@@ -120,5 +120,67 @@ test "from an untested hold onward, the width is unknown until a tile covers it"
     expect widths_so_far(tab) == ["13.0 mm", "unknown", "unknown"]
     _ = reported(ann, cobalt, fired(1170, 60, 0.0))
     expect becomes_true(15s, () => widths_so_far(tab) == ["13.0 mm", "15.5 mm", "21.5 mm"])
+  })
+}
+
+// ## What can be read on the screen
+
+// Each hold's number is on the chart once, and clear of the other labels, the dots and the axes.
+fn expect_readable_numbers(tab: BrowserTab, holds: Int) {
+  written = tab.texts(css("text.hold"))
+    .flat_map(text => text.split(',').list().filter_map(it => it.trim().to_int()))
+  expect written.sorted() == List.filled_by(holds, i => i + 1)
+
+  (labels, plot) = (tab.bounding_boxes(css("text.hold")), tab.bounding_box(css(".plot")))
+  others = tab.bounding_boxes(css("circle.hold, .tick"))
+  for i, label in labels {
+    expect is_inside(label, plot)
+    expect not (labels[..i] + others).any(other => label.overlaps(other))
+  }
+}
+
+fn expect_readable_figures(tab: BrowserTab, screen_width: Int) {
+  figures = css("td, td *, .gain, .hold-outcome, .hold-outcome *, .headline *")
+  expect not tab.overflows_horizontally(figures)
+  expect not tab.overflows_horizontally(css("html, .hold-table, div:has(> table), .hold-row"))
+  screen = BoundingBox { x: 0.0, y: 0.0, width: F64(screen_width), height: 2400.0 }
+  expect tab.bounding_boxes(figures).all(box => is_inside(box, screen))
+}
+
+test "on any screen, every figure and the numbers of close holds can be read" with test_tabs {
+  set_time_limit(2m)
+  play(() => {
+    ann = joined("ann")
+    address = saved(ann, [(1080, 60), (1078, 120), (1040, 60), (1080, 60)])
+    tab = ann.open_tab("{address}{each("", "/edit")}")
+    for width in [390, 640, 960, 1280] {
+      tab.resize(width, 2400)
+      expect widths_so_far(tab) == ["13.0 mm", "38.3 mm", "44.3 mm", "57.3 mm"]
+      expect tab.texts(css("text.hold")) == ["3", "1, 2, 4"]
+      expect_readable_numbers(tab, 4)
+      expect_readable_figures(tab, width)
+    }
+  })
+}
+
+test "the numbers of twenty holds can be read, however they crowd the chart" with test_tabs {
+  set_time_limit(2m)
+  play(() => {
+    ann = joined("ann")
+
+    // Growth is fastest at the cool end, and falls steeply from there.
+    cobalt = tested(ann, [fired(1000, 60, 20.0), fired(1011, 60, 0.0), fired(1200, 60, 9.0)])
+    tab = ann.open_tab("/")
+    for (first, step, kinds) in [
+      (1000, 0, 1), (1200, 0, 1), (1000, 1, 20), (1000, 10, 20), (1000, 11, 2), (1000, 22, 10),
+      (1200, -45, 5),
+    ] {
+      holds = List.filled_by(20, i => (first + step * (i % kinds), 60))
+      tab.visit("/plans/{planned(ann, cobalt, holds).id}")
+      for width in [360, 1280] {
+        tab.resize(width, 900)
+        expect_readable_numbers(tab, 20)
+      }
+    }
   })
 }

@@ -34,7 +34,17 @@ circle.average { fill: var(--line) }
 circle.tile { fill: var(--tile); fill-opacity: .6 }
 circle.bare { fill: var(--card); stroke: var(--tile); stroke-width: 1.5 }
 circle.hold { fill: var(--tile); stroke: var(--card); stroke-width: 2 }
-text.hold { fill: var(--foreground); font-size: .8rem; font-weight: 600; text-anchor: middle }
+/* hold_labels.stet counts on this size. The outline keeps the line from crossing out a number. */
+text.hold {
+  fill: var(--foreground);
+  stroke: var(--card);
+  stroke-width: 3;
+  stroke-linejoin: round;
+  paint-order: stroke;
+  font-size: .8rem;
+  font-weight: 600;
+  text-anchor: middle;
+}
 
 figcaption { display: flex; flex-wrap: wrap; gap: .25rem 1.25rem; margin-top: .75rem }
 figcaption p { flex-basis: 100%; max-width: none; margin: 0 }

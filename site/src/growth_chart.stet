@@ -5,6 +5,7 @@ import ../../share/growth { Curve, Point, Rate, Reading }
 import ../../share/temperature { Heat, Scale }
 import ./axis { Axis, short }
 import ./figures
+import ./hold_labels { Mark }
 
 data Plot { scale: Scale, coolest: Heat, hottest: Heat, across: Axis, up: Axis }
 
@@ -165,15 +166,20 @@ view AverageDot(plot: Plot, point: Point) {
   />
 }
 
-// Holds at the same temperature share a mark. One with no prediction has no place on the line.
+// Holds at the same temperature share a dot. One with no prediction has no place on the line.
 view HoldMarks(plot: Plot, rings: List<Ring>) {
-  by_heat = List.filled_by(rings.size, i => i).group_by(i => rings[i].hold.temperature.heat())
+  marks = List.filled_by(rings.size, i => i).filter_map(i => Mark {
+    number: i + 1,
+    x: plot.x(rings[i].hold.temperature.heat()),
+    y: plot.y(try rings[i].rate),
+  })
 
-  for heat, indexes in by_heat key heat {
-    rate = rings[indexes[0]].rate else continue
-    (x, y) = (short(plot.x(heat)), short(plot.y(rate)))
-    <circle class="hold" cx="{x}%" cy="{y}%" r="6"/>
-    <text class="hold" x="{x}%" y="{y}%" dy="-12">{indexes.map(i => "{i + 1}").join(", ")}</text>
+  for heat, alike in rings.group_by(ring => ring.hold.temperature.heat()) key heat {
+    rate = alike[0].rate else continue
+    <circle class="hold" cx="{short(plot.x(heat))}%" cy="{short(plot.y(rate))}%" r="6"/>
+  }
+  for i, line in hold_labels.lines_for(marks) key i {
+    <text class="hold" x="{short(line.x)}%" y="{short(line.y)}%" dx={short(line.dx)} dy={short(line.dy)}>{line.text}</text>
   }
 }
 
