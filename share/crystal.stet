@@ -91,8 +91,49 @@ pub fn Crystal.final_width(self) -> Int? {
 // The width across a ring's outer edge. Like the final width, it's unknown once a hold is untested.
 pub fn Crystal.width_so_far(self, index: Int) -> Int? {
   require 0 <= index < @rings.size
+  claim (result is none) == (any ring in @rings[..index + 1] { ring.rate is none })
+  claim if result is some(width) { width == @rings[index].outer }
+  claim if result is some(width) and is_concentric(@rings) {
+    width == @rings[..index + 1].sum(ring => ring.outer - ring.inner)
+  }
+
+  // So the last hold never gives away a final width that the plan doesn't have.
+  claim if index == @rings.size - 1 { result == @final_width() }
 
   if @rings[..index + 1].all(ring => ring.rate is not none) { @rings[index].outer } else { none }
 }
 
 pub fn Crystal.minutes(self) -> Int { @rings.sum(ring => Int(ring.hold.minutes)) }
+
+// ## From the holds to their widths so far
+
+pub proof fn never_shrinks(curve: Curve, holds: [Hold], grown: Crystal, index: Int) {
+  require grown.is_predicted_by(curve, holds) and 0 < index < holds.size
+
+  claim if grown.width_so_far(index) is some(width) {
+    grown.width_so_far(index - 1) is some(before) and before <= width
+  }
+}
+
+// Two plans that begin with the same holds have the same widths that far, whatever comes later.
+pub proof fn ignores_later_holds(
+  curve: Curve,
+  holds: [Hold],
+  grown: Crystal,
+  other_holds: [Hold],
+  other: Crystal,
+  index: Int,
+) {
+  require grown.is_predicted_by(curve, holds) and other.is_predicted_by(curve, other_holds)
+  require 0 <= index < min(holds.size, other_holds.size)
+  require every i in 0..=index {
+    holds[i].temperature.heat() == other_holds[i].temperature.heat()
+      and holds[i].minutes == other_holds[i].minutes
+  }
+
+  claim grown.width_so_far(index) == other.width_so_far(index)
+
+  prove every i in 0..=index {
+    grown.rings[i].rate == other.rings[i].rate and grown.rings[i].outer == other.rings[i].outer
+  }
+}

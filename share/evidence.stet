@@ -33,6 +33,19 @@ fn gain_range(curve: Curve, hold: Hold) -> (Int, Int)? {
 
 // Of the points that a hold is read from, returns those that have no range, the cooler first.
 pub fn points_without_range(curve: Curve, hold: Hold) -> List<Point> {
+  spec heat = hold.temperature.heat()
+  claim result.all(point => curve.has(point))
+  claim every point in curve {
+    result.has(point) == (growth.is_read_from(curve, heat, point) and point.range is none)
+  }
+
+  claim result.strictly_sorted((cooler, hotter) => cooler.heat < hotter.heat)
+
+  // A predicted hold always has either a range or a point to name.
+  claim if growth.rate_at(curve, heat) is not none {
+    result.is_empty() == (width_range(curve, [hold]) is not none)
+  }
+
   (cooler, hotter) = growth.sources(curve, hold.temperature.heat()) else return []
   points: List<Point> = if cooler == hotter { [cooler] } else { [cooler, hotter] }
   points.filter(point => point.range is none)

@@ -179,7 +179,15 @@ view HoldMarks(plot: Plot, rings: List<Ring>) {
     <circle class="hold" cx="{short(plot.x(heat))}%" cy="{short(plot.y(rate))}%" r="6"/>
   }
   for i, line in hold_labels.lines_for(marks) key i {
-    <text class="hold" x="{short(line.x)}%" y="{short(line.y)}%" dx={short(line.dx)} dy={short(line.dy)}>{line.text}</text>
+    <text
+      class="hold"
+      x="{short(line.x)}%"
+      y="{short(line.y)}%"
+      dx={short(line.dx)}
+      dy={short(line.dy)}
+    >
+      {line.text}
+    </text>
   }
 }
 

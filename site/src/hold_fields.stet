@@ -62,6 +62,9 @@ pub view HoldFields(edit holds: Draft<Holds>, curve: Curve, scale: Scale) {
 
 // Each of `rows` is none while it's half typed.
 fn before_half_typed(rows: [Hold?]) -> List<Hold> {
+  claim result.size <= rows.size and every i, hold in result { rows[i] == hold }
+  claim result.size == rows.size or rows[result.size] is none
+
   var holds = List<Hold>()
   for row in rows {
     hold = row else break
