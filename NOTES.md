@@ -58,7 +58,7 @@ Ranges:
 - The width so far is unknown for an untested hold and every later one. While a hold is half typed, neither it nor any later hold shows one.
 - A plan has a range only if all its holds do, from the sum of their low ends to the sum of their high ends. Its count of tiles is of those that its holds rest on, each once. Rings and gallery cards show no range.
 - The chart shades a band between neighboring points that both have a range, and draws a bar for a range that's in no band.
-- On a plan's chart, holds share a label if their numbers or dots would run together on a phone. They do so on a wide screen too.
+- On a plan's chart, a hold's number goes above its dot, or else below. Holds share a label if their dots would touch on a phone, or there'd be no room for it on either side. They do so on a wide screen too.
 - A recipe grows fastest at the coolest of the points that tie, to a thousandth of a millimeter an hour.
 - Rings are shaded from the coolest to the hottest of the plan's predicted holds, including any that's predicted to add nothing. An untested hold's dashed mark is never so small that the center's number hides it.
 - A hold is from 500 to 1400 °C (932 to 2552 °F) in whole degrees, and lasts from 1 minute to 48 hours. A plan has 1 to 20 of them.

@@ -173,7 +173,7 @@ test "the numbers of twenty holds can be read, however they crowd the chart" wit
     tab = ann.open_tab("/")
     for (first, step, kinds) in [
       (1000, 0, 1), (1200, 0, 1), (1000, 1, 20), (1000, 10, 20), (1000, 11, 2), (1000, 22, 10),
-      (1200, -45, 5),
+      (1200, -45, 5), (1200, -30, 2),
     ] {
       holds = List.filled_by(20, i => (first + step * (i % kinds), 60))
       tab.visit("/plans/{planned(ann, cobalt, holds).id}")

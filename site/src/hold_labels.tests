@@ -9,10 +9,14 @@ test "holds only share a label if they're close in both directions" {
   expect texts_at([(50.0, 50.0), (20.0, 50.0), (48.0, 52.0)]) == ["2", "1, 3"]
 }
 
-test "a label that has grown takes in its neighbor, and a long one has two lines" {
-  expect texts_at([(57.0, 50.0), (50.0, 50.0)]) == ["1", "2"]
-  expect texts_at([(57.0, 50.0), (50.0, 50.0), (50.0, 50.0)]) == ["1, 2, 3"]
-  expect texts_at(List.filled(5, (50.0, 50.0))) == ["1, 2, 3", "4, 5"]
+test "a label that grows into its neighbor goes below, or is shared if there's no room there" {
+  expect texts_at([(57.0, 95.0), (50.0, 95.0)]) == ["1", "2"]
+  expect texts_at([(57.0, 95.0), (50.0, 95.0), (50.0, 95.0)]) == ["1, 2, 3"]
+  expect texts_at([(57.0, 50.0), (50.0, 50.0), (50.0, 50.0)]) == ["1", "2, 3"]
+}
+
+test "a plan that goes back and forth keeps a label on each side, with two lines if it's long" {
+  expect texts_at([(40.0, 50.0), (52.0, 50.0)].repeat(5)) == ["1, 3, 5", "7, 9", "2, 4, 6", "8, 10"]
 }
 
 type Percent = Int where 0 <= it <= 100
