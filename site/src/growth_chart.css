@@ -44,6 +44,7 @@ text.hold {
   font-size: .8rem;
   font-weight: 600;
   text-anchor: middle;
+  pointer-events: none;
 }
 
 figcaption { display: flex; flex-wrap: wrap; gap: .25rem 1.25rem; margin-top: .75rem }
