@@ -4,13 +4,17 @@ A web app for potters who grow crystals in their glazes. A host lists recipes, a
 
 It's for a circle of potters who know each other, and takes invited people only. The lists of plans and tiles are loaded whole, so it suits a circle of that kind and not the public.
 
+## Width so far
+
+On a saved plan and in its editor, each hold shows the width that it adds, and its *width so far*. That's how wide the crystal is when the hold ends, right across the outer edge of its ring, so the last hold's is the whole crystal's. From the first hold that's outside the tested temperatures, it's unknown.
+
 ## Pools and ranges
 
 The chart has a point at each tested temperature, joined by straight lines. Kilns differ by several degrees, so each point is the average of its *pool*: all of that recipe's tiles within 10 °C (18 °F) of it. Bare tiles, which grew no crystals, count as zero. **Pooling blurs a sharp change in growth.** If a glaze stops growing just above 1150 °C, a good tile there still lifts the point at 1160 °C, and bare ones at 1160 °C pull down the point at 1150 °C. Near such an edge, look at the tiles' own dots.
 
 A point with at least three tiles in its pool also has a *middle range*. A quarter of the tiles, rounded down, are set aside from each end, and the range runs from the slowest to the fastest of the rest. It stretches to include the average if it has to. It's how the middle half of nearby tiles came out, so **many firings will fall outside it.**
 
-A hold is read from the point at its temperature, or else the nearest on each side, and has a range if each of those does. It says how many tiles it rests on, and how many were bare. If all of a plan's holds have ranges, the plan's runs from the sum of their low ends to the sum of their high ends.
+A hold is read from the point at its temperature, or else the nearest on each side, and has a range if each of those does. Otherwise it names the ones that don't. It says how many tiles it rests on, and how many were bare. If all of a plan's holds have ranges, the plan's runs from the sum of their low ends to the sum of their high ends.
 
 A prediction assumes that a crystal widens steadily through a hold, so take it as a sketch. NOTES.md has the rules.
 
@@ -71,8 +75,11 @@ For any tiles and holds (share/), with each division rounded up to a micrometer:
 - No point on a curve is faster than the one that's called the fastest, which is the coolest of any that tie. There's no such point just when every tile came out bare.
 - Each hold has one ring, in order, that adds its time at the predicted rate. Rings start at the center, and never overlap or leave a gap.
 - A crystal has no final width just when one of its holds has no prediction. Otherwise that's the sum of what its rings add.
+- A hold has no width so far just when it or an earlier hold has no prediction. Otherwise that's its ring's outer edge, and the sum of what it and the holds before it add. The last hold's is the final width.
+- A hold's width so far is never less than the one before it. On the same curve, plans that begin with the same holds have the same widths that far, whatever comes later.
 - A point has a range just when its pool has three tiles or more. That's the narrowest one that includes the average, and has at most a quarter of the pool beyond each end.
 - A hold has a range just when it has a prediction and each point that it's read from has a range. Each end is found and rounded as the prediction is. A plan has one just when all its holds do, and its ends are the sums of theirs.
+- The points that are chosen for a hold to name are just those that it's read from that have no range, each once and the cooler first. A predicted hold has some just when it has no range.
 - A prediction lies within its range, for a point, a hold and a whole plan.
 - No point's or hold's range of growth goes beyond the slowest and fastest of the tiles that it rests on.
 - The counts of tiles and of bare ones, for a hold or a plan, are of just those in the pools that it's read from, each counted once.
@@ -88,6 +95,8 @@ For the temperatures that the page offers:
 - Given a curve on which something has grown, the first hold that's offered for a new plan has a prediction.
 - The setting that's offered for a tile's or a hold's temperature is exactly that temperature, on the reader's scale if it has a whole degree there.
 
+For the editor (site/src/hold_fields.stet), the holds that are chosen for widths so far are all of those before the first half-typed one, in order, and no others.
+
 The proofs are about calls that return, and take Stet's store on trust. They stop at what a query or a function returns, so they don't cover signing in, or what the page does with an answer.
 
 ## What's checked as it runs
@@ -100,9 +109,10 @@ Each change is refused if it would give two recipes one name, or set someone els
 - That the other allowed changes are accepted, that an edit stores what was typed, and what happens with stale screens, races, lost replies and crashes.
 - The order of recipes and plans, and that none is listed twice.
 - That what's typed outlasts a closed dialog, a reload and other people's changes, and that the keyboard reaches the tooltips.
-- The rest of the page, including which curve and holds it works out ranges, counts and suggestions from, which recipe's curve the plan editor draws from, the chart's bands, the rings' shades and marks, and how temperatures and widths are written. Its tests measure the rings against the scale bar, and read back the charts, figures and lists.
+- That a saved plan and its editor show the same figures, and that the holds' numbers on the chart can be read, on screens from 360 pixels wide.
+- The rest of the page, including which curve and holds it works out widths so far, ranges, counts and suggestions from, which recipe's curve the plan editor draws from, the chart's bands, the rings' shades and marks, and how temperatures and widths are written. Its tests measure the rings against the scale bar, and read back the charts, figures and lists.
 
-share/model.tests also compares curves, rings, ranges and counts of tiles with a plain model in floats, on both scales and over the whole range. src/model.tests compares the running server with that model, while three people change two recipes' tiles and plans. test/flood.mjs fills one potter's limits on the built server, and checks that the screens' queries are still answered. test/old_data.mjs opens data from when anyone could join, and checks that potters who share a name work as before, and that the settings still add an admin.
+share/model.tests also compares curves, rings, widths so far, ranges and counts of tiles with a plain model in floats, on both scales and over the whole range. src/model.tests compares the running server with that model, while three people change two recipes' tiles and plans. test/flood.mjs fills one potter's limits on the built server, and checks that the screens' queries are still answered. test/old_data.mjs opens data from when anyone could join, and checks that potters who share a name work as before, and that the settings still add an admin.
 
 ## Where things are
 
