@@ -1,0 +1,36 @@
+# Reviews
+
+## 2027-01-08, at eb40ccb
+
+### What was tried
+
+- **The built server:** a visitor's and a potter's calls, widths outside the limits, eight potters filling their limits with 16 calls at a time, and a kill and restart. 1,200 random holds on both scales agreed with a separately written model. With 4,000 plans and 8,000 tiles, each list came in under 0.2 s.
+- **The page, in scenes:** odd numbers and names, double clicks, lost and repeated saves, reordering a half-typed hold, another device's change during a move, a second potter on one device, and random steps. Half-typed work was taken through reloads, Back, a change of scale, and changes to what it started from.
+- **The page, in Chromium:** widths from 360 to 1280 pixels, printing, and crowded plans. With 500 plans and 1,000 tiles, each screen opened in about a second or less.
+
+No wrong figure turned up, and no way to change what's someone else's.
+
+### Bugs
+
+The cases use a recipe with hour-long tiles of 4, 6 and 8 mm at 1040 °C, 10, 12 and 17 mm at 1080 °C, and 5 mm at 1130 °C. Ann's plan holds for 120 minutes at 1050 °C, 30 at 1080 °C and 60 at 1105 °C.
+
+**1. A half-typed copy is lost if its original is deleted and the editor is opened again.**
+
+- Input: Bo makes a copy of Ann's plan, names it "Mine" and changes hold 2 to 77 minutes. Before he saves, Ann deletes hers. Bo then reloads, or opens Recipes and goes Back. It's the same if she deletes it while he's on another screen.
+- Right answer: Bo gets his three holds back, 41.2 mm across, and can save them. NOTES.md says that a half-typed plan is kept on the device until it's saved or canceled, and that a new plan stays in its editor even if its original is deleted.
+- What it did: the screen says "That plan has been deleted." and has no editor. It quotes only "Plan name: Mine" and "Minutes of hold 2: 77", and offers only Discard. His recipe, all three temperatures and the other two times can't be got back. If Ann only edits her plan, "Continue here" does bring it all back.
+
+**2. On screens from 640 to 768 pixels wide, a saved plan's figures have no labels.**
+
+- Input: open Ann's saved plan 768 pixels wide, as on an upright tablet, or 667, as on a phone that's on its side.
+- Right answer: each figure is labeled, as it is at 639 and 769 pixels. The ticket says that the width so far "must be labeled so that nobody takes it for the width added".
+- What it did: there are no column headings, and no labels beside the figures. Hold 2 is a bare list of "1080 °C", "30 min", "13.0 mm/h", "+6.5 mm", its range and tiles, and "22.0 mm". "Width added" and "Width so far" can't be seen anywhere. The labels are in the markup, so it takes a picture to show this.
+
+### For the owner to decide
+
+These follow the written rules, or are in a gap that they name.
+
+- **Should a recipe be said to grow fastest where nothing has grown?** With a bare tile at 1090 °C and one of 12 mm in an hour at 1100 °C, the two points share a pool and tie. The recipe says "Grows fastest at 1090 °C", and a new plan starts there and predicts 12.0 mm. The hold does say "From 2 tiles, 1 bare", but a potter who follows the headline fires at the one temperature that has failed.
+- **Should names that look the same count as one?** Beside "ann", invitations were accepted for "ann" with a zero-width space or a soft hyphen in it, which can come with a pasted name. So were both "IŞIK" and "Işık", which in Turkish differ only in capitals. Readers then can't tell whose tile is whose.
+- **Should a wide chart split a shared label?** Take 19 holds, 5 °C apart from 1130 down to 1040 °C. At 1280 pixels their dots are well apart, but they have one label, "1, 2, … 19", so nothing says which is which. It reads from left to right, and the holds run from right to left.
+- **Should the rings' numbers be allowed to hide the rings?** Hold for 5 minutes at 1080 °C and 10 at 1040 °C, twice, and then for 240 at 1080 °C. The numbers 1 to 4 pile up, so that only 4 can be read, and they cover nearly all of those four rings.
