@@ -40,28 +40,32 @@ To check a change:
 
 ## What's proved
 
-For every mutation (src/state.stet):
+The proofs cover what the server and the arithmetic answer, whenever they do answer, and take Stet's store on trust. They don't cover signing in, who counts as a host, or how the page shows an answer.
 
-- Only a host gives or removes a person's name. The compiler also checks that Stet's calls for making an account are only used for an invitation, or for the admin in the server's settings (src/main.stet).
-- Nobody is given a name that another account has, except that a new admin may name themselves "Admin", as one from the settings does. Which spellings count as one name, and that every account gets one, are only tested.
+For every change to what's saved (src/state.stet):
+
+- Stet's calls that make an account are only used for an invitation, or for the admin in the server's settings. The compiler checks that (src/main.stet).
+- Only a host gives or removes a person's name. That every account gets one is only tested.
+- Nobody is given a name that another account has, except that a new admin may be "Admin". Which spellings count as one name is only tested.
 - Only a plan's author can save, change or delete it.
 - Only the potter who reported a tile can write it, and only they or a host can remove it.
 - Only a host lists, edits or removes a recipe.
 - A listed recipe's ingredients never change.
-- Every tile and plan has a listed recipe, and a tile never moves to another.
+- A tile or a plan is only saved for a listed recipe, and a tile never moves to another.
+- A recipe isn't removed if any tiles or plans are found for it. Finding them is only tested.
 - No change takes a potter past 500 plans, or 1,000 tiles of one recipe.
 
-For an invitation (src/people.stet), the check of its name passes just when no account has that name, or the person who is invited again already does.
+For an invitation (src/people.stet), the name is accepted just when it's free, or already belongs to the person who is being invited again.
 
-For what the queries return, whatever is saved (src/recipes.stet, src/tiles.stet and src/plans.stet):
+For what the server sends to the screens (src/recipes.stet, src/tiles.stet and src/plans.stet):
 
 - A recipe's curve, and its list and count of tiles, come from all of its own tiles, each counted once, and from no others. Every listed recipe is shown.
 - A plan's crystal comes from its saved holds and its own recipe's tiles, and has that recipe's name, on its screen and in the galleries. A gallery misses no plan, and a recipe's gallery has no other recipe's.
 
-For tiles and plans, once the call has reached its mutation:
+For a signed-in potter's tiles and plans, with values that are within the limits:
 
-- A new tile is accepted just when its recipe is listed with the ingredients that the potter saw and they're under their limit. A new plan is accepted just when its recipe is listed and they're under theirs. Each is stored as it was sent, and no other row of its table changes.
-- An edit stores what it replies with, and a removal takes the row as it was seen. Neither touches another row of its table. A plan's author can always delete it from a screen that's up to date.
+- A new tile is accepted just when its recipe is listed with the ingredients that the potter saw and they're under their limit. A new plan is accepted just when its recipe is listed and they're under theirs. Each is stored as it was sent, and changes no other.
+- After an edit, the server replies with just what it stored. A tile or a plan is only removed if it's still as the person saw it. Editing or removing one tile or plan changes no other. A plan's author can always delete it from a screen that's up to date.
 
 For any tiles and holds (share/), with each division rounded up to a micrometer:
 
@@ -69,7 +73,8 @@ For any tiles and holds (share/), with each division rounded up to a micrometer:
 - A tile's growth is its width over its time, which is zero just when it has no crystals.
 - A curve has each tested temperature once, from the coolest to the hottest. Each point is the average of all the tiles within 10 °C of it, with or without crystals, and of no others.
 - A tile that's more than 10 °C from a point never affects its average or its range.
-- A tile with no crystals never raises a point's average, and a point is zero just when its whole pool is bare. A prediction is never zero if the nearest test on either side grew a crystal, and any growth leaves a ring.
+- A tile with no crystals never raises a point's average, and a point is zero just when its whole pool is bare.
+- A prediction is never zero if the nearest test on either side grew a crystal, and any growth leaves a ring.
 - A temperature gets a prediction just when there's a tile at or below it and one at or above it, which is just when it's in the tested range.
 - That prediction is the point's average at a tested temperature, and otherwise lies on the straight line between the nearest point on each side. It's never faster than the fastest tile, or slower than the slowest.
 - No point on a curve is faster than the one that's called the fastest, which is the coolest of any that tie. There's no such point just when every tile came out bare.
@@ -79,7 +84,7 @@ For any tiles and holds (share/), with each division rounded up to a micrometer:
 - A hold's width so far is never less than the one before it. On the same curve, plans that begin with the same holds have the same widths that far, whatever comes later.
 - A point has a range just when its pool has three tiles or more. That's the narrowest one that includes the average, and has at most a quarter of the pool beyond each end.
 - A hold has a range just when it has a prediction and each point that it's read from has a range. Each end is found and rounded as the prediction is. A plan has one just when all its holds do, and its ends are the sums of theirs.
-- The points that are chosen for a hold to name are just those that it's read from that have no range, each once and the cooler first. A predicted hold has some just when it has no range.
+- A predicted hold has points to name just when it has no range. They're those of its points that lack one, each once and the cooler first.
 - A prediction lies within its range, for a point, a hold and a whole plan.
 - No point's or hold's range of growth goes beyond the slowest and fastest of the tiles that it rests on.
 - The counts of tiles and of bare ones, for a hold or a plan, are of just those in the pools that it's read from, each counted once.
@@ -95,9 +100,7 @@ For the temperatures that the page offers:
 - Given a curve on which something has grown, the first hold that's offered for a new plan has a prediction.
 - The setting that's offered for a tile's or a hold's temperature is exactly that temperature, on the reader's scale if it has a whole degree there.
 
-For the editor (site/src/hold_fields.stet), the holds that are chosen for widths so far are all of those before the first half-typed one, in order, and no others.
-
-The proofs are about calls that return, and take Stet's store on trust. They stop at what a query or a function returns, so they don't cover signing in, or what the page does with an answer.
+In the editor (site/src/hold_fields.stet), widths so far are worked out from just the holds before the first half-typed one, in order.
 
 ## What's checked as it runs
 
@@ -106,9 +109,10 @@ Each change is refused if it would give two recipes one name, or set someone els
 ## What's only tested
 
 - That visitors see nothing, that one who asks to join is mailed nothing, and that only hosts see email addresses.
+- Who counts as a host, and who may give roles or disable an account.
 - That the other allowed changes are accepted, that an edit stores what was typed, and what happens with stale screens, races, lost replies and crashes.
 - The order of recipes and plans, and that none is listed twice.
-- That what's typed outlasts a closed dialog, a reload and other people's changes, and that the keyboard reaches the tooltips.
+- That what's typed outlasts a closed dialog, a reload or other people's changes, and that the keyboard reaches the tooltips. REVIEWS.md has a case in which it's lost.
 - That a saved plan and its editor show the same figures, and that the holds' numbers on the chart can be read, on screens from 360 pixels wide.
 - The rest of the page, including which curve and holds it works out widths so far, ranges, counts and suggestions from, which recipe's curve the plan editor draws from, the chart's bands, the rings' shades and marks, and how temperatures and widths are written. Its tests measure the rings against the scale bar, and read back the charts, figures and lists.
 
