@@ -13,7 +13,7 @@ import ./tiles { reported }
 
 with scenarios
 
-const three_holds: List<(Int, Int)> = [(1050, 120), (1080, 30), (1105, 60)]
+pub const three_holds: List<(Int, Int)> = [(1050, 120), (1080, 30), (1105, 60)]
 
 // Saves a plan for a new recipe, and returns its address.
 fn saved(potter: TestClient, steps: [(Int, Int)]) -> Text {

@@ -1,0 +1,170 @@
+// Ann edits the same temperature on her phone and her laptop.
+import test_tabs { BrowserTab, css, role }
+import server/scenarios { TestClient, wait }
+import ../share/evidence { three_three_and_one }
+import ../share/temperature { Temperature, celsius, fahrenheit }
+import ./account { joined }
+import ./main { play }
+import ./plans { Plan, final_width, planned }
+import ./ranges { tested }
+import ./widths { three_holds }
+import ./tiles
+
+with scenarios
+
+table Form | field: Str              | save: Str {
+  hold     | "Temperature of hold 2" | "Save plan"
+  tile     | "Held at"               | "Save tile"
+}
+
+table Answer | button: Str {
+  mine       | "Keep mine"
+  theirs     | "Use theirs"
+}
+
+// Both devices have the form open, for hold 2 at 1080 °C or for the tile at 1130 °C.
+data Editing { ann: TestClient, plan: Plan, form: Form, phone: BrowserTab, laptop: BrowserTab }
+
+fn Editing.new(form: Form) -> Editing {
+  ann = joined("ann")
+  plan = planned(ann, tested(ann, three_three_and_one()), three_holds)
+  address = match form {
+    :hold => "/plans/{plan.id}/edit"
+    :tile => "/recipes/{plan.details.recipe_id}"
+  }
+
+  (phone, laptop) = (ann.open_tab(address, browser: "phone"), ann.open_tab(address))
+  if form is :tile {
+    for tab in [phone, laptop] { tab.click("Correct ann's tile at 1130 °C") }
+  }
+
+  Editing { ann, plan, form, phone, laptop }
+}
+
+// Only the fields that differ are touched.
+fn Editing.type(self, tab: BrowserTab, wanted: Temperature) {
+  (degrees, scale) = (role(:field, @form.field), "{@form.field}, scale")
+  if tab.value(degrees) != "{wanted.degrees}" { tab.type(degrees, "{wanted.degrees}") }
+  if tab.value(scale) != wanted.scale.name { tab.type(scale, wanted.scale.symbol) }
+}
+
+fn Editing.save_on_laptop(self, theirs: Temperature) {
+  @type(@laptop, theirs)
+  @laptop.click(@form.save)
+  wait(15s)
+  expect @saved() == theirs
+}
+
+fn Editing.expect_on_phone(self, shown: Temperature) {
+  expect @phone.value(role(:field, @form.field)) == "{shown.degrees}"
+  expect @phone.value("{@form.field}, scale") == shown.scale.name
+}
+
+fn Editing.saved(self) -> Temperature {
+  match @form {
+    :hold => @ann.send(Server.plans.one(@plan.id)).sketch.plan.details.holds[1].temperature
+    :tile => {
+      readings =
+        @ann.send(Server.tiles.list(@plan.details.recipe_id)).map(it => it.tile.report.reading)
+      readings.first_where(it => it.width == 5.0)?.temperature else panic("the tile has gone")
+    }
+  }
+}
+
+fn Editing.expect_question_about(self, theirs: Temperature) {
+  expect @phone.count(role(:button, "Keep mine")) == 1
+  expect @phone.has_text(css(".field-error"), "“{theirs.degrees} {theirs.scale.symbol}”")
+}
+
+test "a hold gets the whole of the temperature that she chooses" with test_tabs {
+  set_time_limit(5m)
+  (mine, theirs) = each(
+    (fahrenheit(1985), celsius(1075)),
+    (celsius(1075), fahrenheit(1985)),
+    (celsius(1075), fahrenheit(1080)),
+  )
+  answer = each(Answer.all)
+  play(() => {
+    editing = Editing(:hold)
+    editing.type(editing.phone, mine)
+    editing.save_on_laptop(theirs)
+    editing.phone.click("Save plan")
+    editing.expect_question_about(theirs)
+    editing.phone.click(answer.button)
+    editing.phone.click("Save plan")
+    expect editing.saved() == if answer is :mine { mine } else { theirs }
+  })
+}
+
+test "a tile that's corrected to the same heat on both scales is saved at that heat"
+    with test_tabs {
+  answer = each(Answer.all)
+  play(() => {
+    editing = Editing(:tile)
+    (ann, phone) = (editing.ann, editing.phone)
+    editing.type(phone, celsius(1135))
+    editing.save_on_laptop(fahrenheit(2075))
+    editing.expect_on_phone(celsius(1135))
+    phone.click("Save tile")
+    phone.click(answer.button)
+    phone.click("Save tile")
+    expect phone.count(css("dialog[open]")) == 0 and phone.is_visible("1040–1135 °C")
+    expect final_width(ann, planned(ann, editing.plan.details.recipe_id, [(900, 60)])) is none
+    phone.visit("/plans/{editing.plan.id}")
+    expect phone.is_visible("31.4 mm across")
+  })
+}
+
+test "one device's minutes and the other's temperature are both kept, with no question"
+    with test_tabs {
+  play(() => {
+    editing = Editing(:hold)
+    phone = editing.phone
+    phone.type("Minutes of hold 2", "77")
+    editing.save_on_laptop(fahrenheit(1985))
+    phone.click("Save plan")  // This is stopped once, to point out the laptop's change.
+    expect not phone.is_visible("Keep mine")
+    phone.click("Save plan")
+    expect editing.saved() == fahrenheit(1985)
+    expect phone.is_visible("1 h 17 min") and phone.is_visible("40.2 mm across")
+  })
+}
+
+type Press = mouse | finger | keyboard
+
+fn press(tab: BrowserTab, button: Str, how: Press) {
+  match how {
+    :mouse => {
+      box = tab.bounding_box(button)  // This also has the test run in a real browser.
+      tab.point_at(button, box.width / 2.0, box.height / 2.0)
+      tab.pointer_down()
+      wait(100ms)
+      tab.pointer_up()
+    }
+    :finger => tab.tap(button)
+    :keyboard => {
+      for _ in 0..3 {
+        if not tab.is_focused(button) { tab.press("tab") }
+      }
+
+      tab.press("enter")
+    }
+  }
+}
+
+test "one click, tap or press of Enter settles the question" with test_tabs {
+  set_time_limit(5m)
+  (form, answer, how) = (each(Form.all), each(Answer.all), each(Press.all))
+  play(() => {
+    editing = Editing(form)
+    (mine, theirs) = (celsius(1075), fahrenheit(1985))
+    if how is :finger { editing.phone.resize(390, 800) }
+    editing.type(editing.phone, mine)
+    editing.save_on_laptop(theirs)
+    editing.phone.click(form.save)
+    press(editing.phone, answer.button, how)
+    expect not editing.phone.is_visible(answer.button)
+    editing.phone.click(form.save)
+    expect editing.saved() == if answer is :mine { mine } else { theirs }
+  })
+}
