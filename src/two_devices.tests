@@ -2,13 +2,13 @@
 import test_tabs { BrowserTab, css, role }
 import server/scenarios { TestClient, wait }
 import ../share/evidence { three_three_and_one }
-import ../share/temperature { Temperature, celsius, fahrenheit }
+import ../share/temperature { Scale, Temperature, celsius, fahrenheit }
 import ./account { joined }
 import ./main { play }
 import ./plans { Plan, final_width, planned }
 import ./ranges { tested }
-import ./widths { three_holds }
 import ./tiles
+import ./widths { three_holds }
 
 with scenarios
 
@@ -166,5 +166,67 @@ test "one click, tap or press of Enter settles the question" with test_tabs {
     expect not editing.phone.is_visible(answer.button)
     editing.phone.click(form.save)
     expect editing.saved() == if answer is :mine { mine } else { theirs }
+  })
+}
+
+// ## Whatever each device changes
+
+type Change = degrees | scale | both
+
+// Both scales allow these degrees, so a mixed-up temperature wouldn't be refused for its range.
+fn changed(before: Temperature, change: Change?, degrees: Int) -> Temperature {
+  match change {
+    none => before
+    some(:degrees) => celsius(degrees)
+    some(:scale) => fahrenheit(before.degrees)
+    some(:both) => fahrenheit(degrees)
+  }
+}
+
+// Where the phone is while the laptop saves.
+type Meanwhile = watching | offline | on_another_screen
+
+test "a temperature comes whole from one device, and she's asked just when the two clash" (
+  form: Form,
+  on_phone: Change?,
+  on_laptop: Change,
+  meanwhile: Meanwhile,
+  answer: Answer,
+) with test_tabs {
+  set_time_limit(10m)
+  play(() => {
+    editing = Editing(form)
+    (phone, before) = (editing.phone, editing.saved())
+    (mine, theirs) = (changed(before, on_phone, 1075), changed(before, on_laptop, 1200))
+    editing.type(phone, mine)
+    address = phone.address()
+    if meanwhile is :offline { phone.set_network(:offline) }
+    if meanwhile is :on_another_screen { phone.visit("/plans") }
+    editing.save_on_laptop(theirs)
+    phone.set_network(:ok)
+    if meanwhile is :on_another_screen {
+      phone.visit(address)
+      if form is :tile {
+        phone.click("Correct ann's tile at {Scale.celsius.show(theirs.heat())}")
+      }
+    }
+
+    if mine != before { editing.expect_on_phone(mine) }
+    phone.click(form.save)
+    is_clash = mine != before and mine != theirs
+    if is_clash {
+      expect editing.saved() == theirs
+      editing.expect_question_about(theirs)
+      phone.click(answer.button)
+    }
+
+    chosen = if is_clash and answer is :mine { mine } else { theirs }
+    if phone.is_visible(form.save) {
+      expect not phone.is_visible("Keep mine")
+      editing.expect_on_phone(chosen)
+      phone.click(form.save)
+    }
+
+    expect not phone.is_visible(form.save) and editing.saved() == chosen
   })
 }
