@@ -2,7 +2,7 @@
 
 ## Open questions
 
-- Should a hold that's untested, or comes after one, have a width so far? The ticket gives one to "every hold", and makes the last the width of the whole crystal. But an untested hold gets no prediction, and its plan has no final width, not even an "at least". Those rules are kept, so from the first untested hold onward the width so far reads "unknown".
+None.
 
 ## Rules that always hold
 
@@ -16,6 +16,10 @@ Who may do what:
 - Nobody reports a tile or saves a plan under someone else's account.
 - Only the potter who reported a tile can correct it. They or a host can remove it.
 - Only a plan's author can change or delete it. Not even a host can, and that holds once its author is disabled.
+
+Temperatures:
+
+- A saved temperature never joins one device's degrees to another's scale.
 
 Recipes are never pooled:
 
@@ -63,6 +67,7 @@ Ranges:
 - Rings are shaded from the coolest to the hottest of the plan's predicted holds, including any that's predicted to add nothing. An untested hold's dashed mark is never so small that the center's number hides it.
 - A hold is from 500 to 1400 °C (932 to 2552 °F) in whole degrees, and lasts from 1 minute to 48 hours. A plan has 1 to 20 of them.
 - Each potter reads temperatures in °C or °F, as they choose. Tiles in either scale are compared exactly, so 2012 °F is 1100 °C, and 1093 °C is just below 2000 °F.
+- If two devices change a hold's or a tile's degrees or scale, and end up with different entries, Save asks first and quotes the other's with its scale. Keep mine and Use theirs each take both. It also asks about 1135 °C and 2075 °F, though they're equally hot. Changes to different fields are merged.
 - Anyone can start a plan of their own from a copy of another's.
 - A new plan stays in its editor even if the plan that it was copied from changes or is deleted, or its first recipe is removed.
 - A half-typed tile, recipe or plan is kept on the device until it's saved or canceled. Escape or a click outside only puts its dialog away.

@@ -1,4 +1,6 @@
 // Kiln temperatures, which potters give in either Celsius or Fahrenheit.
+import format
+import json { Json }
 
 pub table Scale | symbol: Str {
   celsius       | "°C"
@@ -10,8 +12,7 @@ pub table Scale | symbol: Str {
 pub type Heat = Int where 500 * 9 <= it <= 1400 * 9
 
 // A temperature as it was set on the kiln.
-pub data Temperature { degrees: Int, scale: Scale }
-  where is_in_range(degrees, scale), "Enter a temperature from 500 to 1400 °C, or 932 to 2552 °F."
+pub data Temperature { degrees: Int, scale: Scale } where is_in_range(degrees, scale)
 
 fn is_in_range(degrees: Int, scale: Scale) -> Bool {
   match scale {
@@ -86,4 +87,42 @@ pub fn Scale.show_range(self, low: Heat, high: Heat) -> Text {
 pub fn Scale.show_setting(self, heat: Heat) -> Text {
   setting = @setting_for(heat)
   if setting.scale == self { @show(heat) } else { "{setting.scale.show(heat)} ({@show(heat)})" }
+}
+
+// ## In a form, and as it's saved and sent
+
+// A form merges two devices' edits field by field, but takes a type that's read from text as one
+// part. So no form can join one device's degrees to another's scale.
+pub Temperature is Shown, FromText {
+  fn text(self) -> Text { "{@degrees} {@scale.symbol}" }
+
+  fn read(text: Str) -> Temperature? {
+    (number, symbol) = text.cut_last(' ')
+    (degrees, scale) = (try number.to_int(), try Scale.with_symbol(try symbol))
+    if is_in_range(degrees, scale) { Temperature { degrees, scale } } else { none }
+  }
+}
+
+pub fn Scale.with_symbol(symbol: Str) -> Scale? { Scale.all.first_where(it => it.symbol == symbol) }
+
+// That text is only for forms. The store and JSON have these two fields.
+pub data Parts is Json { degrees: Int, scale: Scale }
+  where is_in_range(degrees, scale), "Enter a temperature from 500 to 1400 °C, or 932 to 2552 °F."
+
+pub Temperature is StandIn {
+  is_lossless = true
+
+  fn stand_in(self) -> Parts { Parts { degrees: @degrees, scale: @scale } }
+
+  fn from_stand_in(take parts: Parts) -> Temperature? {
+    Temperature { degrees: parts.degrees, scale: parts.scale }
+  }
+}
+
+pub Temperature is Json {
+  fn put_to(self, edit out: json.Out, depth: format.Levels) { @stand_in().put_to(edit out, depth) }
+
+  fn get_from<I: format.Reader of json.In>(edit input: I, depth: format.Levels) -> Temperature? {
+    Temperature.from_stand_in(try Parts.get_from(edit input, depth))
+  }
 }

@@ -36,3 +36,18 @@ test "a setting is on the reader's scale where that has a whole degree" {
 test "the nearest whole degree is under half a degree away" (scale: Scale, heat: Heat) {
   expect (F64(scale.nearest(heat).degrees) - scale.degrees(heat)).abs() < 0.5
 }
+
+test "every temperature is read back from its text, and nothing out of range is" {
+  for held_at in List.filled_by(901, i => celsius(500 + i))
+      + List.filled_by(1621, i => fahrenheit(932 + i)) {
+    expect Temperature.read("{held_at}") == held_at
+  }
+
+  expect Temperature.read(each("499 °C", "1401 °C", "931 °F", "2553 °F", "1100", " °C", "")) is none
+}
+
+test "a temperature is sent as its two fields" {
+  sent = `{"degrees":1985,"scale":"fahrenheit"}`
+  expect json.encode(fahrenheit(1985)) == sent
+    and json.decode<Temperature>(sent) == fahrenheit(1985)
+}

@@ -1,5 +1,6 @@
+import calls { Edit, Seen }
 import server/access_test { Customer }
-import server/scenarios { anonymous }
+import server/scenarios { TestClient, anonymous }
 import server/two_worlds
 import ../share/growth { Reading, fired }
 import ../share/temperature { fahrenheit }
@@ -8,7 +9,7 @@ import ./main { play }
 import ./people { invited }
 import ./plans { planned }
 import ./recipes { listed }
-import ./tiles { correcting, reported }
+import ./tiles { correcting, reported, reporting }
 
 // This fails if a user can see or change what's another's, or use what's only for staff. It finds
 // each export by itself. If the app is meant to share
@@ -42,7 +43,23 @@ test "only hosts can tell what a potter's email address is" with scenarios {
       () => admin.post_call(Server.people.invite("Ann", "ann@example.com", :potter)),
       () => admin.post_call(Server.people.invite("Ann", "amy@example.com", :potter)),
     )
+
+    try_writes_with_a_temperature(bo, listed("Cobalt"))
   })
+}
+
+// The test can't make up a temperature, so the outsiders send these calls themselves.
+fn try_writes_with_a_temperature(potter: TestClient, recipe_id: Str) {
+  reading = fired(1100, 60, 10.0)
+  (tile, plan) = (reported(potter, recipe_id, reading), planned(potter, recipe_id, [(1100, 60)]))
+  for outsider in [anonymous(), copy potter] {
+    _ = outsider.post_call(reporting(recipe_id, reading))
+    _ = outsider.post_call(correcting(tile, reading))
+    _ = outsider.post_call(Server.tiles.remove(Seen.of(tile)))
+    _ = outsider.post_call(Server.plans.add(plan.details))
+    _ = outsider.post_call(Server.plans.update(plan.id, Edit.of(plan.details, plan.details)))
+    _ = outsider.post_call(Server.plans.delete(Seen.of(plan)))
+  }
 }
 
 // List what a lower role may use after `except`, so that a route that's added later is refused too.

@@ -82,6 +82,18 @@ test "a hold that doesn't fit is explained, and Cancel leaves the plan as it was
   })
 }
 
+test "a hold that's added after a half-typed one starts blank, on the same scale" with test_tabs {
+  play(() => {
+    ann = joined("ann")
+    tab = ann.open_tab("/recipes/{tested_cobalt(ann)}/plan")
+    tab.type("Temperature of hold 1, scale", "°F")
+    tab.type("Temperature of hold 1", "19")
+    tab.click("Add a hold")
+    expect tab.value("Temperature of hold 2") == ""
+    expect tab.value("Temperature of hold 2, scale") == "fahrenheit"
+  })
+}
+
 test "an unsaved plan lasts through a reload" with test_tabs {
   play(() => {
     ann = joined("ann")

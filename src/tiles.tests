@@ -148,6 +148,8 @@ test "a mistake is explained, and nothing is saved" with test_tabs {
     tab.click("Report a tile")
     mistakes = [
       ("2000", "60", "5", "Enter a temperature from 500 to 1400 °C"),
+      ("1100.5", "60", "5", "Enter a whole number."),
+      ("", "60", "5", "This is required."),
       ("1100", "0", "5", "Enter from 1 to 2,880 minutes"),
       ("1100", "60", "-1", "Enter a width from 0 to 300 mm."),
     ]
@@ -170,6 +172,22 @@ test "a half-typed tile outlasts a stray Escape" with test_tabs {
     tab.click("Report a tile")
     tab.click("Save tile")
     expect cells(tab) == ["1100 °C", "1 h 30 min", "18.6 mm", "12.4 mm/h", "ann"]
+  })
+}
+
+test "a half-typed temperature keeps its scale through a reload" with test_tabs {
+  degrees = each("", "19", "19 85")
+  play(() => {
+    tab = joined("ann").open_tab("/recipes/{listed("Cobalt")}")
+    tab.click("Report a tile")
+    tab.type("Held at, scale", "°F")
+    fill_in(tab, degrees, "90", "18.6")
+    tab.reload()
+    tab.click("Report a tile")
+    expect tab.value(role(:field, "Held at")) == degrees
+    tab.type(role(:field, "Held at"), "1,985")
+    tab.click("Save tile")
+    expect cells(tab)[0] == "1085 °C"
   })
 }
 

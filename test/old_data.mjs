@@ -76,6 +76,12 @@ for (const [own, who] of ["ann", "ann2"].entries()) {
   }
 }
 
+// Their temperatures are read as they were saved.
+const readings = tiles.map((tile) => tile.report.reading);
+for (const { temperature } of [...readings, ...plans.flatMap((plan) => plan.details.holds)]) {
+  assert.deepEqual(temperature, { degrees: 1100, scale: "celsius" });
+}
+
 // The ann who is waiting gets a new link, and nobody else can become one.
 await admin("people/invite", { name: "ann", email: "ann3@example.com", role: "potter" });
 await waitUntil(() => log.includes(`to "ann3@example.com"`));

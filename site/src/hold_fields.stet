@@ -7,7 +7,7 @@ import ../../share/growth { Curve }
 import ../../share/temperature { Scale }
 import ./figures
 import ./hold_evidence { HoldEvidence }
-import ./temperature_input { TemperatureInput }
+import ./temperature_input { Entry, TemperatureInput }
 
 // A change from another device merges into the draft, so it may have no holds, or too many.
 pub view HoldFields(edit holds: Draft<Holds>, curve: Curve, scale: Scale) {
@@ -18,8 +18,13 @@ pub view HoldFields(edit holds: Draft<Holds>, curve: Curve, scale: Scale) {
   fn add_hold() {
     earlier = copy @holds.get(max(@holds.size - 2, 0))
     edit added = @holds.add()
-    if earlier?.value() is some(hold) { added.set(hold) }
-    added.temperature.scale.set(earlier?.temperature.scale.value() else scale)
+    if earlier?.value() is some(hold) {
+      added.set(hold)
+    } else {
+      earlier_scale = earlier.map(hold => Entry.of(hold.temperature).scale)
+      Entry { scale: earlier_scale else scale }.store(edit added.temperature)
+    }
+
     added.id.set(Random.below(1 << 50))
   }
 

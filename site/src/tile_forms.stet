@@ -9,11 +9,11 @@ import ../../src/recipes { Recipe }
 import ../../src/tiles { Report, Tile }
 import ./figures
 import ./layout { Field, FormButtons }
-import ./temperature_input { TemperatureInput }
+import ./temperature_input { Entry, TemperatureInput }
 
 pub view NewTileDialog(recipe: Recipe, scale: Scale, on.close) {
   var draft =
-    Draft<Report>.blank().preset((edit report) => report.reading.temperature.scale.set(scale))
+    Draft<Report>.blank().preset((edit new) => Entry { scale }.store(edit new.reading.temperature))
   live ingredients = calls.deciding_on(Text(recipe.details.ingredients))
 
   <dialog.Dialog aria-label="New test tile" on.close={on.close()}>
