@@ -3,12 +3,13 @@ import tasks
 import test_tabs { BrowserTab, css, role }
 import server/scenarios { anonymous, becomes_true }
 import ../share/crystal { Hold }
-import ../share/growth { fired }
+import ../share/growth { Reading, fired, hour_tiles }
 import ../share/temperature { Scale, celsius, fahrenheit }
 import ./account { joined, signed_in }
 import ./main { play }
 import ./people { invited }
 import ./plans { PlanDetails, planned }
+import ./ranges { tested }
 import ./tiles { reported, reporting }
 
 with scenarios
@@ -188,6 +189,43 @@ test "each recipe's findings come from its own tiles, in the reader's scale" wit
     tab.click("Cobalt")
     tab.click("Show °F")
     expect tab.texts(css(".stats dd")) == ["4", "1832–2012 °F", "1922 °F", "12.0 mm/h"]
+  })
+}
+
+test "a recipe isn't fastest at a temperature until a tile grows crystals there" with test_tabs {
+  play(() => {
+    ann = joined("ann")
+    cobalt = tested(ann, hour_tiles([(1090, 0.0), (1100, 12.0)]))
+    tab = ann.open_tab("/")
+    expect tab.is_visible("Fastest at 1100 °C, 6.0 mm/h")
+    tab.click("Cobalt")
+    expect tab.texts(css(".stats dd"))[2..] == ["1100 °C", "6.0 mm/h"]
+    tab.click("Plan a firing")
+    expect tab.value("Temperature of hold 1") == "1100" and tab.value("Minutes of hold 1") == "120"
+    expect tab.texts(css(".gain")) == ["+12.0 mm"]
+    tab.visit("/plans/{planned(ann, cobalt, [(1090, 60)]).id}")
+    expect tab.is_visible("6.0 mm across")
+
+    _ = reported(ann, cobalt, Reading { temperature: fahrenheit(1994), minutes: 60, width: 6.0 })
+    tab.visit("/")
+    expect tab.is_visible("Fastest at 1090 °C, 6.0 mm/h")
+  })
+}
+
+test "a point whose own tiles are bare isn't the fastest, even if it's the highest" with test_tabs {
+  play(() => {
+    ann = joined("ann")
+    cobalt = tested(ann, hour_tiles([(1080, 0.0), (1090, 0.0), (1110, 0.0)]))
+    grown = reported(ann, cobalt, fired(1100, 60, 12.0))
+    curve = ann.send(Server.recipes.one(cobalt)).curve
+    expect curve.map(point => Int(point.rate)) == [0, 4_000, 4_000, 6_000]
+    tab = ann.open_tab("/")
+    expect tab.is_visible("Fastest at 1100 °C, 4.0 mm/h")
+
+    ann.send(Server.tiles.remove(Seen.of(grown)))
+    expect becomes_true(15s, () => tab.is_visible("No crystals so far"))
+    tab.visit("/recipes/{cobalt}/plan")
+    expect tab.value("Temperature of hold 1") == "1100"
   })
 }
 
