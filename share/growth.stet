@@ -475,3 +475,26 @@ pub proof fn has_a_peak_just_when_something_grew(readings: [Reading]) {
     (fastest(curve) is none) == readings.all(reading => reading.width == 0.0)
   }
 }
+
+// A potter is never sent to a temperature whose own tiles all came out bare.
+pub proof fn peaks_only_where_a_tile_grew(readings: [Reading]) {
+  claim if curve_of(readings) returns curve {
+    if fastest(curve) is some(peak) { has_grown_at(readings, peak.heat) }
+  }
+}
+
+// No other temperature at which a tile grew has a higher average, or is cooler and ties.
+pub proof fn peaks_at_the_best_that_grew(readings: [Reading]) {
+  claim if curve_of(readings) returns curve {
+    every point in curve {
+      if has_grown_at(readings, point.heat) {
+        fastest(curve) is some(peak)
+          and (point.rate < peak.rate or (point.rate == peak.rate and peak.heat <= point.heat))
+      }
+    }
+  }
+}
+
+spec fn has_grown_at(readings: [Reading], heat: Heat) -> Bool {
+  any reading in readings { reading.heat() == heat and reading.width > 0.0 }
+}
