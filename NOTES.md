@@ -33,6 +33,7 @@ Predictions:
 - A tile with no crystals counts as zero growth, and is averaged in like any other.
 - A point is the average of its pool, which is all of its recipe's tiles within 10 °C (18 °F) of it, inclusive. They count equally, however long their holds. It's zero just when they're all bare.
 - A tile more than 10 °C from a point never affects that point's average or range.
+- A recipe is never said to grow fastest at a temperature whose own tiles are all bare. It has a fastest temperature whenever any tile grew crystals.
 - A recipe's curve has each tested temperature once, from the coolest to the hottest. Between two of them, a prediction lies on the straight line that joins the nearest on each side.
 - A hold gets no prediction if it's cooler than its recipe's coolest tile, or hotter than the hottest. Every other hold gets one.
 - A plan with an untested hold has no final width, not even an "at least". Its other holds are still drawn, as if that one had added nothing.
@@ -63,7 +64,7 @@ Ranges:
 - A plan has a range only if all its holds do, from the sum of their low ends to the sum of their high ends. Its count of tiles is of those that its holds rest on, each once. Rings and gallery cards show no range.
 - The chart shades a band between neighboring points that both have a range, and draws a bar for a range that's in no band.
 - On a plan's chart, a hold's number goes above its dot, or else below. Holds share a label if their dots would touch on a phone, or there'd be no room for it on either side. They do so on a wide screen too.
-- A recipe grows fastest at the coolest of the points that tie, to a thousandth of a millimeter an hour.
+- A recipe grows fastest at the highest of the points where a tile at exactly that temperature grew crystals, even if another point is higher. That's the coolest of any that tie, to a thousandth of a millimeter an hour.
 - Rings are shaded from the coolest to the hottest of the plan's predicted holds, including any that's predicted to add nothing. An untested hold's dashed mark is never so small that the center's number hides it.
 - A hold is from 500 to 1400 °C (932 to 2552 °F) in whole degrees, and lasts from 1 minute to 48 hours. A plan has 1 to 20 of them.
 - Each potter reads temperatures in °C or °F, as they choose. Tiles in either scale are compared exactly, so 2012 °F is 1100 °C, and 1093 °C is just below 2000 °F.

@@ -10,7 +10,7 @@ On a saved plan and in its editor, each hold shows the width that it adds, and i
 
 ## Pools and ranges
 
-The chart has a point at each tested temperature, joined by straight lines. Kilns differ by several degrees, so each point is the average of its *pool*: all of that recipe's tiles within 10 °C (18 °F) of it. Bare tiles, which grew no crystals, count as zero. **Pooling blurs a sharp change in growth.** If a glaze stops growing just above 1150 °C, a good tile there still lifts the point at 1160 °C, and bare ones at 1160 °C pull down the point at 1150 °C. Near such an edge, look at the tiles' own dots.
+The chart has a point at each tested temperature, joined by straight lines. Kilns differ by several degrees, so each point is the average of its *pool*: all of that recipe's tiles within 10 °C (18 °F) of it. Bare tiles, which grew no crystals, count as zero. **Pooling blurs a sharp change in growth.** If a glaze stops growing just above 1150 °C, a good tile there still lifts the point at 1160 °C, and bare ones at 1160 °C pull down the point at 1150 °C. Near such an edge, look at the tiles' own dots. A recipe is only said to grow fastest at a temperature where one of those grew crystals.
 
 A point with at least three tiles in its pool also has a *middle range*. A quarter of the tiles, rounded down, are set aside from each end, and the range runs from the slowest to the fastest of the rest. It stretches to include the average if it has to. It's how the middle half of nearby tiles came out, so **many firings will fall outside it.**
 
@@ -77,7 +77,7 @@ For any tiles and holds (share/), with each division rounded up to a micrometer:
 - A prediction is never zero if the nearest test on either side grew a crystal, and any growth leaves a ring.
 - A temperature gets a prediction just when there's a tile at or below it and one at or above it, which is just when it's in the tested range.
 - That prediction is the point's average at a tested temperature, and otherwise lies on the straight line between the nearest point on each side. It's never faster than the fastest tile, or slower than the slowest.
-- No point on a curve is faster than the one that's called the fastest, which is the coolest of any that tie. There's no such point just when every tile came out bare.
+- The point that's called the fastest has a tile at exactly its temperature that grew crystals. Of such points it has the highest average, and is the coolest of any that tie. There's none just when every tile came out bare.
 - Each hold has one ring, in order, that adds its time at the predicted rate. Rings start at the center, and never overlap or leave a gap.
 - A crystal has no final width just when one of its holds has no prediction. Otherwise that's the sum of what its rings add.
 - A hold has no width so far just when it or an earlier hold has no prediction. Otherwise that's its ring's outer edge, and the sum of what it and the holds before it add. The last hold's is the final width.

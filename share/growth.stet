@@ -176,19 +176,26 @@ pub fn tested_range(curve: Curve) -> (Heat, Heat)? {
   (try heats.min(), try heats.max())
 }
 
-// Returns the coolest of those that tie, or none if nothing has grown at any temperature.
+// A neighbor's crystals can lift a point whose own tiles are all bare, so only points that grew
+// some count. Returns the coolest of those that tie, or none if nothing has grown.
 pub fn fastest(curve: Curve) -> Point? {
   claim match result {
-    some(peak) => peak.rate > 0 and curve.has(peak) and curve.all(point => point.rate <= peak.rate)
-    none => curve.all(point => point.rate == 0)
+    some(peak) => peak.grew_here() and curve.has(peak)
+    none => curve.all(point => not point.grew_here())
   }
 
   claim if result is some(peak) {
-    curve.all(point => point.rate < peak.rate or peak.heat <= point.heat)
+    every point in curve {
+      if point.grew_here() {
+        point.rate < peak.rate or (point.rate == peak.rate and peak.heat <= point.heat)
+      }
+    }
   }
 
-  curve.filter(point => point.rate > 0).max_by(point => point.rate)
+  curve.filter(point => point.grew_here()).max_by(point => point.rate)
 }
+
+fn Point.grew_here(self) -> Bool { @bare_here < @tiles_here }
 
 // Returns the points that a hold is read from, which are the nearest on each side. At a tested
 // temperature, that's the same point twice. Returns none if one side has no test.
@@ -479,7 +486,11 @@ pub proof fn has_a_peak_just_when_something_grew(readings: [Reading]) {
 // A potter is never sent to a temperature whose own tiles all came out bare.
 pub proof fn peaks_only_where_a_tile_grew(readings: [Reading]) {
   claim if curve_of(readings) returns curve {
-    if fastest(curve) is some(peak) { has_grown_at(readings, peak.heat) }
+    if fastest(curve) is some(peak) { has_grown_at(readings, peak.heat) and peak.rate > 0 }
+  }
+
+  prove if curve_of(readings) returns curve {
+    every point in curve { point.grew_here() == has_grown_at(readings, point.heat) }
   }
 }
 
