@@ -3,14 +3,17 @@ import calls { Edit, Seen }
 import test_tabs { BrowserTab, css }
 import server/scenarios { TestClient, wait }
 import ../share/crystal { schedule }
+import ../share/evidence { three_three_and_one }
 import ../share/growth { Reading, fired }
 import ../share/temperature { fahrenheit }
 import ./account { joined, signed_in }
 import ./main { play }
 import ./plan_screens { measured, tested_cobalt }
 import ./plans { Plan, PlanDetails, final_width, planned }
+import ./ranges { tested }
 import ./recipes { glaze, listed }
 import ./tiles { reported }
+import ./widths { three_holds }
 
 with scenarios
 
@@ -180,6 +183,32 @@ test "an unsaved copy lasts through a reload" with test_tabs {
     tab.type("Minutes of hold 1", "30")
     tab.reload()
     expect measured(tab) == ["6.0"]
+  })
+}
+
+test "a half-typed copy comes back whole after its original is deleted" with test_tabs {
+  how = each("reload", "back", "back, deleted while away")
+  play(() => {
+    ann = joined("ann")
+    plan = planned(ann, tested(ann, three_three_and_one()), three_holds)
+    tab = joined("bo").open_tab("/plans/{plan.id}/copy")
+    tab.type("Plan name", "Mine")
+    tab.type("Minutes of hold 2", "77")
+    if how == "back, deleted while away" { tab.click("Recipes") }
+    ann.send(Server.plans.delete(Seen.of(plan)))
+    wait(15s)
+    if how == "back" { tab.click("Recipes") }
+    if how == "reload" { tab.reload() } else { tab.back() }
+
+    tab.click("Continue here")
+    expect tab.value("Plan name") == "Mine" and tab.value("Recipe") == plan.details.recipe_id
+    expect tab.texts(css(".so-far")) == ["15.5 mm", "32.2 mm", "41.2 mm"]
+    tab.click("Save plan")
+    expect tab.is_visible("bo's plan for Cobalt") and tab.is_visible("41.2 mm across")
+
+    // With nothing typed, there's nothing to bring back.
+    tab.visit("/plans/{plan.id}/copy")
+    expect tab.texts(css("h1")) == ["That plan has been deleted."] and tab.count(css("form")) == 0
   })
 }
 
