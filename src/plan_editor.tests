@@ -130,9 +130,16 @@ fn change(author: TestClient, plan: Plan, details: PlanDetails) {
 
 type Meanwhile = new_peak | other_holds | other_recipe | plan_deleted | recipe_removed
 
+// What the potter does between typing and saving.
+type Detour = stays | reloads | reloads_twice | goes_away_and_back
+
+fn continue_if_asked(tab: BrowserTab) {
+  if tab.is_visible("Continue here") { tab.click("Continue here") }
+}
+
 test "whatever others change meanwhile, a new plan is saved as it was typed" with test_tabs {
-  set_time_limit(5m)
-  (is_copy, meanwhile) = (each(false, true), each(Meanwhile.all))
+  set_time_limit(10m)
+  (is_copy, meanwhile, detour) = (each(false, true), each(Meanwhile.all), each(Detour.all))
   play(() => {
     (ann, bo, iron) = (joined("ann"), joined("bo"), listed("Iron"))
     (cobalt, nickel) = (tested_cobalt(ann), listed("Nickel"))
@@ -142,6 +149,7 @@ test "whatever others change meanwhile, a new plan is saved as it was typed" wit
     tab.type("Recipe", "Cobalt")
     tab.click("Add a hold")
     type_hold(tab, 2, "1000", "30")
+    if detour is :goes_away_and_back { tab.click("Recipes") }
 
     match meanwhile {
       :new_peak => _ = reported(ann, iron, fired(1050, 60, 40.0))
@@ -155,7 +163,21 @@ test "whatever others change meanwhile, a new plan is saved as it was typed" wit
     }
 
     wait(15s)
+    match detour {
+      :stays => expect not tab.is_visible("Continue here")
+      :reloads => tab.reload()
+      :reloads_twice => {
+        tab.reload()
+        continue_if_asked(tab)
+        tab.type("Notes", "Cool slowly")
+        tab.reload()
+      }
+      :goes_away_and_back => tab.back()
+    }
+
+    continue_if_asked(tab)
     tab.click("Save plan")
+    expect tab.is_visible("Cool slowly") == (detour is :reloads_twice)
     expect tab.texts(css("h1")) == ["Dark eye"] and measured(tab) == ["26.0", "24.0"]
     expect bo.send(Server.plans.list(cobalt)).size == 1
   })
