@@ -70,7 +70,7 @@ Ranges:
 - Each potter reads temperatures in °C or °F, as they choose. Tiles in either scale are compared exactly, so 2012 °F is 1100 °C, and 1093 °C is just below 2000 °F.
 - If two devices change a hold's or a tile's degrees or scale, and end up with different entries, Save asks first and quotes the other's with its scale. Keep mine and Use theirs each take both. It also asks about 1135 °C and 2075 °F, though they're equally hot. Changes to different fields are merged.
 - Anyone can start a plan of their own from a copy of another's.
-- A new plan stays in its editor even if the plan that it was copied from changes or is deleted, or its first recipe is removed.
+- A new plan stays in its editor even if the plan that it was copied from changes or is deleted, or its first recipe is removed. If the editor is opened again after that, "Continue here" brings the whole plan back. Someone who has typed nothing is told that the original has been deleted.
 - A half-typed tile, recipe or plan is kept on the device until it's saved or canceled. Escape or a click outside only puts its dialog away.
 - A plan keeps its holds and not its prediction, so it's redrawn as tiles come and go.
 - Time spent heating or cooling between holds adds nothing.

@@ -223,6 +223,10 @@ test "a half-typed copy comes back whole after its original is deleted" with tes
     if how == "reload" { tab.reload() } else { tab.back() }
 
     tab.click("Continue here")
+
+    // Any change has the page ask for the original again, which mustn't close the editor.
+    _ = listed("Iron")
+    wait(15s)
     expect tab.value("Plan name") == "Mine" and tab.value("Recipe") == plan.details.recipe_id
     expect tab.texts(css(".so-far")) == ["15.5 mm", "32.2 mm", "41.2 mm"]
     tab.click("Save plan")

@@ -2,6 +2,7 @@
 // What a new plan starts from may change or go while it's being typed, and the editor has to stay.
 // So neither of those screens awaits a query that can be refused.
 import calls
+import drafts
 import router
 import ../../share/crystal { Hold }
 import ../../share/growth { Curve }
@@ -10,7 +11,7 @@ import ../../src/account
 import ../../src/plans { PlanDetails }
 import ../../src/recipes
 import ./layout { Shell }
-import ./plan_forms { EditPlanForm, NewPlanForm }
+import ./plan_forms { EditPlanForm, NewPlanForm, new_plan }
 
 view NewPlanScreen(id: Text) at "/recipes/{id}/plan" in Shell {
   live me = await Server.account.me()
@@ -52,15 +53,20 @@ view CopyPlanScreen(id: Text) at "/plans/{id}/copy" in Shell {
   live listed = await Server.recipes.list()
   live found = Server.plans.one(id)
   live original = calls.keep_previous(@found)
+  live sketch = @original.value?.sketch
 
   <title>"Plan a firing · Rings in the Glaze"</title>
-  if @original.value?.sketch is some(sketch) {
+  if @sketch is not none or (@found.failure is not none and drafts.exists(new_plan)) {
     <hgroup>
       <h1>"Plan a firing"</h1>
-      <p>"This starts as a copy of {sketch.author}'s plan, which stays as it is."</p>
+      if @sketch is some(sketch) {
+        <p>"This starts as a copy of {sketch.author}'s plan, which stays as it is."</p>
+      } else {
+        <p>"The original can't be opened, but your copy was kept on this device."</p>
+      }
     </hgroup>
     <NewPlanForm
-      start={sketch.plan.details}
+      start={@sketch?.plan.details}
       listed={@listed}
       scale={@me.scale}
       on.cancel={router.push("/plans/{id}")}

@@ -12,8 +12,13 @@ import ./hold_fields { HoldFields }
 import ./layout { Field }
 import ./prediction { Prediction }
 
-pub view NewPlanForm(start: PlanDetails, listed: List<Recipe>, scale: Scale, on.cancel) {
-  var draft = Draft<PlanDetails>.blank().preset((edit details) => details.set(start))
+// The name under which the device keeps a half-typed new plan.
+pub const new_plan = "new plan"
+
+// `start` is none if what the plan began from has gone. The device kept that with the draft, so the
+// form then only offers to continue it.
+pub view NewPlanForm(start: PlanDetails?, listed: List<Recipe>, scale: Scale, on.cancel) {
+  var draft = Draft<PlanDetails>.blank().preset((edit details) => if start is some(first) { details.set(first) })
 
   <form
     edits={edit @draft}
@@ -23,18 +28,20 @@ pub view NewPlanForm(start: PlanDetails, listed: List<Recipe>, scale: Scale, on.
       router.push("/plans/{id}")
     }
   >
-    <drafts.Autosave name="new plan"/>
-    <PlanFields details={edit @draft} listed={listed} scale={scale}>
-      <button
-        type="button"
-        on.click={
-          form.reset()
-          on.cancel()
-        }
-      >
-        "Cancel"
-      </button>
-    </PlanFields>
+    <drafts.Autosave name={new_plan}/>
+    if not @draft.holds.is_empty() {
+      <PlanFields details={edit @draft} listed={listed} scale={scale}>
+        <button
+          type="button"
+          on.click={
+            form.reset()
+            on.cancel()
+          }
+        >
+          "Cancel"
+        </button>
+      </PlanFields>
+    }
   </form>
 }
 
