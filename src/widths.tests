@@ -163,6 +163,28 @@ test "on any screen, every figure and the numbers of close holds can be read" wi
   })
 }
 
+// A figure is under its column's heading, or else the rows are cards. A card's label is drawn by a
+// style at the start of its cell, so it only shows if the figure leaves room for it.
+fn is_labeled(tab: BrowserTab, cell: Str, label: Str) -> Bool {
+  (box, heading) = (tab.bounding_box(css(cell)), css("th", text: label))
+  if tab.is_visible(heading) { return (tab.bounding_box(heading).x - box.x).abs() < 1.0 }
+  room = tab.bounding_box(css("{cell} > *")).x - box.x
+  tab.attribute(css(cell), "data-label") == label and room >= 8.0 * F64(label.size)
+}
+
+test "a hold's width added has a label on a tablet, as on a phone and a laptop" with test_tabs {
+  play(() => {
+    ann = joined("ann")
+    tab = ann.open_tab(saved(ann, three_holds))
+    for width in [360, 639, 640, 667, 768, 769, 1280] {
+      tab.resize(width, 2400)
+      expect gains(tab)[1] == "+6.5 mm" and widths_so_far(tab)[1] == "22.0 mm"
+      expect is_labeled(tab, "tr:nth-child(2) td:nth-child(5)", "Width added")
+      expect_readable_figures(tab, width)
+    }
+  })
+}
+
 test "the numbers of twenty holds can be read, however they crowd the chart" with test_tabs {
   set_time_limit(2m)
   play(() => {
