@@ -185,6 +185,26 @@ test "a hold's width added has a label on a tablet, as on a phone and a laptop" 
   })
 }
 
+test "at any width, each of a hold's figures has a label" with test_tabs {
+  set_time_limit(3m)
+  play(() => {
+    ann = joined("ann")
+    tab = ann.open_tab(saved(ann, [(1050, 120), (1150, 30)]))
+
+    // A style sheet's breakpoints are whole rems, so this tries each one and the pixel after it.
+    for rems in 23..=64 {
+      for width in [rems * 16, rems * 16 + 1] {
+        tab.resize(width, 2400)
+        for i, label in ["Held at", "Time", "Growth", "Width added", "Width so far"] {
+          expect is_labeled(tab, "tr:nth-child({1 + rems % 2}) td:nth-child({i + 2})", label)
+        }
+
+        expect not tab.overflows_horizontally(css("html, .hold-table, div:has(> table)"))
+      }
+    }
+  })
+}
+
 test "the numbers of twenty holds can be read, however they crowd the chart" with test_tabs {
   set_time_limit(2m)
   play(() => {

@@ -57,7 +57,7 @@ pub view HoldTable(grown: Crystal, curve: Curve, scale: Scale) {
             <HoldEvidence hold={ring.hold} curve={curve} scale={scale}/>
           }
         </div>
-        else => "{@table.cell_text(row, field)}"
+        else => <span>{@table.cell_text(row, field)}</span>
       }
     }
   </data_table.Table>
