@@ -60,6 +60,7 @@ Ranges:
 - A hold is read from the point at its temperature, or else from the nearest on each side. It has a range only if each of those does, and each end is found and rounded as the prediction is. It rests on the tiles in their pools, each counted once.
 - A predicted hold shows its range, and how many tiles it rests on and how many were bare. If it has no range, it names each point that it's read from that lacks one, on the reader's scale and the cooler first. An untested hold shows none of that.
 - On a saved plan and in its editor, a hold's width so far is the sum of what it and the holds before it add, rounded after adding. That's the width across its ring's outer edge, and it has no range.
+- On a saved plan, each of a hold's figures has a label or a column heading that can be seen, on any screen from 360 pixels wide.
 - The width so far is unknown for an untested hold and every later one. While a hold is half typed, neither it nor any later hold shows one.
 - A plan has a range only if all its holds do, from the sum of their low ends to the sum of their high ends. Its count of tiles is of those that its holds rest on, each once. Rings and gallery cards show no range.
 - The chart shades a band between neighboring points that both have a range, and draws a bar for a range that's in no band.

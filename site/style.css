@@ -87,10 +87,12 @@ form:has(.plan-layout) { max-width: none }
 .prediction :is(h2, p) { margin: 0 }
 .evidence { font-size: .8rem; white-space: normal }
 .evidence > span, .hold-gain > span { display: block }
-@media (min-width: 40rem) {
+@media (min-width: 40rem) { .hold-row .evidence { display: flex; flex-wrap: wrap; gap: 0 1rem } }
+
+/* Up to this width a table's rows are cards, and a cell's padding is where its label goes. */
+@media (width > 48rem) {
   .hold-gain { padding-block: .3rem }
   .hold-table :is(th, td):not(:first-child) { padding-inline-start: .25rem }
-  .hold-row .evidence { display: flex; flex-wrap: wrap; gap: 0 1rem }
 }
 .hold-number {
   display: inline-grid;
