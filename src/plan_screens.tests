@@ -163,3 +163,29 @@ test "the keyboard reaches every tooltip on every screen" with test_tabs {
     }
   })
 }
+
+test "no button or field covers another, on any screen" with test_tabs {
+  set_time_limit(3m)
+  play(() => {
+    host = signed_in("admin")
+    (cobalt, _) = (tested_cobalt(host), joined("ann"))
+    plan = "/plans/{planned(host, cobalt, [(1050, 60), (990, 60)]).id}"
+    tab = host.open_tab("/")
+    for address in [
+      "/",
+      "/recipes/{cobalt}",
+      "/plans",
+      plan,
+      "{plan}/edit",
+      "/people",
+      "/account",
+    ] {
+      tab.visit(address)
+      for width in [360, 700, 1280] {
+        tab.resize(width, 2400)
+        boxes = tab.bounding_boxes(css("main :is(button, .button, input, select, textarea)"))
+        for i, box in boxes { expect not boxes[..i].any(other => box.overlaps(other)) }
+      }
+    }
+  })
+}
