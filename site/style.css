@@ -21,6 +21,7 @@ h2, h3 { font-family: var(--font-heading); font-size: 1.35rem; font-weight: 500 
 .field-pair { display: grid; grid-template-columns: repeat(2, minmax(0, 1fr)); gap: 1rem; align-items: start }
 .as-typed { white-space: pre-line; overflow-wrap: anywhere }
 .next-tests small { white-space: normal }
+.tile-buttons > button { margin-inline: 0 }
 
 .with-aside { display: grid; gap: 1.25rem; grid-template-columns: minmax(0, 1fr) }
 @media (min-width: 56rem) { .with-aside { grid-template-columns: minmax(0, 1fr) 18rem } }

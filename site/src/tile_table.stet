@@ -68,7 +68,9 @@ pub view TileTable(listed: List<ListedTile>, scale: Scale) {
         "rate" => "{figures.rate(row.rate)}"
         "reported_at" => if locale.local_date(row.reported_at) is some(day) { "{locale.date(day)}" }
         "actions" => if listed.first_where(it => it.tile.id == row.id) is some(found) {
-          <TileButtons listed={found} scale={scale} on.correct={@correcting_id = row.id}/>
+          <span class="tile-buttons">
+            <TileButtons listed={found} scale={scale} on.correct={@correcting_id = row.id}/>
+          </span>
         }
         else => "{@table.cell_text(row, field)}"
       }
