@@ -20,7 +20,7 @@ pub fn tested_cobalt(potter: TestClient) -> Text {
   cobalt
 }
 
-fn number_in(tab: BrowserTab, selector: Str, attribute: Str) -> F64 {
+pub fn number_in(tab: BrowserTab, selector: Str, attribute: Str) -> F64 {
   tab.attribute(css(selector), attribute)?.to_float() else panic("it isn't a number")
 }
 
