@@ -1,7 +1,9 @@
 // These measure the rings' numbers in a real browser.
+import random
 import test_tabs { BoundingBox, BrowserTab, css }
 import server/scenarios
 import ../share/evidence { three_three_and_one }
+import ../share/growth { fired }
 import ./account { joined }
 import ./main { play }
 import ./plan_screens { number_in }
@@ -73,6 +75,38 @@ test "the numbers of a small eye and of nineteen thin rings leave them in view" 
     for width in [390, 1280] {
       tab.resize(width, 2400)
       expect_readable_rings(tab, List.filled_by(steps.size, i => i + 1))
+    }
+  })
+}
+
+// Some plans have holds of much the same length, and others from a minute to 34 hours. Nothing
+// grows at 1170 °C, and 1200 °C is untested.
+fn draw_holds(edit numbers: random.Rng) -> List<(Int, Int)> {
+  var steps: List<(Int, Int)> = [(1080, 1 + numbers.below(60))]
+  spread = 1 + numbers.below(11)
+  for _ in 0..min(numbers.below(26), 19) {
+    degrees = [1040, 1060, 1080, 1105, 1130, 1170, 1200][numbers.below(7)]
+    minutes = (1 + numbers.below(2)) << numbers.below(spread)
+    steps.insert(numbers.below(steps.size + 1), (degrees, minutes))
+  }
+
+  steps
+}
+
+test "whatever the holds, each ring has one number that can be read, and is half in view"
+    with test_tabs {
+  set_time_limit(5m)
+  play(() => {
+    ann = joined("ann")
+    cobalt = tested(ann, three_three_and_one() + [fired(1170, 60, 0.0)])
+    tab = ann.open_tab("/")
+    tab.resize(390, 2400)
+    var numbers = random.new(1)
+    for _ in 0..40 {
+      steps = draw_holds(edit numbers)
+      tab.visit("/plans/{planned(ann, cobalt, steps).id}")
+      holds = List.filled_by(steps.size, i => i + 1)
+      expect_readable_rings(tab, holds.filter(number => steps[number - 1].0 < 1170))
     }
   })
 }
