@@ -39,6 +39,7 @@ Predictions:
 - A plan with an untested hold has no final width, not even an "at least". Its other holds are still drawn, as if that one had added nothing.
 - No hold is predicted to grow faster than the recipe's fastest tile, or slower than its slowest.
 - Rings are drawn to scale, from the center outward in the order of the holds, and each begins where the last one ended.
+- In a drawing, no ring's number covers another's or the scale bar, and the numbers leave at least half of every ring in view.
 
 Widths so far:
 
@@ -66,6 +67,7 @@ Ranges:
 - The chart shades a band between neighboring points that both have a range, and draws a bar for a range that's in no band.
 - On a plan's chart, a hold's number goes above its dot, or else below. Holds share a label if their dots would touch on a phone, or there'd be no room for it on either side. They do so on a wide screen too.
 - A recipe grows fastest at the highest of the points where a tile at exactly that temperature grew crystals, even if another point is higher. That's the coolest of any that tie, to a thousandth of a millimeter an hour.
+- A ring's number is on the ring if it fits within it, and otherwise outside the crystal, with a line to it. Neighboring rings that are each thinner than a hundredth of the drawing share a label such as "1–4", which gives the first and last of them. A gallery's cards have no numbers.
 - Rings are shaded from the coolest to the hottest of the plan's predicted holds, including any that's predicted to add nothing. An untested hold's dashed mark is never so small that the center's number hides it.
 - A hold is from 500 to 1400 °C (932 to 2552 °F) in whole degrees, and lasts from 1 minute to 48 hours. A plan has 1 to 20 of them.
 - Each potter reads temperatures in °C or °F, as they choose. Tiles in either scale are compared exactly, so 2012 °F is 1100 °C, and 1093 °C is just below 2000 °F.

@@ -16,6 +16,9 @@
 
 text { fill: #fff; font-size: var(--label-size, 6px) }
 .blank { font-size: 11px; text-anchor: middle; dominant-baseline: central }
-.ring-number circle { fill: var(--ground); stroke: #fff; stroke-width: .4 }
-.ring-number text { font-size: 5px; text-anchor: middle; dominant-baseline: central }
+.ring-number rect { fill: var(--ground); stroke: #fff; stroke-width: .4 }
+.ring-number text { font-size: 5.5px; text-anchor: middle; dominant-baseline: central }
+.pointer path { stroke: #fff; stroke-width: .35 }
+.pointer .outline { stroke: var(--ground); stroke-width: .9 }
+.pointer circle { fill: #fff; stroke: var(--ground); stroke-width: .35 }
 .scale-bar rect { fill: #fff }

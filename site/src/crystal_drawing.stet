@@ -4,6 +4,7 @@ import ../../share/crystal { Crystal, Ring }
 import ../../share/recipe { Colorant }
 import ./axis { round_up, short }
 import ./figures
+import ./ring_labels { Band, label_radius }
 
 // The drawing's side, in its own units. The crystal's center is at 0, 0.
 const side = 200.0
@@ -61,7 +62,7 @@ pub view CrystalDrawing(crystal: Crystal, colorant: Colorant, is_numbered: Bool 
   live frame = frame_for(crystal)
 
   // An untested first hold is marked at the center, where it has to clear the first ring's number.
-  live least_mark = if is_numbered { number_radius + 3.0 } else { 2.0 }
+  live least_mark = if is_numbered { label_radius + 3.0 } else { 2.0 }
 
   <svg
     class="crystal glaze-{colorant.name}"
@@ -99,17 +100,36 @@ pub view CrystalDrawing(crystal: Crystal, colorant: Colorant, is_numbered: Bool 
   </svg>
 }
 
-const number_radius = 4.0
-
-// The numbers spiral outward, so that those of thin rings don't cover each other.
-view RingNumbers(rings: List<Ring>, frame: F64) {
-  for i, ring in rings key i {
+fn bands(rings: [Ring], frame: F64) -> List<Band> {
+  var drawn = List<Band>()
+  for i, ring in rings {
     if ring.outer == ring.inner { continue }
-    distance = if ring.inner == 0 { 0.0 } else { radius((ring.inner + ring.outer) / 2, frame) }
-    angle = F64(i) * 0.42 - 1.9
-    <g class="ring-number" transform="translate({distance * angle.cos()} {distance * angle.sin()})">
-      <circle r={short(number_radius)}/>
-      <text>"{i + 1}"</text>
+    (inner, outer) = (radius(ring.inner, frame), radius(ring.outer, frame))
+    drawn.push(Band { first: i + 1, last: i + 1, inner, outer })
+  }
+
+  drawn
+}
+
+view RingNumbers(rings: List<Ring>, frame: F64) {
+  for label in ring_labels.labels_for(bands(rings, frame)) key label.text {
+    if label.line_to is some(tip) {
+      line = "M{short(label.x)} {short(label.y)}L{short(tip.x)} {short(tip.y)}"
+      <g class="pointer">
+        <path class="outline" d={line}/>
+        <path d={line}/>
+        if tip.has_dot { <circle cx={short(tip.x)} cy={short(tip.y)} r="0.7"/> }
+      </g>
+    }
+    <g class="ring-number" transform="translate({short(label.x)} {short(label.y)})">
+      <rect
+        x={short(-label.width / 2.0)}
+        y={short(-label_radius)}
+        width={short(label.width)}
+        height={short(2.0 * label_radius)}
+        rx={short(label_radius)}
+      />
+      <text>{label.text}</text>
     </g>
   }
 }
