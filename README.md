@@ -113,10 +113,12 @@ Each change is refused if it would give two recipes one name, or set someone els
 - That the other allowed changes are accepted, that an edit stores what was typed, and what happens with stale screens, races, lost replies and crashes.
 - The order of recipes and plans, and that none is listed twice.
 - That what's typed outlasts a closed dialog, a reload or other people's changes, and that the keyboard reaches the tooltips. REVIEWS.md has a case in which it's lost.
-- That a saved plan and its editor show the same figures, and that the holds' numbers on the chart can be read, on screens from 360 pixels wide.
+- That a temperature comes whole from one device, and that a clash between two is asked about and settled by one press. This rests on Stet's forms, which take a `Temperature` as one part.
+- That a saved plan and its editor show the same figures, that a saved plan's have labels, and that the holds' numbers on the chart can be read, on screens from 360 pixels wide.
+- That the rings' numbers are clear of each other and the scale bar, are on or point at their own rings, and leave at least half of each ring in view.
 - The rest of the page, including which curve and holds it works out widths so far, ranges, counts and suggestions from, which recipe's curve the plan editor draws from, the chart's bands, the rings' shades and marks, and how temperatures and widths are written. Its tests measure the rings against the scale bar, and read back the charts, figures and lists.
 
-share/model.tests also compares curves, rings, widths so far, ranges and counts of tiles with a plain model in floats, on both scales and over the whole range. src/model.tests compares the running server with that model, while three people change two recipes' tiles and plans. test/flood.mjs fills one potter's limits on the built server, and checks that the screens' queries are still answered. test/old_data.mjs opens data from when anyone could join, and checks that potters who share a name work as before, and that the settings still add an admin.
+share/model.tests also compares curves, rings, widths so far, ranges and counts of tiles with a plain model in floats, on both scales and over the whole range. src/model.tests compares the running server with that model, while three people change two recipes' tiles and plans. test/flood.mjs fills one potter's limits on the built server, and checks that the screens' queries are still answered. test/old_data.mjs opens data from when anyone could join, and checks that its temperatures read the same, that potters who share a name work as before, and that the settings still add an admin.
 
 ## Where things are
 
