@@ -18,7 +18,9 @@ pub const new_plan = "new plan"
 // `start` is none if what the plan began from has gone. The device kept that with the draft, so the
 // form then only offers to continue it.
 pub view NewPlanForm(start: PlanDetails?, listed: List<Recipe>, scale: Scale, on.cancel) {
-  var draft = Draft<PlanDetails>.blank().preset((edit details) => if start is some(first) { details.set(first) })
+  var draft = Draft<PlanDetails>.blank().preset((edit details) => {
+    if start is some(first) { details.set(first) }
+  })
 
   <form
     edits={edit @draft}
