@@ -169,6 +169,27 @@ test "one click, tap or press of Enter settles the question" with test_tabs {
   })
 }
 
+test "a hold's question is in view once Save has been refused, on any screen" with test_tabs {
+  set_time_limit(5m)
+  (width, height) = each((360, 640), (390, 844), (667, 375), (1280, 800))
+  play(() => {
+    editing = Editing(:hold)
+    phone = editing.phone
+    phone.resize(width, height)
+    editing.type(phone, fahrenheit(1985))
+    editing.save_on_laptop(celsius(1075))
+    phone.click("Save plan")
+    question = phone.bounding_box(css(".field-error"))
+    expect question.y > 0.0 and question.y + question.height < F64(height)
+    bars = phone.bounding_boxes(css(".shell > header, .shell nav"))
+    expect not bars.any(bar => bar.overlaps(question))
+
+    press(phone, "Use theirs", :mouse)
+    press(phone, "Save plan", :mouse)
+    expect phone.is_visible("Edit plan") and editing.saved() == celsius(1075)
+  })
+}
+
 // ## Whatever each device changes
 
 type Change = degrees | scale | both
