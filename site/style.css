@@ -71,6 +71,11 @@ h2, h3 { font-family: var(--font-heading); font-size: 1.35rem; font-weight: 500 
   .plan-layout > :is(.prediction, .preview) { order: -1; position: sticky; top: 4.5rem }
 }
 form:has(.plan-layout) { max-width: none }
+
+/* The page scrolls to a form's message, and this form's end is far from its holds. So the message
+   comes to the reader instead, and gives way while Keep mine and Use theirs are offered. */
+.plan-layout ~ .form-error { position: sticky; bottom: 4.5rem; pointer-events: none }
+.plan-layout:has(.field-error button) ~ .form-error { opacity: 0 }
 .plan-layout footer { display: flex; justify-content: end; gap: .5rem }
 .preview { transition: opacity .2s }
 .preview.stale { opacity: .35 }
