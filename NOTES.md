@@ -75,6 +75,7 @@ Ranges:
 - Anyone can start a plan of their own from a copy of another's.
 - A new plan stays in its editor even if the plan that it was copied from changes or is deleted, or its first recipe is removed. If the editor is opened again after that, "Continue here" brings the whole plan back. Someone who has typed nothing is told that the original has been deleted.
 - A half-typed tile, recipe or plan is kept on the device until it's saved or canceled. Escape or a click outside only puts its dialog away.
+- If a draft has a temperature from a release that kept degrees and scale apart, what was typed is quoted and isn't put back.
 - A plan keeps its holds and not its prediction, so it's redrawn as tiles come and go.
 - Time spent heating or cooling between holds adds nothing.
 - Each figure is rounded by itself, so the rings' widths may not quite add up to the widths so far, or to the total that's shown.
