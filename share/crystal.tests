@@ -1,19 +1,8 @@
-import ./growth { fired }
-import ./temperature { celsius }
+import ./growth
+import ./samples { schedule, slow_fast_and_bare }
 
-// Each step is a temperature in Celsius and its minutes.
-pub fn schedule(steps: [(Int, Int)]) -> List<Hold> {
-  List.filled_by(steps.size, id => Hold {
-    id,
-    temperature: celsius(steps[id].0),
-    minutes: steps[id].1,
-  })
-}
-
-// This recipe grows 4 mm an hour at 1000 °C, 12 at 1100 °C, and nothing at 1160 °C.
 fn grown(steps: [(Int, Int)]) -> Crystal {
-  curve = growth.curve_of([fired(1000, 120, 8.0), fired(1100, 30, 6.0), fired(1160, 60, 0.0)])
-  predict(curve, schedule(steps))
+  predict(growth.curve_of(slow_fast_and_bare()), schedule(steps))
 }
 
 fn edges(crystal: Crystal) -> List<(Int, Int)> {

@@ -1,5 +1,8 @@
-import ./crystal { schedule }
-import ./growth { hour_tiles, one_bare_among_four, one_crystal_beside_three_bare }
+import ./crystal
+import ./growth
+import ./samples {
+  one_bare_among_four, one_crystal_beside_three_bare, schedule, three_three_and_one,
+}
 
 // Returns the predicted width, its range, its tiles and how many of those were bare.
 fn told(readings: [Reading], steps: [(Int, Int)]) -> (Int?, (Int, Int)?, Int, Int) {
@@ -11,13 +14,6 @@ fn told(readings: [Reading], steps: [(Int, Int)]) -> (Int?, (Int, Int)?, Int, In
     counted.tiles,
     counted.bare,
   )
-}
-
-// Only the hottest point has too few tiles for a range.
-pub fn three_three_and_one() -> List<Reading> {
-  hour_tiles([
-    (1040, 4.0), (1040, 6.0), (1040, 8.0), (1080, 10.0), (1080, 12.0), (1080, 17.0), (1130, 5.0),
-  ])
 }
 
 test "a tile that's in both of a hold's pools counts once" {

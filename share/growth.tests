@@ -1,7 +1,5 @@
-import ./temperature { celsius, fahrenheit }
-
-pub fn fired(degrees: Int, minutes: Minutes, width: Width) -> Reading {
-  Reading { temperature: celsius(degrees), minutes, width }
+import ./samples {
+  celsius, fahrenheit, fired, hour_tiles, one_bare_among_four, one_crystal_beside_three_bare,
 }
 
 fn predicted(readings: [Reading], degrees: Int) -> Rate? {
@@ -50,19 +48,7 @@ test "a curve can't be out of order, or have a temperature twice" {
   expect not is_ascending([cool, hot, Point { ..hot, rate: 5 }])
 }
 
-// Each tile is a temperature in Celsius and the width that it grew in an hour.
-pub fn hour_tiles(tiles: [(Int, Width)]) -> List<Reading> {
-  tiles.map(((degrees, width)) => fired(degrees, 60, width))
-}
-
 fn rates(readings: [Reading]) -> List<Int> { curve_of(readings).map(point => Int(point.rate)) }
-
-pub fn one_bare_among_four() -> List<Reading> {
-  [
-    fired(1093, 240, 52.0), fired(1093, 180, 41.0), fired(1093, 120, 25.0), fired(1095, 30, 0.0),
-    fired(1100, 180, 40.0),
-  ]
-}
 
 test "nearby tiles share a pool, which doesn't widen the tested range" {
   expect rates(one_bare_among_four()) == [10_501, 10_501, 10_501]
@@ -83,10 +69,6 @@ test "a pool reaches exactly 10 °C or 18 °F each way" {
     each(celsius(1089), celsius(1111), fahrenheit(1993), fahrenheit(2031)).heat(),
     middle,
   )
-}
-
-pub fn one_crystal_beside_three_bare() -> List<Reading> {
-  hour_tiles([(1150, 6.0), (1160, 0.0), (1170, 0.0), (1175, 0.0)])
 }
 
 test "a point is zero only if its whole pool is bare" {

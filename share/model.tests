@@ -3,7 +3,8 @@
 import ./crystal { Crystal, Hold }
 import ./evidence
 import ./growth { Curve, Minutes, Reading, Width }
-import ./temperature { Temperature, celsius, fahrenheit }
+import ./samples { celsius, fahrenheit }
+import ./temperature { Temperature }
 
 fn in_celsius(held_at: Temperature) -> F64 {
   degrees = F64(held_at.degrees)

@@ -1,5 +1,4 @@
-pub fn celsius(degrees: Int) -> Temperature { Temperature { degrees, scale: :celsius } }
-pub fn fahrenheit(degrees: Int) -> Temperature { Temperature { degrees, scale: :fahrenheit } }
+import ./samples { celsius, fahrenheit }
 
 test "the two scales are compared exactly" {
   expect fahrenheit(2012).heat() == celsius(1100).heat()

@@ -2,14 +2,15 @@ import calls { Edit, Seen }
 import server/access_test { Customer }
 import server/scenarios { TestClient, anonymous }
 import server/two_worlds
-import ../share/growth { Reading, fired }
-import ../share/temperature { fahrenheit }
-import ./account { joined, signed_in }
+import ../share/growth { Reading }
+import ../share/samples { fahrenheit, fired }
+import ./helpers/setup {
+  correcting, invited, joined, listed, planned, reported, reporting, signed_in,
+}
 import ./main { play }
-import ./people { invited }
-import ./plans { planned }
-import ./recipes { listed }
-import ./tiles { correcting, reported, reporting }
+import ./people
+import ./plans
+import ./tiles
 
 // This fails if a user can see or change what's another's, or use what's only for staff. It finds
 // each export by itself. If the app is meant to share

@@ -1,11 +1,9 @@
 // What's typed in a dialog is only thrown away by Cancel.
 import test_tabs { BrowserTab, css, role }
 import server/scenarios
-import ../share/growth { fired }
-import ./account { signed_in }
+import ../share/samples { fired }
+import ./helpers/setup { listed, reported, signed_in }
 import ./main { play }
-import ./recipes { listed }
-import ./tiles { reported }
 
 with scenarios
 

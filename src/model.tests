@@ -7,11 +7,11 @@ import ../share/model {
   SampleHolds, SampleTile, expect_crystal_as_modeled, expect_curve_as_modeled,
   expect_evidence_as_modeled, holds_from, reading_from,
 }
-import ./account { joined, signed_in }
+import ./helpers/setup { correcting, joined, listed, reported, signed_in }
 import ./main { play }
 import ./plans { Plan, PlanDetails }
-import ./recipes { listed }
-import ./tiles { Tile, correcting, reported }
+import ./recipes
+import ./tiles { Tile }
 
 with scenarios
 

@@ -1,26 +1,11 @@
 import tasks
 import test_tabs { css, open_tab }
 import server/scenarios { TestClient, anonymous, checkpoint, consistently }
-import ./account { mailed_code, sign_in_by_form, signed_in }
+import ./helpers/page { sign_in_by_form, tile_cells, type_tile }
+import ./helpers/setup { id_of, invited, listed, mailed_code, signed_in }
 import ./main { play }
 import ./people
-import ./recipes { listed }
 import ./reset
-import ./roles { Role }
-import ./tiles { cells, fill_in }
-
-// Returns someone whom the admin has invited, and their account's id.
-pub fn invited(name: Str, role: Role = :potter) -> (TestClient, Text) {
-  (admin, since) = (signed_in("admin"), checkpoint())
-  admin.send(Server.people.invite(name, "{name}@example.com", role))
-  anonymous().send(Server.reset.set_password(mailed_code(name, since), "a-password"))
-  (signed_in(name), id_of(admin, name))
-}
-
-fn id_of(staff: TestClient, name: Str) -> Text {
-  everyone = staff.send(Server.people.list())
-  copy (everyone.first_where(it => it.email == "{name}@example.com") else panic("not listed")).id
-}
 
 test "a host invites a potter, who follows the link and reports a recipe's first tile"
     with scenarios, test_tabs {
@@ -38,10 +23,10 @@ test "a host invites a potter, who follows the link and reports a recipe's first
     sign_in_by_form(tab, "bo", "a-password")
     tab.click("Cobalt")
     tab.click("Report a tile")
-    fill_in(tab, "1100", "120", "24.0")
+    type_tile(tab, "1100", "120", "24.0")
     tab.click("Save tile")
     expect tab.texts(css(".stats dd")) == ["1", "1100 °C", "1100 °C", "12.0 mm/h"]
-    expect cells(tab) == ["1100 °C", "2 h", "24.0 mm", "12.0 mm/h", "Bo Lind"]
+    expect tile_cells(tab) == ["1100 °C", "2 h", "24.0 mm", "12.0 mm/h", "Bo Lind"]
   })
 }
 

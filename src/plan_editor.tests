@@ -2,31 +2,23 @@
 import calls { Edit, Seen }
 import test_tabs { BrowserTab, css }
 import server/scenarios { TestClient, wait }
-import ../share/crystal { schedule }
-import ../share/evidence { three_three_and_one }
-import ../share/growth { Reading, fired }
-import ../share/temperature { fahrenheit }
-import ./account { joined, signed_in }
+import ../share/growth { Reading }
+import ../share/samples {
+  fahrenheit, fired, schedule, slow_fast_and_bare, three_holds, three_three_and_one,
+}
+import ./helpers/page { measured, type_hold }
+import ./helpers/setup { final_width, glaze, joined, listed, planned, reported, signed_in, tested }
 import ./main { play }
-import ./plan_screens { measured, tested_cobalt }
-import ./plans { Plan, PlanDetails, final_width, planned }
-import ./ranges { tested }
-import ./recipes { glaze, listed }
-import ./tiles { reported }
-import ./widths { three_holds }
+import ./plans { Plan, PlanDetails }
+import ./recipes
 
 with scenarios
-
-pub fn type_hold(tab: BrowserTab, number: Int, degrees: Str, minutes: Str) {
-  tab.type("Temperature of hold {number}", degrees)
-  tab.type("Minutes of hold {number}", minutes)
-}
 
 test "the sketch follows the holds as they're typed, moved and removed, and is saved as shown"
     with test_tabs {
   play(() => {
     ann = joined("ann")
-    tab = ann.open_tab("/recipes/{tested_cobalt(ann)}")
+    tab = ann.open_tab("/recipes/{tested(ann, slow_fast_and_bare())}")
     tab.click("Plan a firing")
     expect measured(tab) == ["24.0"]
     tab.click("Add a hold")
@@ -61,7 +53,7 @@ test "choosing another recipe redraws the plan from that one's tiles" with test_
   play(() => {
     (ann, iron) = (joined("ann"), listed("Iron"))
     _ = reported(ann, iron, fired(1100, 60, 5.0))
-    tab = ann.open_tab("/plans/{planned(ann, tested_cobalt(ann), [(1100, 60)]).id}")
+    tab = ann.open_tab("/plans/{planned(ann, tested(ann, slow_fast_and_bare()), [(1100, 60)]).id}")
     tab.click("Edit plan")
     tab.type("Recipe", "Iron")
     expect measured(tab) == ["5.0"]
@@ -73,7 +65,9 @@ test "choosing another recipe redraws the plan from that one's tiles" with test_
 test "a hold that doesn't fit is explained, and Cancel leaves the plan as it was" with test_tabs {
   play(() => {
     ann = joined("ann")
-    tab = ann.open_tab("/plans/{planned(ann, tested_cobalt(ann), [(1100, 60)]).id}/edit")
+    tab = ann.open_tab(
+      "/plans/{planned(ann, tested(ann, slow_fast_and_bare()), [(1100, 60)]).id}/edit"
+    )
     expect tab.is_disabled("Remove hold 1")
     type_hold(tab, 1, "110", "60")
     tab.click("Save plan")
@@ -88,7 +82,7 @@ test "a hold that doesn't fit is explained, and Cancel leaves the plan as it was
 test "a hold that's added after a half-typed one starts blank, on the same scale" with test_tabs {
   play(() => {
     ann = joined("ann")
-    tab = ann.open_tab("/recipes/{tested_cobalt(ann)}/plan")
+    tab = ann.open_tab("/recipes/{tested(ann, slow_fast_and_bare())}/plan")
     tab.type("Temperature of hold 1, scale", "°F")
     tab.type("Temperature of hold 1", "19")
     tab.click("Add a hold")
@@ -100,7 +94,7 @@ test "a hold that's added after a half-typed one starts blank, on the same scale
 test "an unsaved plan lasts through a reload" with test_tabs {
   play(() => {
     ann = joined("ann")
-    tab = ann.open_tab("/recipes/{tested_cobalt(ann)}/plan")
+    tab = ann.open_tab("/recipes/{tested(ann, slow_fast_and_bare())}/plan")
     tab.click("Add a hold")
     type_hold(tab, 2, "1000", "30")
     tab.reload()
@@ -111,7 +105,7 @@ test "an unsaved plan lasts through a reload" with test_tabs {
 test "another potter can't edit a plan, but can change their own copy" with test_tabs {
   play(() => {
     ann = joined("ann")
-    plan = planned(ann, tested_cobalt(ann), [(1100, 60)])
+    plan = planned(ann, tested(ann, slow_fast_and_bare()), [(1100, 60)])
     tab = joined("bo").open_tab("/plans/{plan.id}")
     expect not tab.is_visible("Edit plan")
     tab.visit("/plans/{plan.id}/edit")
@@ -142,7 +136,7 @@ test "whatever others change meanwhile, a new plan is saved as it was typed" wit
   (is_copy, meanwhile, detour) = (each(false, true), each(Meanwhile.all), each(Detour.all))
   play(() => {
     (ann, bo, iron) = (joined("ann"), joined("bo"), listed("Iron"))
-    (cobalt, nickel) = (tested_cobalt(ann), listed("Nickel"))
+    (cobalt, nickel) = (tested(ann, slow_fast_and_bare()), listed("Nickel"))
     plan = planned(ann, iron, [(1100, 120)])
     tab = bo.open_tab(if is_copy { "/plans/{plan.id}/copy" } else { "/recipes/{iron}/plan" })
     tab.type("Plan name", "Dark eye")
@@ -186,7 +180,7 @@ test "whatever others change meanwhile, a new plan is saved as it was typed" wit
 test "the editor says when what it would start from has gone" with test_tabs {
   play(() => {
     ann = joined("ann")
-    _ = tested_cobalt(ann)
+    _ = tested(ann, slow_fast_and_bare())
     tab = ann.open_tab("/plans/missing/copy")
     expect tab.texts(css("h1")) == ["That plan has been deleted."]
     tab.visit("/recipes/missing/plan")
@@ -201,7 +195,9 @@ test "the editor says when what it would start from has gone" with test_tabs {
 test "an unsaved copy lasts through a reload" with test_tabs {
   play(() => {
     ann = joined("ann")
-    tab = ann.open_tab("/plans/{planned(ann, tested_cobalt(ann), [(1100, 60)]).id}/copy")
+    tab = ann.open_tab(
+      "/plans/{planned(ann, tested(ann, slow_fast_and_bare()), [(1100, 60)]).id}/copy"
+    )
     tab.type("Minutes of hold 1", "30")
     tab.reload()
     expect measured(tab) == ["6.0"]
@@ -241,7 +237,7 @@ test "a half-typed copy comes back whole after its original is deleted" with tes
 test "an edit doesn't overwrite one from another device until the author says so" with test_tabs {
   play(() => {
     ann = joined("ann")
-    plan = planned(ann, tested_cobalt(ann), [(1100, 60)])
+    plan = planned(ann, tested(ann, slow_fast_and_bare()), [(1100, 60)])
     editor = "/plans/{plan.id}/edit"
     (laptop, phone) = (ann.open_tab(editor), ann.open_tab(editor, browser: "phone"))
     laptop.type("Minutes of hold 1", "30")
@@ -271,7 +267,7 @@ test "however two devices' holds merge, the plan can still be put right and save
   (size, on_laptop, on_phone) = (each(2, 19), each(RowEdit.all), each(RowEdit.all))
   play(() => {
     ann = joined("ann")
-    plan = planned(ann, tested_cobalt(ann), List.filled(size, (1100, 60)))
+    plan = planned(ann, tested(ann, slow_fast_and_bare()), List.filled(size, (1100, 60)))
     editor = "/plans/{plan.id}/edit"
     (laptop, phone) = (ann.open_tab(editor), ann.open_tab(editor, browser: "phone"))
     edit_rows(laptop, on_laptop)

@@ -1,43 +1,19 @@
 // These read saved plans back from the page, and compare them with answers worked out by hand.
-import test_tabs { BrowserTab, css }
-import server/scenarios { TestClient, becomes_true }
-import ../share/growth { fired }
-import ./account { joined, signed_in }
+import test_tabs { css }
+import server/scenarios { becomes_true }
+import ../share/samples { fired, slow_fast_and_bare }
+import ./helpers/page { measured, number_in }
+import ./helpers/setup { joined, listed, planned, reported, signed_in, tested }
 import ./main { play }
-import ./plans { planned }
-import ./recipes { listed }
-import ./tiles { reported }
 
 with scenarios
-
-// Lists a recipe that grows 4 mm an hour at 1000 °C, 12 at 1100 °C, and nothing at 1160 °C.
-pub fn tested_cobalt(potter: TestClient) -> Text {
-  cobalt = listed("Cobalt")
-  for reading in [fired(1000, 120, 8.0), fired(1100, 30, 6.0), fired(1160, 60, 0.0)] {
-    _ = reported(potter, cobalt, reading)
-  }
-
-  cobalt
-}
-
-pub fn number_in(tab: BrowserTab, selector: Str, attribute: Str) -> F64 {
-  tab.attribute(css(selector), attribute)?.to_float() else panic("it isn't a number")
-}
-
-// Measures across each circle against the scale bar, as a reader would. The widest comes first,
-// and any dashed ones last.
-pub fn measured(tab: BrowserTab) -> List<Text> {
-  label = tab.texts(css(".scale-bar text"))[0].replace(" mm", "")
-  per_unit = (label.to_float() else panic("no scale")) / number_in(tab, ".scale-bar rect", "width")
-  List.filled_by(tab.count(css(".crystal > circle")), i => {
-    (2.0 * number_in(tab, ".crystal > circle:nth-of-type({i + 1})", "r") * per_unit).to_fixed(1)
-  })
-}
 
 test "a plan's rings are drawn to scale, and agree with its figures" with test_tabs {
   play(() => {
     ann = joined("ann")
-    plan = planned(ann, tested_cobalt(ann), [(1100, 90), (1000, 15), (1050, 45), (1100, 10)])
+    plan = planned(ann, tested(ann, slow_fast_and_bare()), [
+      (1100, 90), (1000, 15), (1050, 45), (1100, 10),
+    ])
     tab = ann.open_tab("/plans/{plan.id}")
     expect measured(tab) == ["27.0", "25.0", "19.0", "18.0"]
     expect tab.is_visible("27.0 mm across") and tab.is_visible("4 holds, 2 h 40 min")
@@ -57,7 +33,9 @@ test "a plan's rings are drawn to scale, and agree with its figures" with test_t
 test "a crystal of any size fits its drawing, and hotter holds are paler" with test_tabs {
   play(() => {
     ann = joined("ann")
-    plan = planned(ann, tested_cobalt(ann), [(1100, each(1, 90, 2880)), (1000, 1), (1025, 1)])
+    plan = planned(ann, tested(ann, slow_fast_and_bare()), [
+      (1100, each(1, 90, 2880)), (1000, 1), (1025, 1),
+    ])
     tab = ann.open_tab("/plans/{plan.id}")
     expect 50.0 < number_in(tab, ".ring:first-of-type", "r") < 100.0
     for i, warmth in [25, 0, 100] {
@@ -70,7 +48,7 @@ test "a crystal of any size fits its drawing, and hotter holds are paler" with t
 test "an untested hold has no prediction until someone's tile covers it" with test_tabs {
   play(() => {
     ann = joined("ann")
-    cobalt = tested_cobalt(ann)
+    cobalt = tested(ann, slow_fast_and_bare())
     tab = ann.open_tab("/plans/{planned(ann, cobalt, [(1100, 60), (980, 60), (1000, 60)]).id}")
     expect tab.is_visible("Final width unknown")
     expect tab.has_text(css(".prediction"), "outside the tested 1000–1160 °C gets no prediction")
@@ -88,7 +66,7 @@ test "an untested hold has no prediction until someone's tile covers it" with te
 test "a plan with nothing to draw says why" with test_tabs {
   play(() => {
     ann = joined("ann")
-    tab = ann.open_tab("/plans/{planned(ann, tested_cobalt(ann), [(1160, 60)]).id}")
+    tab = ann.open_tab("/plans/{planned(ann, tested(ann, slow_fast_and_bare()), [(1160, 60)]).id}")
     expect tab.is_visible("No growth predicted") and tab.count(css(".ring")) == 0
     tab.visit("/plans/{planned(ann, listed("Iron"), [(1100, 60)]).id}")
     expect tab.has_text(css(".prediction"), "Iron has no test tiles yet")
@@ -98,11 +76,8 @@ test "a plan with nothing to draw says why" with test_tabs {
 
 test "the slowest growth isn't shown as none at all" with test_tabs {
   play(() => {
-    (ann, cobalt) = (joined("ann"), listed("Cobalt"))
-    for reading in [fired(1100, 2880, 0.1), fired(1100, 60, 0.0), fired(1100, 60, 0.0)] {
-      _ = reported(ann, cobalt, reading)
-    }
-
+    ann = joined("ann")
+    cobalt = tested(ann, [fired(1100, 2880, 0.1), fired(1100, 60, 0.0), fired(1100, 60, 0.0)])
     tab = ann.open_tab("/")
     expect tab.has_text(css(".caption"), "Fastest at 1100 °C, < 0.1 mm/h")
     tab.visit("/plans/{planned(ann, cobalt, [(1100, 5)]).id}")
@@ -128,7 +103,7 @@ test "the galleries show each plan with its own recipe's prediction, newest firs
     (ann, bo, iron) = (joined("ann"), joined("bo"), listed("Iron"))
     tab = ann.open_tab("/plans")
     expect tab.is_visible("Nobody else has saved a plan yet.")
-    cobalt = tested_cobalt(ann)
+    cobalt = tested(ann, slow_fast_and_bare())
     _ = planned(ann, iron, [(1100, 60)], name: "First")
     _ = planned(bo, cobalt, [(1000, 30)], name: "Second")
     _ = planned(ann, cobalt, [(1100, 60), (1050, 30)], name: "Third")
@@ -149,7 +124,7 @@ test "the galleries show each plan with its own recipe's prediction, newest firs
 test "the keyboard reaches every tooltip on every screen" with test_tabs {
   play(() => {
     host = signed_in("admin")
-    cobalt = tested_cobalt(host)
+    cobalt = tested(host, slow_fast_and_bare())
     plan = "/plans/{planned(host, cobalt, [(1050, 60), (990, 60)]).id}"
     tab = host.open_tab("/")
     for address in [
@@ -168,7 +143,7 @@ test "no button or field covers another, on any screen" with test_tabs {
   set_time_limit(3m)
   play(() => {
     host = signed_in("admin")
-    (cobalt, _) = (tested_cobalt(host), joined("ann"))
+    (cobalt, _) = (tested(host, slow_fast_and_bare()), joined("ann"))
     plan = "/plans/{planned(host, cobalt, [(1050, 60), (990, 60)]).id}"
     tab = host.open_tab("/")
     for address in [

@@ -1,28 +1,11 @@
 import server/scenarios { TestClient, anonymous, kill, start }
-import ../share/crystal { schedule }
-import ../share/growth { fired }
-import ./account { joined, signed_in }
+import ../share/samples { fired, schedule }
+import ./helpers/setup { final_width, glaze, invited, joined, listed, planned, reported, signed_in }
 import ./main { play }
-import ./people { invited }
-import ./recipes { glaze, listed }
-import ./tiles { reported }
+import ./people
+import ./tiles
 
 with scenarios
-
-// Each step is a temperature in Celsius and its minutes.
-pub fn planned(
-  potter: TestClient,
-  recipe_id: Str,
-  steps: [(Int, Int)],
-  name: Str = "Halo",
-) -> Plan {
-  details = PlanDetails { name, recipe_id, holds: schedule(steps) }
-  Plan { id: potter.send(Server.plans.add(details)), details }
-}
-
-pub fn final_width(potter: TestClient, plan: Plan) -> Int? {
-  potter.send(Server.plans.one(plan.id)).sketch.crystal.final_width()
-}
 
 test "a plan's prediction follows its own recipe's tiles, as they come and go" {
   play(() => {

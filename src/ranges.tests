@@ -2,27 +2,19 @@
 import calls { Edit, Seen }
 import test_tabs { BoundingBox, BrowserTab, css }
 import server/scenarios { TestClient, becomes_true }
-import ../share/crystal { schedule }
-import ../share/evidence { three_three_and_one }
-import ../share/growth {
-  Reading, fired, hour_tiles, one_bare_among_four, one_crystal_beside_three_bare,
+import ../share/growth { Reading }
+import ../share/samples {
+  fahrenheit, fired, hour_tiles, one_bare_among_four, one_crystal_beside_three_bare, schedule,
+  three_three_and_one,
 }
-import ../share/temperature { fahrenheit }
-import ./account { joined }
+import ./helpers/layout { is_inside }
+import ./helpers/page { type_hold }
+import ./helpers/setup { correcting, joined, planned, report_all, reported, tested }
 import ./main { play }
-import ./plan_editor { type_hold }
-import ./plans { PlanDetails, planned }
-import ./recipes { listed }
-import ./tiles { correcting, reported }
+import ./plans { PlanDetails }
+import ./tiles
 
 with scenarios
-
-// Lists a recipe that has these tiles, and returns its id.
-pub fn tested(potter: TestClient, readings: [Reading], name: Str = "Cobalt") -> Text {
-  id = listed(name)
-  for reading in readings { _ = reported(potter, id, reading) }
-  id
-}
 
 // ## The chart
 
@@ -175,7 +167,7 @@ test "a plan has no range until its own recipe has enough tiles for every hold" 
     too_few = "Too few tiles near 1130 °C for a range From 4 tiles, none bare"
     expect_shown(tab, gains, [from_six, from_three, too_few], "31.0 mm across", 7)
 
-    for reading in more { _ = reported(bo, cobalt, reading) }
+    report_all(bo, cobalt, more)
     expect becomes_true(15s, () => tab.has_text(css(".prediction"), "from 9 test tiles"))
     enough = "Range 6.5–12.0 mm From 6 tiles, none bare"
     expect_shown(tab, gains, [from_six, from_three, enough], "31.0 mm across Range 22.5–41.0 mm", 9)
@@ -238,7 +230,7 @@ test "more tiles are suggested just while a plan uses a point without a range" w
     _ = tested(ann, more, name: "Iron")
     expect suggestions(ann, cobalt) == ["1130 °C Plans rely on too few tiles here.", gap]
 
-    for reading in more { _ = reported(ann, cobalt, reading) }
+    report_all(ann, cobalt, more)
     expect suggestions(ann, cobalt) == [gap]
   })
 }
@@ -293,13 +285,6 @@ test "untested holds don't change the rings' shades" with test_tabs {
     alone = ann.open_tab("/plans/{planned(ann, cobalt, [(1080, 60), (1040, 60)]).id}")
     expect shades(tab).size == 2 and shades(tab) == shades(alone)
   })
-}
-
-pub fn is_inside(inner: BoundingBox, outer: BoundingBox, margin: F64 = 0.0) -> Bool {
-  outer.x + margin <= inner.x
-    and outer.y + margin <= inner.y
-    and inner.x + inner.width + margin <= outer.x + outer.width
-    and inner.y + inner.height + margin <= outer.y + outer.height
 }
 
 test "on a phone, every figure, dashed mark and ring's number can be seen" with test_tabs {

@@ -3,23 +3,18 @@ import tasks
 import test_tabs { BrowserTab, css, role }
 import server/scenarios { anonymous, becomes_true }
 import ../share/crystal { Hold }
-import ../share/growth { Reading, fired, hour_tiles }
-import ../share/temperature { Scale, celsius, fahrenheit }
-import ./account { joined, signed_in }
+import ../share/growth { Reading }
+import ../share/samples { celsius, fahrenheit, fired, hour_tiles }
+import ../share/temperature { Scale }
+import ./account
+import ./helpers/setup {
+  glaze, invited, joined, listed, planned, report_all, reported, reporting, signed_in, tested,
+}
 import ./main { play }
-import ./people { invited }
-import ./plans { PlanDetails, planned }
-import ./ranges { tested }
-import ./tiles { reported, reporting }
+import ./plans { PlanDetails }
+import ./tiles
 
 with scenarios
-
-pub fn glaze(name: Str) -> RecipeDetails {
-  RecipeDetails { name, ingredients: "Frit 3110 50\nZinc oxide 25\nSilica 25" }
-}
-
-// Has the admin list a recipe, and returns its id.
-pub fn listed(name: Str) -> Text { signed_in("admin").send(Server.recipes.add(glaze(name))) }
 
 fn remixing(id: Str) -> ExportCall<RecipeDetails> {
   remixed = RecipeDetails { ..glaze("Cobalt"), ingredients: "More zinc" }
@@ -170,16 +165,13 @@ test "a potter isn't offered a host's buttons" with test_tabs {
 
 test "each recipe's findings come from its own tiles, in the reader's scale" with test_tabs {
   play(() => {
-    (ann, cobalt, iron) = (joined("ann"), listed("Cobalt"), listed("Iron"))
+    ann = joined("ann")
 
     // The widest crystal and the fastest tile are both at other temperatures than the best average.
-    for reading in [
+    _ = tested(ann, [
       fired(1100, 60, 20.0), fired(1100, 60, 0.0), fired(1050, 90, 18.0), fired(1000, 600, 40.0),
-    ] {
-      _ = reported(ann, cobalt, reading)
-    }
-
-    _ = reported(ann, iron, fired(1200, 60, 0.0))
+    ])
+    _ = tested(ann, [fired(1200, 60, 0.0)], name: "Iron")
     tab = ann.open_tab("/")
     expect tab.texts(css(".caption")) == [
       "Cobalt Fastest at 1050 °C, 12.0 mm/h 4 tiles · 1000–1100 °C",
@@ -254,11 +246,9 @@ fn position_of(tab: BrowserTab, tip: Str) -> Text {
 test "the chart places each tile, and its line follows the averages as tiles come in"
     with test_tabs {
   play(() => {
-    (ann, bo, cobalt) = (joined("ann"), joined("bo"), listed("Cobalt"))
-    _ = reported(ann, listed("Iron"), fired(1050, 60, 50.0))
-    _ = reported(ann, cobalt, fired(1160, 30, 4.0))
-    _ = reported(ann, cobalt, fired(1000, 120, 8.0))
-    _ = reported(ann, cobalt, fired(1100, 60, 16.0))
+    (ann, bo) = (joined("ann"), joined("bo"))
+    cobalt = tested(ann, [fired(1160, 30, 4.0), fired(1000, 120, 8.0), fired(1100, 60, 16.0)])
+    _ = tested(ann, [fired(1050, 60, 50.0)], name: "Iron")
     tab = ann.open_tab("/recipes/{cobalt}")
 
     // The chart runs from 980 to 1180 °C, and from 20 mm/h at the top down to 0.
@@ -287,11 +277,8 @@ test "the chart places each tile, and its line follows the averages as tiles com
 
 test "an average can be read without a mouse" with test_tabs {
   play(() => {
-    (ann, cobalt) = (joined("ann"), listed("Cobalt"))
-    for reading in [fired(1000, 60, 3.0), fired(1000, 60, 6.0), fired(1100, 60, 12.0)] {
-      _ = reported(ann, cobalt, reading)
-    }
-
+    ann = joined("ann")
+    cobalt = tested(ann, hour_tiles([(1000, 3.0), (1000, 6.0), (1100, 12.0)]))
     tab = ann.open_tab("/recipes/{cobalt}")
     tab.focus("Report a tile")
     tab.press("tab")
@@ -305,12 +292,12 @@ test "an average can be read without a mouse" with test_tabs {
 
 test "a recipe suggests tiles where plans need them, and in its widest gap" with test_tabs {
   play(() => {
-    (ann, cobalt) = (joined("ann"), listed("Cobalt"))
-    for degrees in [1000, 1025] { _ = reported(ann, cobalt, fired(degrees, 60, 5.0)) }
+    ann = joined("ann")
+    cobalt = tested(ann, hour_tiles([(1000, 5.0), (1025, 5.0)]))
     tab = ann.open_tab("/recipes/{cobalt}")
     expect not tab.is_visible("Worth testing next")
 
-    for degrees in [1115, 1085] { _ = reported(ann, cobalt, fired(degrees, 60, 5.0)) }
+    report_all(ann, cobalt, hour_tiles([(1115, 5.0), (1085, 5.0)]))
     _ = planned(ann, cobalt, [(1130, 60), (1050, 60), (990, 60), (970, 60)])
     tab.reload()
     expect tab.texts(css(".next-tests li")) == [

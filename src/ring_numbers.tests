@@ -2,13 +2,11 @@
 import random
 import test_tabs { BoundingBox, BrowserTab, css }
 import server/scenarios
-import ../share/evidence { three_three_and_one }
-import ../share/growth { fired }
-import ./account { joined }
+import ../share/samples { fired, three_three_and_one }
+import ./helpers/layout { is_inside }
+import ./helpers/page { number_in }
+import ./helpers/setup { joined, planned, tested }
 import ./main { play }
-import ./plan_screens { number_in }
-import ./plans { planned }
-import ./ranges { is_inside, tested }
 
 with scenarios
 

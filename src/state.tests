@@ -1,7 +1,6 @@
 // These tests break each rule on purpose. The mutations never do, so nothing else would notice if
 // one were weakened or removed.
-import ../share/crystal { schedule }
-import ../share/growth { fired }
+import ../share/samples { fired, schedule }
 
 fn recipe_named(name: Str, ingredients: Str = "Frit") -> Recipe {
   Recipe { details: RecipeDetails { name, ingredients } }

@@ -1,26 +1,14 @@
-import calls { ExportCall }
 import tasks
-import test_tabs { BrowserTab, css, role }
+import test_tabs { css, role }
 import server/scenarios { TestClient, anonymous, becomes_true, wait }
-import ../share/growth { Reading, fired }
 import ../share/recipe { RecipeDetails }
-import ./account { joined, signed_in }
+import ../share/samples { fired }
+import ./helpers/page { tile_cells, type_tile }
+import ./helpers/setup { correcting, joined, listed, reported, reporting, signed_in }
 import ./main { play }
-import ./recipes { glaze, listed }
+import ./recipes
 
 with scenarios
-
-pub fn reporting(recipe_id: Str, reading: Reading) -> ExportCall<Text> {
-  Server.tiles.add(recipe_id, Seen.of(Text(glaze("Any").ingredients)), Report { reading })
-}
-
-pub fn reported(potter: TestClient, recipe_id: Str, reading: Reading) -> Tile {
-  Tile { id: potter.send(reporting(recipe_id, reading)), report: Report { reading } }
-}
-
-pub fn correcting(tile: Tile, reading: Reading) -> ExportCall<Report> {
-  Server.tiles.correct(tile.id, Edit.of(tile.report, Report { reading }))
-}
 
 fn rates(potter: TestClient, recipe_id: Str) -> List<Int> {
   potter.send(Server.recipes.one(recipe_id)).curve.map(point => Int(point.rate))
@@ -99,28 +87,19 @@ test "a tile counts once, even if the server crashes or its disk fails" {
 
 // ## Through the page
 
-pub fn fill_in(tab: BrowserTab, degrees: Str, minutes: Str, width: Str) {
-  tab.type(role(:field, "Held at"), degrees)
-  tab.type("Minutes", minutes)
-  tab.type("Crystal width, in mm", width)
-}
-
-// Returns the measurements and the potter from each row of the table.
-pub fn cells(tab: BrowserTab) -> List<Text> { tab.texts(css("tbody td:nth-child(-n+5)")) }
-
 test "a potter reports a tile, corrects it and removes it" with test_tabs {
   play(() => {
     tab = joined("ann").open_tab("/recipes/{listed("Cobalt")}")
     tab.click("Report a tile")
-    fill_in(tab, "1100", "90", "18.6")
+    type_tile(tab, "1100", "90", "18.6")
     expect tab.is_visible("That's 12.4 mm/h.")
     tab.click("Save tile")
-    expect cells(tab) == ["1100 °C", "1 h 30 min", "18.6 mm", "12.4 mm/h", "ann"]
+    expect tile_cells(tab) == ["1100 °C", "1 h 30 min", "18.6 mm", "12.4 mm/h", "ann"]
 
     tab.click("Correct ann's tile at 1100 °C")
     tab.click("No crystals grew")
     tab.click("Save tile")
-    expect cells(tab) == ["1100 °C", "1 h 30 min", "No crystals", "0.0 mm/h", "ann"]
+    expect tile_cells(tab) == ["1100 °C", "1 h 30 min", "No crystals", "0.0 mm/h", "ann"]
 
     tab.click("Remove ann's tile at 1100 °C")
     tab.click("Remove")
@@ -134,10 +113,10 @@ test "a tile that's reported in Fahrenheit is read by others in Celsius" with te
     tab = joined("ann").open_tab(address)
     tab.click("Show °F")
     tab.click("Report a tile")
-    fill_in(tab, "2000", "30", "5")
+    type_tile(tab, "2000", "30", "5")
     tab.click("Save tile")
-    expect cells(tab)[0] == "2000 °F"
-    expect cells(joined("bo").open_tab(address))[0] == "1093.3 °C"
+    expect tile_cells(tab)[0] == "2000 °F"
+    expect tile_cells(joined("bo").open_tab(address))[0] == "1093.3 °C"
   })
 }
 
@@ -154,7 +133,7 @@ test "a mistake is explained, and nothing is saved" with test_tabs {
       ("1100", "60", "-1", "Enter a width from 0 to 300 mm."),
     ]
     for (degrees, minutes, width, message) in mistakes {
-      fill_in(tab, degrees, minutes, width)
+      type_tile(tab, degrees, minutes, width)
       tab.click("Save tile")
       expect tab.has_text(css("dialog"), message)
     }
@@ -167,11 +146,11 @@ test "a half-typed tile outlasts a stray Escape" with test_tabs {
   play(() => {
     tab = joined("ann").open_tab("/recipes/{listed("Cobalt")}")
     tab.click("Report a tile")
-    fill_in(tab, "1100", "90", "18.6")
+    type_tile(tab, "1100", "90", "18.6")
     tab.press("escape")
     tab.click("Report a tile")
     tab.click("Save tile")
-    expect cells(tab) == ["1100 °C", "1 h 30 min", "18.6 mm", "12.4 mm/h", "ann"]
+    expect tile_cells(tab) == ["1100 °C", "1 h 30 min", "18.6 mm", "12.4 mm/h", "ann"]
   })
 }
 
@@ -181,13 +160,13 @@ test "a half-typed temperature keeps its scale through a reload" with test_tabs 
     tab = joined("ann").open_tab("/recipes/{listed("Cobalt")}")
     tab.click("Report a tile")
     tab.type("Held at, scale", "°F")
-    fill_in(tab, degrees, "90", "18.6")
+    type_tile(tab, degrees, "90", "18.6")
     tab.reload()
     tab.click("Report a tile")
     expect tab.value(role(:field, "Held at")) == degrees
     tab.type(role(:field, "Held at"), "1,985")
     tab.click("Save tile")
-    expect cells(tab)[0] == "1085 °C"
+    expect tile_cells(tab)[0] == "1085 °C"
   })
 }
 
@@ -195,11 +174,11 @@ test "a tile is added once, whatever the network does" with test_tabs {
   play(() => {
     tab = joined("ann").open_tab("/recipes/{listed("Cobalt")}")
     tab.click("Report a tile")
-    fill_in(tab, "1100", "60", "5")
+    type_tile(tab, "1100", "60", "5")
     tab.set_network(each(:lost_request(1), :lost_reply(1), :repeat(5s)))
     tab.click("Save tile")
     wait(45s)
-    expect cells(tab) == ["1100 °C", "1 h", "5.0 mm", "5.0 mm/h", "ann"]
+    expect tile_cells(tab) == ["1100 °C", "1 h", "5.0 mm", "5.0 mm/h", "ann"]
   })
 }
 
@@ -221,7 +200,7 @@ test "a tile for a recipe that was removed doesn't count for one that's listed i
     first = host.send(Server.recipes.add(slip))
     tab = ann.open_tab("/recipes/{first}")
     tab.click("Report a tile")
-    fill_in(tab, "1100", "60", "5")
+    type_tile(tab, "1100", "60", "5")
 
     // The page would otherwise hear of the removal, and close the form.
     tab.set_network(:offline)

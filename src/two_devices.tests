@@ -1,14 +1,12 @@
 // Ann edits the same temperature on her phone and her laptop.
 import test_tabs { BrowserTab, css, role }
 import server/scenarios { TestClient, wait }
-import ../share/evidence { three_three_and_one }
-import ../share/temperature { Scale, Temperature, celsius, fahrenheit }
-import ./account { joined }
+import ../share/samples { celsius, fahrenheit, three_holds, three_three_and_one }
+import ../share/temperature { Scale, Temperature }
+import ./helpers/setup { final_width, joined, planned, tested }
 import ./main { play }
-import ./plans { Plan, final_width, planned }
-import ./ranges { tested }
+import ./plans { Plan }
 import ./tiles
-import ./widths { three_holds }
 
 with scenarios
 

@@ -2,18 +2,12 @@
 // by hand.
 import test_tabs { BoundingBox, BrowserTab, css }
 import server/scenarios { TestClient, becomes_true, wait }
-import ../share/evidence { three_three_and_one }
-import ../share/growth { fired }
-import ./account { joined }
+import ../share/samples { fired, three_holds, three_three_and_one }
+import ./helpers/layout { is_inside }
+import ./helpers/setup { joined, listed, planned, reported, tested }
 import ./main { play }
-import ./plans { planned }
-import ./ranges { is_inside, tested }
-import ./recipes { listed }
-import ./tiles { reported }
 
 with scenarios
-
-pub const three_holds: List<(Int, Int)> = [(1050, 120), (1080, 30), (1105, 60)]
 
 // Saves a plan for a new recipe, and returns its address.
 fn saved(potter: TestClient, steps: [(Int, Int)]) -> Text {
