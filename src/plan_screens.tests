@@ -2,6 +2,7 @@
 import test_tabs { css }
 import server/scenarios { becomes_true }
 import ../share/samples { fired, slow_fast_and_bare }
+import ./helpers/layout { expect_apart, tall_screen }
 import ./helpers/page { measured, number_in }
 import ./helpers/setup { joined, listed, planned, reported, signed_in, tested }
 import ./main { play }
@@ -157,9 +158,8 @@ test "no button or field covers another, on any screen" with test_tabs {
     ] {
       tab.visit(address)
       for width in [360, 700, 1280] {
-        tab.resize(width, 2400)
-        boxes = tab.bounding_boxes(css("main :is(button, .button, input, select, textarea)"))
-        for i, box in boxes { expect not boxes[..i].any(other => box.overlaps(other)) }
+        tab.resize(width, tall_screen)
+        expect_apart(tab.bounding_boxes(css("main :is(button, .button, input, select, textarea)")))
       }
     }
   })

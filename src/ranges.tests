@@ -1,13 +1,13 @@
 // These read pools and ranges back from the page, and compare them with answers worked out by hand.
 import calls { Edit, Seen }
-import test_tabs { BoundingBox, BrowserTab, css }
+import test_tabs { BrowserTab, css }
 import server/scenarios { TestClient, becomes_true }
 import ../share/growth { Reading }
 import ../share/samples {
   fahrenheit, fired, hour_tiles, one_bare_among_four, one_crystal_beside_three_bare, schedule,
   three_three_and_one,
 }
-import ./helpers/layout { is_inside }
+import ./helpers/layout { expect_figures_fit, is_inside, tall_screen }
 import ./helpers/page { type_hold }
 import ./helpers/setup { correcting, joined, planned, report_all, reported, tested }
 import ./main { play }
@@ -293,7 +293,7 @@ test "on a phone, every figure, dashed mark and ring's number can be seen" with 
     ann = joined("ann")
     plan = planned(ann, tested(ann, three_three_and_one()), untested_at_both_ends)
     tab = ann.open_tab("/plans/{plan.id}{each("", "/edit")}")
-    tab.resize(390, 2400)
+    tab.resize(390, tall_screen)
     expect_shown(
       tab,
       ["No prediction", "+13.0 mm", "+6.0 mm", "No prediction"],
@@ -302,10 +302,7 @@ test "on a phone, every figure, dashed mark and ring's number can be seen" with 
       none,
     )
 
-    figures = css("td, td *, .gain, .evidence, .evidence *, .hold-row input, .headline *")
-    expect not tab.overflows_horizontally(figures)
-    screen = BoundingBox { x: 0.0, y: 0.0, width: 390.0, height: 2400.0 }
-    expect tab.bounding_boxes(figures).all(box => is_inside(box, screen))
+    expect_figures_fit(tab, 390, also: [".hold-row input"])
 
     // The first mark goes around the center's number, and the last around both numbers.
     expect tab.texts(css(".ring-number")) == ["2", "3"]

@@ -3,7 +3,7 @@ import random
 import test_tabs { BoundingBox, BrowserTab, css }
 import server/scenarios
 import ../share/samples { fired, three_three_and_one }
-import ./helpers/layout { is_inside }
+import ./helpers/layout { expect_apart, is_inside, tall_screen }
 import ./helpers/page { number_in }
 import ./helpers/setup { joined, planned, tested }
 import ./main { play }
@@ -44,10 +44,8 @@ fn expect_readable_rings(tab: BrowserTab, drawn: [Int]) {
 
   (drawing, bar) = (tab.bounding_box(css(".crystal")), tab.bounding_box(css(".scale-bar")))
   labels = tab.bounding_boxes(css(".ring-number"))
-  for i, label in labels {
-    expect is_inside(label, drawing) and not label.overlaps(bar)
-    expect not labels[..i].any(other => label.overlaps(other))
-  }
+  expect labels.all(label => is_inside(label, drawing))
+  expect_apart(labels, others: [bar])
 
   expect tab.count(css(".ring")) == drawn.size
   var inner = 0.0
@@ -71,7 +69,7 @@ test "the numbers of a small eye and of nineteen thin rings leave them in view" 
     tab = ann.open_tab("/plans/{plan.id}{each("", "/edit")}")
     expect tab.is_visible(across)
     for width in [390, 1280] {
-      tab.resize(width, 2400)
+      tab.resize(width, tall_screen)
       expect_readable_rings(tab, List.filled_by(steps.size, i => i + 1))
     }
   })
@@ -98,7 +96,7 @@ test "whatever the holds, each ring has one number that can be read, and is half
     ann = joined("ann")
     cobalt = tested(ann, three_three_and_one() + [fired(1170, 60, 0.0)])
     tab = ann.open_tab("/")
-    tab.resize(390, 2400)
+    tab.resize(390, tall_screen)
     var numbers = random.new(1)
     for _ in 0..40 {
       steps = draw_holds(edit numbers)

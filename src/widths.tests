@@ -1,9 +1,11 @@
 // These read each hold's width so far back from the page, and compare it with an answer worked out
 // by hand.
-import test_tabs { BoundingBox, BrowserTab, css }
+import test_tabs { BrowserTab, css }
 import server/scenarios { TestClient, becomes_true, wait }
 import ../share/samples { fired, three_holds, three_three_and_one }
-import ./helpers/layout { is_inside }
+import ./helpers/layout {
+  expect_apart, expect_figures_fit, expect_no_sideways_scroll, is_inside, tall_screen,
+}
 import ./helpers/setup { joined, listed, planned, reported, tested }
 import ./main { play }
 
@@ -126,19 +128,8 @@ fn expect_readable_numbers(tab: BrowserTab, holds: Int) {
   expect written.sorted() == List.filled_by(holds, i => i + 1)
 
   (labels, plot) = (tab.bounding_boxes(css("text.hold")), tab.bounding_box(css(".plot")))
-  others = tab.bounding_boxes(css("circle.hold, .tick"))
-  for i, label in labels {
-    expect is_inside(label, plot)
-    expect not (labels[..i] + others).any(other => label.overlaps(other))
-  }
-}
-
-fn expect_readable_figures(tab: BrowserTab, screen_width: Int) {
-  figures = css("td, td *, .gain, .hold-outcome, .hold-outcome *, .headline *")
-  expect not tab.overflows_horizontally(figures)
-  expect not tab.overflows_horizontally(css("html, .hold-table, div:has(> table), .hold-row"))
-  screen = BoundingBox { x: 0.0, y: 0.0, width: F64(screen_width), height: 2400.0 }
-  expect tab.bounding_boxes(figures).all(box => is_inside(box, screen))
+  expect labels.all(label => is_inside(label, plot))
+  expect_apart(labels, others: tab.bounding_boxes(css("circle.hold, .tick")))
 }
 
 test "on any screen, every figure and the numbers of close holds can be read" with test_tabs {
@@ -148,11 +139,11 @@ test "on any screen, every figure and the numbers of close holds can be read" wi
     address = saved(ann, [(1080, 60), (1078, 120), (1040, 60), (1080, 60)])
     tab = ann.open_tab("{address}{each("", "/edit")}")
     for width in [390, 640, 960, 1280] {
-      tab.resize(width, 2400)
+      tab.resize(width, tall_screen)
       expect widths_so_far(tab) == ["13.0 mm", "38.3 mm", "44.3 mm", "57.3 mm"]
       expect tab.texts(css("text.hold")) == ["3", "1, 2, 4"]
       expect_readable_numbers(tab, 4)
-      expect_readable_figures(tab, width)
+      expect_figures_fit(tab, width)
     }
   })
 }
@@ -171,10 +162,10 @@ test "a hold's width added has a label on a tablet, as on a phone and a laptop" 
     ann = joined("ann")
     tab = ann.open_tab(saved(ann, three_holds))
     for width in [360, 639, 640, 667, 768, 769, 1280] {
-      tab.resize(width, 2400)
+      tab.resize(width, tall_screen)
       expect gains(tab)[1] == "+6.5 mm" and widths_so_far(tab)[1] == "22.0 mm"
       expect is_labeled(tab, "tr:nth-child(2) td:nth-child(5)", "Width added")
-      expect_readable_figures(tab, width)
+      expect_figures_fit(tab, width)
     }
   })
 }
@@ -188,12 +179,12 @@ test "at any width, each of a hold's figures has a label" with test_tabs {
     // A style sheet's breakpoints are whole rems, so this tries each one and the pixel after it.
     for rems in 23..=64 {
       for width in [rems * 16, rems * 16 + 1] {
-        tab.resize(width, 2400)
+        tab.resize(width, tall_screen)
         for i, label in ["Held at", "Time", "Growth", "Width added", "Width so far"] {
           expect is_labeled(tab, "tr:nth-child({1 + rems % 2}) td:nth-child({i + 2})", label)
         }
 
-        expect not tab.overflows_horizontally(css("html, .hold-table, div:has(> table)"))
+        expect_no_sideways_scroll(tab)
       }
     }
   })
