@@ -54,3 +54,6 @@ pub fn schedule(steps: [(Int, Int)]) -> List<Hold> {
 
 // By the tiles of `three_three_and_one`, these add 15.5, 6.5 and 9.0 mm.
 pub const three_holds: List<(Int, Int)> = [(1050, 120), (1080, 30), (1105, 60)]
+
+// The first, second and fourth of these are too close on a chart to have a label each.
+pub const close_holds: List<(Int, Int)> = [(1080, 60), (1078, 120), (1040, 60), (1080, 60)]

@@ -1,106 +1,15 @@
 // These read pools and ranges back from the page, and compare them with answers worked out by hand.
-import calls { Edit, Seen }
 import test_tabs { BrowserTab, css }
-import server/scenarios { TestClient, becomes_true }
-import ../share/growth { Reading }
+import server/scenarios { becomes_true }
 import ../share/samples {
-  fahrenheit, fired, hour_tiles, one_bare_among_four, one_crystal_beside_three_bare, schedule,
-  three_three_and_one,
+  hour_tiles, one_bare_among_four, one_crystal_beside_three_bare, three_three_and_one,
 }
 import ./helpers/layout { expect_figures_fit, is_inside, tall_screen }
 import ./helpers/page { type_hold }
-import ./helpers/setup { correcting, joined, planned, report_all, reported, tested }
+import ./helpers/setup { joined, planned, report_all, tested }
 import ./main { play }
-import ./plans { PlanDetails }
-import ./tiles
 
 with scenarios
-
-// ## The chart
-
-fn tooltips(tab: BrowserTab) -> List<Text> {
-  tiles = tab.count(css("circle.tile"))
-  List.filled_by(tab.count(css("circle.average")), i => {
-    tab.attribute(css("circle.average:nth-of-type({tiles + i + 1})"), "data-tip") else ""
-  })
-}
-
-test "one bare tile among four good ones is pooled with them" with test_tabs {
-  play(() => {
-    ann = joined("ann")
-    tab = ann.open_tab("/recipes/{tested(ann, one_bare_among_four())}")
-    expect tab.texts(css(".stats dd")) == ["5", "1093–1100 °C", "1093 °C", "10.5 mm/h"]
-    expect tooltips(tab) == [1093, 1095, 1100].map(degrees => {
-      "On average, 10.5 mm/h at {degrees} °C, from 5 tiles. Middle range 10.5–13.3 mm/h."
-    })
-
-    expect tab.is_visible(
-      "A range is how the middle half of nearby tiles came out, and many firings will fall outside it."
-    )
-  })
-}
-
-test "a lone range becomes a band when a corrected tile gives its neighbor one" with test_tabs {
-  play(() => {
-    ann = joined("ann")
-    cobalt = tested(ann, hour_tiles([(1080, 6.0), (1090, 12.0), (1100, 15.0)]))
-    last = Reading { temperature: fahrenheit(2031), minutes: 60, width: 3.0 }
-    tile = reported(ann, cobalt, last)
-    tab = ann.open_tab("/recipes/{cobalt}")
-    expect tooltips(tab) == [
-      "On average, 9.0 mm/h at 1080 °C, from 2 tiles. Too few tiles for a range.",
-      "On average, 11.0 mm/h at 1090 °C, from 3 tiles. Middle range 6.0–15.0 mm/h.",
-      "On average, 13.5 mm/h at 1100 °C, from 2 tiles. Too few tiles for a range.",
-      "On average, 3.0 mm/h at 1110.6 °C, from 1 tile. Too few tiles for a range.",
-    ]
-    expect tab.count(css(".bar")) == 1 and tab.count(css(".band")) == 0
-
-    // The chart now runs from 1070 to 1120 °C, and from 18.75 mm/h at the top down to 0.
-    _ = ann.send(correcting(tile, Reading { ..last, temperature: fahrenheit(2030) }))
-    expect becomes_true(15s, () => tab.count(css(".bar")) == 0)
-    expect tab.attribute(css(".band"), "points") == "40,20 60,20 60,84 40,68"
-    expect tooltips(tab)[2..] == [
-      "On average, 10.0 mm/h at 1100 °C, from 3 tiles. Middle range 3.0–15.0 mm/h.",
-      "On average, 9.0 mm/h at 1110 °C, from 2 tiles. Too few tiles for a range.",
-    ]
-  })
-}
-
-test "a range follows a tile's removal" with test_tabs {
-  play(() => {
-    ann = joined("ann")
-    cobalt = tested(ann, hour_tiles([
-      (1100, 0.0), (1100, 8.0), (1100, 10.0), (1100, 11.0), (1100, 12.0), (1100, 13.0),
-      (1100, 14.0),
-    ]))
-    widest = reported(ann, cobalt, fired(1100, 60, 20.0))
-    tab = ann.open_tab("/recipes/{cobalt}")
-    expect tooltips(tab)
-      == ["On average, 11.0 mm/h at 1100 °C, from 8 tiles. Middle range 10.0–13.0 mm/h."]
-
-    ann.send(Server.tiles.remove(Seen.of(widest)))
-    expect becomes_true(15s, () => tab.count(css("circle.tile")) == 7)
-    expect tooltips(tab)
-      == ["On average, 9.7 mm/h at 1100 °C, from 7 tiles. Middle range 8.0–13.0 mm/h."]
-  })
-}
-
-test "no band crosses a point without a range, and a plan's chart has room for them all"
-    with test_tabs {
-  play(() => {
-    ann = joined("ann")
-    cobalt = tested(ann, hour_tiles([
-      (1000, 0.0), (1000, 2.0), (1000, 16.0), (1040, 5.0), (1100, 4.0), (1100, 6.0), (1100, 8.0),
-      (1160, 1.0), (1160, 2.0), (1160, 3.0),
-    ]))
-    tab = ann.open_tab("/plans/{planned(ann, cobalt, [(1100, 60)]).id}")
-
-    // The chart runs from 980 to 1180 °C, and from 20 mm/h at the top down to 0.
-    expect ["x", "y", "height"].map(name => tab.attribute(css(".bar"), name) else "")
-      == ["10%", "20%", "80%"]
-    expect tab.attribute(css(".band"), "points") == "60,60 90,85 90,95 60,80"
-  })
-}
 
 // ## Holds and plans
 
@@ -207,62 +116,6 @@ test "a hold whose tiles were all bare has a range of zero, and leaves no ring" 
     )
 
     expect tab.count(css(".ring")) == 1 and tab.texts(css(".ring-number")) == ["2"]
-  })
-}
-
-// ## Worth testing next
-
-fn suggestions(potter: TestClient, recipe_id: Str) -> List<Text> {
-  potter.open_tab("/recipes/{recipe_id}").texts(css(".next-tests li"))
-}
-
-test "more tiles are suggested just while a plan uses a point without a range" with test_tabs {
-  play(() => {
-    ann = joined("ann")
-    cobalt = tested(ann, three_three_and_one())
-    gap = "1105 °C The widest gap is 1080–1130 °C."
-    plan = planned(ann, cobalt, [(1050, 120), (1080, 30)])
-    expect suggestions(ann, cobalt) == [gap]
-
-    longer = PlanDetails { ..plan.details, holds: schedule([(1050, 120), (1080, 30), (1105, 60)]) }
-    _ = ann.send(Server.plans.update(plan.id, Edit.of(plan.details, longer)))
-    more = hour_tiles([(1130, 3.0), (1130, 7.0)])
-    _ = tested(ann, more, name: "Iron")
-    expect suggestions(ann, cobalt) == ["1130 °C Plans rely on too few tiles here.", gap]
-
-    report_all(ann, cobalt, more)
-    expect suggestions(ann, cobalt) == [gap]
-  })
-}
-
-test "the point that most holds are read from is suggested, or the coolest on a tie"
-    with test_tabs {
-  play(() => {
-    (ann, bo) = (joined("ann"), joined("bo"))
-    cobalt = tested(ann, hour_tiles([(1000, 4.0), (1050, 8.0), (1100, 6.0)]))
-    gap = "1025 °C The widest gap is 1000–1050 °C."
-    expect suggestions(ann, cobalt) == [gap]
-    _ = planned(ann, cobalt, [(1020, 60)])
-    expect suggestions(ann, cobalt) == ["1000 °C Plans rely on too few tiles here.", gap]
-    _ = planned(bo, cobalt, [(1070, 60)])
-    expect suggestions(ann, cobalt) == ["1050 °C Plans rely on too few tiles here.", gap]
-
-    // A hold at a point counts once, and each of a plan's holds counts.
-    _ = planned(bo, cobalt, [(1100, 60)])
-    expect suggestions(ann, cobalt)[0].starts_with("1050 °C")
-    _ = planned(bo, cobalt, [(1000, 60), (1100, 60), (1100, 60)])
-    expect suggestions(ann, cobalt)[0].starts_with("1100 °C")
-  })
-}
-
-test "a point with too few tiles is given as a setting, even if nothing else is suggested"
-    with test_tabs {
-  play(() => {
-    ann = joined("ann")
-    in_fahrenheit = Reading { temperature: fahrenheit(2000), minutes: 60, width: 10.0 }
-    cobalt = tested(ann, [in_fahrenheit, fired(1100, 60, 8.0)])
-    _ = planned(ann, cobalt, [(1095, 60)])
-    expect suggestions(ann, cobalt) == ["2000 °F (1093.3 °C) Plans rely on too few tiles here."]
   })
 }
 

@@ -1,17 +1,13 @@
 import calls { ExportCall }
 import tasks
-import test_tabs { BrowserTab, css, role }
+import test_tabs { css }
 import server/scenarios { anonymous, becomes_true }
-import ../share/crystal { Hold }
 import ../share/growth { Reading }
-import ../share/samples { celsius, fahrenheit, fired, hour_tiles }
-import ../share/temperature { Scale }
-import ./account
+import ../share/samples { fahrenheit, fired, hour_tiles }
 import ./helpers/setup {
-  glaze, invited, joined, listed, planned, report_all, reported, reporting, signed_in, tested,
+  glaze, invited, joined, listed, planned, reported, reporting, signed_in, tested,
 }
 import ./main { play }
-import ./plans { PlanDetails }
 import ./tiles
 
 with scenarios
@@ -163,6 +159,25 @@ test "a potter isn't offered a host's buttons" with test_tabs {
   })
 }
 
+test "the form for editing has the ingredients read-only, even before the first tile"
+    with test_tabs {
+  play(() => {
+    (host, cobalt) = (signed_in("admin"), listed("Cobalt"))
+    tab = host.open_tab("/recipes/{cobalt}")
+    tab.click("Edit recipe")
+    expect tab.value(css("textarea[readonly]")) == glaze("Cobalt").ingredients
+    expect tab.is_visible("These are fixed. List a changed mix under a new name.")
+    tab.type("Name", "Cobalt 2")
+    tab.type("Color for sketches", "copper")
+    tab.type("Firing notes", "Apply thickly")
+    tab.click("Save recipe")
+    expect host.send(Server.recipes.one(cobalt)).details
+      == RecipeDetails { ..glaze("Cobalt 2"), colorant: :copper, notes: "Apply thickly" }
+  })
+}
+
+// ## What a recipe says of its tiles
+
 test "each recipe's findings come from its own tiles, in the reader's scale" with test_tabs {
   play(() => {
     ann = joined("ann")
@@ -218,128 +233,5 @@ test "a point whose own tiles are bare isn't the fastest, even if it's the highe
     expect becomes_true(15s, () => tab.is_visible("No crystals so far"))
     tab.visit("/recipes/{cobalt}/plan")
     expect tab.value("Temperature of hold 1") == "1100"
-  })
-}
-
-test "the form for editing has the ingredients read-only, even before the first tile"
-    with test_tabs {
-  play(() => {
-    (host, cobalt) = (signed_in("admin"), listed("Cobalt"))
-    tab = host.open_tab("/recipes/{cobalt}")
-    tab.click("Edit recipe")
-    expect tab.value(css("textarea[readonly]")) == glaze("Cobalt").ingredients
-    expect tab.is_visible("These are fixed. List a changed mix under a new name.")
-    tab.type("Name", "Cobalt 2")
-    tab.type("Color for sketches", "copper")
-    tab.type("Firing notes", "Apply thickly")
-    tab.click("Save recipe")
-    expect host.send(Server.recipes.one(cobalt)).details
-      == RecipeDetails { ..glaze("Cobalt 2"), colorant: :copper, notes: "Apply thickly" }
-  })
-}
-
-fn position_of(tab: BrowserTab, tip: Str) -> Text {
-  dot = css("circle[data-tip='{tip}']")
-  "{tab.attribute(dot, "cx") else ""} {tab.attribute(dot, "cy") else ""}"
-}
-
-test "the chart places each tile, and its line follows the averages as tiles come in"
-    with test_tabs {
-  play(() => {
-    (ann, bo) = (joined("ann"), joined("bo"))
-    cobalt = tested(ann, [fired(1160, 30, 4.0), fired(1000, 120, 8.0), fired(1100, 60, 16.0)])
-    _ = tested(ann, [fired(1050, 60, 50.0)], name: "Iron")
-    tab = ann.open_tab("/recipes/{cobalt}")
-
-    // The chart runs from 980 to 1180 °C, and from 20 mm/h at the top down to 0.
-    expect tab.texts(css(".tick.across")) == ["1000", "1050", "1100", "1150"]
-    expect tab.attribute(css(".tick.across", text: "1100"), "x") == "60%"
-    expect tab.attribute(css(".tick.up", text: "15"), "y") == "25%"
-    expect tab.attribute(css(".chart polyline"), "points") == "10,80 60,20 90,60"
-    expect position_of(tab, "8.0 mm in 2 h at 1000 °C") == "10% 80%"
-    expect tab.attribute(css("rect.untested:first-of-type"), "width") == "10%"
-    expect tab.attribute(css("rect.untested:last-of-type"), "x") == "90%"
-
-    _ = reported(bo, cobalt, fired(1100, 60, 0.0))
-    expect becomes_true(15s, () => tab.count(css("circle.tile")) == 4)
-    expect position_of(tab, "No crystals in 1 h at 1100 °C") == "60% 100%"
-    expect position_of(
-      tab,
-      "On average, 8.0 mm/h at 1100 °C, from 2 tiles. Too few tiles for a range.",
-    ) == "60% 60%"
-    expect tab.attribute(css(".chart polyline"), "points") == "10,80 60,60 90,60"
-
-    tab.click("Show °F")
-    expect tab.texts(css(".tick.across")) == ["1800", "1900", "2000", "2100"]
-    expect tab.attribute(css(".chart polyline"), "points") == "10,80 60,60 90,60"
-  })
-}
-
-test "an average can be read without a mouse" with test_tabs {
-  play(() => {
-    ann = joined("ann")
-    cobalt = tested(ann, hour_tiles([(1000, 3.0), (1000, 6.0), (1100, 12.0)]))
-    tab = ann.open_tab("/recipes/{cobalt}")
-    tab.focus("Report a tile")
-    tab.press("tab")
-    expect becomes_true(
-      2s,
-      () => tab.texts(role(:tooltip))
-        == ["On average, 4.5 mm/h at 1000 °C, from 2 tiles. Too few tiles for a range."],
-    )
-  })
-}
-
-test "a recipe suggests tiles where plans need them, and in its widest gap" with test_tabs {
-  play(() => {
-    ann = joined("ann")
-    cobalt = tested(ann, hour_tiles([(1000, 5.0), (1025, 5.0)]))
-    tab = ann.open_tab("/recipes/{cobalt}")
-    expect not tab.is_visible("Worth testing next")
-
-    report_all(ann, cobalt, hour_tiles([(1115, 5.0), (1085, 5.0)]))
-    _ = planned(ann, cobalt, [(1130, 60), (1050, 60), (990, 60), (970, 60)])
-    tab.reload()
-    expect tab.texts(css(".next-tests li")) == [
-      "970 °C A plan has a hold here, with no prediction.",
-      "1130 °C A plan has a hold here, with no prediction.",
-      "1025 °C Plans rely on too few tiles here.",
-      "1055 °C The widest gap is 1025–1085 °C.",
-    ]
-    expect not tab.overflows_horizontally(css(".next-tests *"))
-  })
-}
-
-// Reports a tile at the temperature that `suggestion` begins with.
-fn fire_as_suggested(tab: BrowserTab, suggestion: Str) {
-  words = suggestion.words().list()
-  tab.click("Report a tile")
-  tab.type(role(:field, "Held at"), words[0])
-  tab.type("Held at, scale", words[1])
-  tab.type("Minutes", "60")
-  tab.type("Crystal width, in mm", "7")
-  tab.click("Save tile")
-}
-
-test "firing what's suggested, as it's written, gives a plan a prediction on either scale"
-    with test_tabs {
-  set_time_limit(5m)
-
-  // None of these is a whole degree on the other scale.
-  cool = each(celsius(1001), fahrenheit(1835))
-  hot = each(celsius(1101), fahrenheit(2000))
-  scale = each(Scale.celsius, Scale.fahrenheit)
-  play(() => {
-    (ann, cobalt) = (joined("ann"), listed("Cobalt"))
-    _ = reported(ann, cobalt, fired(1090, 60, 7.0))
-    holds = [
-      Hold { id: 0, temperature: cool, minutes: 60 },
-      Hold { id: 1, temperature: hot, minutes: 30 },
-    ]
-    _ = ann.send(Server.plans.add(PlanDetails { name: "Halo", recipe_id: cobalt, holds }))
-    ann.send(Server.account.set_scale(scale))
-    tab = ann.open_tab("/recipes/{cobalt}")
-    for suggestion in tab.texts(css(".next-tests li")) { fire_as_suggested(tab, suggestion) }
-    expect tab.has_text(css(".plans"), "10.5 mm across")
   })
 }

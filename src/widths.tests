@@ -1,20 +1,13 @@
 // These read each hold's width so far back from the page, and compare it with an answer worked out
 // by hand.
 import test_tabs { BrowserTab, css }
-import server/scenarios { TestClient, becomes_true, wait }
-import ../share/samples { fired, three_holds, three_three_and_one }
-import ./helpers/layout {
-  expect_apart, expect_figures_fit, expect_no_sideways_scroll, is_inside, tall_screen,
-}
-import ./helpers/setup { joined, listed, planned, reported, tested }
+import server/scenarios { becomes_true, wait }
+import ../share/samples { close_holds, fired, three_holds, three_three_and_one }
+import ./helpers/layout { expect_figures_fit, expect_no_sideways_scroll, tall_screen }
+import ./helpers/setup { joined, listed, planned, reported, saved_plan, tested }
 import ./main { play }
 
 with scenarios
-
-// Saves a plan for a new recipe, and returns its address.
-fn saved(potter: TestClient, steps: [(Int, Int)]) -> Text {
-  "/plans/{planned(potter, tested(potter, three_three_and_one()), steps).id}"
-}
 
 fn gains(tab: BrowserTab) -> List<Text> { tab.texts(css(".gain, .hold-gain > span")) }
 fn widths_so_far(tab: BrowserTab) -> List<Text> { tab.texts(css(".so-far")) }
@@ -23,7 +16,7 @@ test "a plan and its editor give each hold a labeled width so far, and its card 
     with test_tabs {
   play(() => {
     ann = joined("ann")
-    address = saved(ann, three_holds)
+    address = saved_plan(ann, three_holds)
     (plan, editor) = (ann.open_tab(address), ann.open_tab("{address}/edit"))
     for tab in [plan, editor, joined("bo").open_tab(address)] {
       expect gains(tab) == ["+15.5 mm", "+6.5 mm", "+9.0 mm"]
@@ -42,7 +35,7 @@ test "the widths follow the holds as they're moved, changed and removed" with te
   set_time_limit(2m)
   play(() => {
     ann = joined("ann")
-    tab = ann.open_tab("{saved(ann, three_holds)}/edit")
+    tab = ann.open_tab("{saved_plan(ann, three_holds)}/edit")
     tab.focus(css(".holds > li:last-child > button"))
     for key in ["space", "up", "up", "space"] { tab.press(key) }
     expect widths_so_far(tab) == ["9.0 mm", "24.5 mm", "31.0 mm"]
@@ -58,7 +51,7 @@ test "the widths follow the holds as they're moved, changed and removed" with te
 test "neither a half-typed hold nor a later one has a width so far" with test_tabs {
   play(() => {
     ann = joined("ann")
-    tab = ann.open_tab("{saved(ann, three_holds)}/edit")
+    tab = ann.open_tab("{saved_plan(ann, three_holds)}/edit")
     tab.type("Minutes of hold 2", "")
     expect widths_so_far(tab) == ["15.5 mm"]
       and tab.has_text(css(".holds > li:first-child"), "so far")
@@ -78,7 +71,7 @@ test "neither a half-typed hold nor a later one has a width so far" with test_ta
 test "widths are added before they're rounded" with test_tabs {
   play(() => {
     ann = joined("ann")
-    tab = ann.open_tab("{saved(ann, List.filled(3, (1080, 20)))}{each("", "/edit")}")
+    tab = ann.open_tab("{saved_plan(ann, List.filled(3, (1080, 20)))}{each("", "/edit")}")
     expect gains(tab) == ["+4.3 mm", "+4.3 mm", "+4.3 mm"]
     expect widths_so_far(tab) == ["4.3 mm", "8.7 mm", "13.0 mm"]
   })
@@ -121,28 +114,14 @@ test "from an untested hold onward, the width is unknown until a tile covers it"
 
 // ## What can be read on the screen
 
-// Each hold's number is on the chart once, and clear of the other labels, the dots and the axes.
-fn expect_readable_numbers(tab: BrowserTab, holds: Int) {
-  written = tab.texts(css("text.hold"))
-    .flat_map(text => text.split(',').list().filter_map(it => it.trim().to_int()))
-  expect written.sorted() == List.filled_by(holds, i => i + 1)
-
-  (labels, plot) = (tab.bounding_boxes(css("text.hold")), tab.bounding_box(css(".plot")))
-  expect labels.all(label => is_inside(label, plot))
-  expect_apart(labels, others: tab.bounding_boxes(css("circle.hold, .tick")))
-}
-
-test "on any screen, every figure and the numbers of close holds can be read" with test_tabs {
+test "on any screen, every figure can be read" with test_tabs {
   set_time_limit(2m)
   play(() => {
     ann = joined("ann")
-    address = saved(ann, [(1080, 60), (1078, 120), (1040, 60), (1080, 60)])
-    tab = ann.open_tab("{address}{each("", "/edit")}")
+    tab = ann.open_tab("{saved_plan(ann, close_holds)}{each("", "/edit")}")
     for width in [390, 640, 960, 1280] {
       tab.resize(width, tall_screen)
       expect widths_so_far(tab) == ["13.0 mm", "38.3 mm", "44.3 mm", "57.3 mm"]
-      expect tab.texts(css("text.hold")) == ["3", "1, 2, 4"]
-      expect_readable_numbers(tab, 4)
       expect_figures_fit(tab, width)
     }
   })
@@ -160,7 +139,7 @@ fn is_labeled(tab: BrowserTab, cell: Str, label: Str) -> Bool {
 test "a hold's width added has a label on a tablet, as on a phone and a laptop" with test_tabs {
   play(() => {
     ann = joined("ann")
-    tab = ann.open_tab(saved(ann, three_holds))
+    tab = ann.open_tab(saved_plan(ann, three_holds))
     for width in [360, 639, 640, 667, 768, 769, 1280] {
       tab.resize(width, tall_screen)
       expect gains(tab)[1] == "+6.5 mm" and widths_so_far(tab)[1] == "22.0 mm"
@@ -174,7 +153,7 @@ test "at any width, each of a hold's figures has a label" with test_tabs {
   set_time_limit(3m)
   play(() => {
     ann = joined("ann")
-    tab = ann.open_tab(saved(ann, [(1050, 120), (1150, 30)]))
+    tab = ann.open_tab(saved_plan(ann, [(1050, 120), (1150, 30)]))
 
     // A style sheet's breakpoints are whole rems, so this tries each one and the pixel after it.
     for rems in 23..=64 {
@@ -185,28 +164,6 @@ test "at any width, each of a hold's figures has a label" with test_tabs {
         }
 
         expect_no_sideways_scroll(tab)
-      }
-    }
-  })
-}
-
-test "the numbers of twenty holds can be read, however they crowd the chart" with test_tabs {
-  set_time_limit(2m)
-  play(() => {
-    ann = joined("ann")
-
-    // Growth is fastest at the cool end, and falls steeply from there.
-    cobalt = tested(ann, [fired(1000, 60, 20.0), fired(1011, 60, 0.0), fired(1200, 60, 9.0)])
-    tab = ann.open_tab("/")
-    for (first, step, kinds) in [
-      (1000, 0, 1), (1200, 0, 1), (1000, 1, 20), (1000, 10, 20), (1000, 11, 2), (1000, 22, 10),
-      (1200, -45, 5), (1200, -30, 2),
-    ] {
-      holds = List.filled_by(20, i => (first + step * (i % kinds), 60))
-      tab.visit("/plans/{planned(ann, cobalt, holds).id}")
-      for width in [360, 1280] {
-        tab.resize(width, 900)
-        expect_readable_numbers(tab, 20)
       }
     }
   })

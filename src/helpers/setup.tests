@@ -3,12 +3,10 @@
 // `Server.FILE.NAME(…)` makes such a call. A client's `send` sends it and returns the result, or
 // fails as it would on the page. `post_call` returns the whole reply.
 import calls { Edit, ExportCall, Seen }
-import server/scenarios {
-  Checkpoint, TestClient, anonymous, as_user, becomes_true, checkpoint, last_as_reply,
-}
+import server/scenarios { Checkpoint, TestClient, anonymous, as_user, becomes_true, checkpoint, last_as_reply }
 import ../../share/growth { Reading }
 import ../../share/recipe { RecipeDetails }
-import ../../share/samples { schedule }
+import ../../share/samples { schedule, three_three_and_one }
 import ../account
 import ../people
 import ../plans { Plan, PlanDetails }
@@ -92,6 +90,12 @@ pub fn planned(
 ) -> Plan {
   details = PlanDetails { name, recipe_id, holds: schedule(steps) }
   Plan { id: potter.send(Server.plans.add(details)), details }
+}
+
+// Saves a plan for a new recipe that has the tiles of `three_three_and_one`, and returns its
+// address.
+pub fn saved_plan(potter: TestClient, steps: [(Int, Int)]) -> Text {
+  "/plans/{planned(potter, tested(potter, three_three_and_one()), steps).id}"
 }
 
 pub fn final_width(potter: TestClient, plan: Plan) -> Int? {
