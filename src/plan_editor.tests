@@ -6,7 +6,7 @@ import ../share/growth { Reading }
 import ../share/samples {
   fahrenheit, fired, schedule, slow_fast_and_bare, three_holds, three_three_and_one,
 }
-import ./helpers/page { measured, type_hold }
+import ./helpers/page { gains, measured, type_hold, widths_so_far }
 import ./helpers/setup { final_width, glaze, joined, listed, planned, reported, signed_in, tested }
 import ./main { play }
 import ./plans { Plan, PlanDetails }
@@ -25,7 +25,7 @@ test "the sketch follows the holds as they're typed, moved and removed, and is s
     type_hold(tab, 2, "1170", "30")
     tab.click("Add a hold")
     type_hold(tab, 3, "1025", "30")
-    expect tab.texts(css(".gain")) == ["+24.0 mm", "No prediction", "+3.0 mm"]
+    expect gains(tab) == ["+24.0 mm", "No prediction", "+3.0 mm"]
     expect tab.is_visible("Final width unknown")
 
     tab.click("Remove hold 2")
@@ -45,7 +45,7 @@ test "a new plan starts with a prediction, even if the only tile is on the other
   play(() => {
     (ann, cobalt) = (joined("ann"), listed("Cobalt"))
     _ = reported(ann, cobalt, Reading { temperature: fahrenheit(2000), minutes: 60, width: 10.0 })
-    expect ann.open_tab("/recipes/{cobalt}/plan").texts(css(".gain")) == ["+20.0 mm"]
+    expect gains(ann.open_tab("/recipes/{cobalt}/plan")) == ["+20.0 mm"]
   })
 }
 
@@ -224,7 +224,7 @@ test "a half-typed copy comes back whole after its original is deleted" with tes
     _ = listed("Iron")
     wait(15s)
     expect tab.value("Plan name") == "Mine" and tab.value("Recipe") == plan.details.recipe_id
-    expect tab.texts(css(".so-far")) == ["15.5 mm", "32.2 mm", "41.2 mm"]
+    expect widths_so_far(tab) == ["15.5 mm", "32.2 mm", "41.2 mm"]
     tab.click("Save plan")
     expect tab.is_visible("bo's plan for Cobalt") and tab.is_visible("41.2 mm across")
 

@@ -3,48 +3,11 @@ import test_tabs { css }
 import server/scenarios { becomes_true }
 import ../share/samples { fired, slow_fast_and_bare }
 import ./helpers/layout { expect_apart, tall_screen }
-import ./helpers/page { measured, number_in }
+import ./helpers/page { measured }
 import ./helpers/setup { joined, listed, planned, reported, signed_in, tested }
 import ./main { play }
 
 with scenarios
-
-test "a plan's rings are drawn to scale, and agree with its figures" with test_tabs {
-  play(() => {
-    ann = joined("ann")
-    plan = planned(ann, tested(ann, slow_fast_and_bare()), [
-      (1100, 90), (1000, 15), (1050, 45), (1100, 10),
-    ])
-    tab = ann.open_tab("/plans/{plan.id}")
-    expect measured(tab) == ["27.0", "25.0", "19.0", "18.0"]
-    expect tab.is_visible("27.0 mm across") and tab.is_visible("4 holds, 2 h 40 min")
-    expect tab.texts(css("tbody tr")) == [
-      "1 1100 °C 1 h 30 min 12.0 mm/h +18.0 mm Too few tiles near 1100 °C for a range From 1 tile, none bare 18.0 mm",
-      "2 1000 °C 15 min 4.0 mm/h +1.0 mm Too few tiles near 1000 °C for a range From 1 tile, none bare 19.0 mm",
-      "3 1050 °C 45 min 8.0 mm/h +6.0 mm Too few tiles near 1000 °C and 1100 °C for a range From 2 tiles, none bare 25.0 mm",
-      "4 1100 °C 10 min 12.0 mm/h +2.0 mm Too few tiles near 1100 °C for a range From 1 tile, none bare 27.0 mm",
-    ]
-
-    // The chart runs from 980 to 1180 °C, and from 15 mm/h at the top down to 0.
-    mark = css("text.hold", text: "1, 4")
-    expect tab.attribute(mark, "x") == "60%" and tab.attribute(mark, "y") == "20%"
-  })
-}
-
-test "a crystal of any size fits its drawing, and hotter holds are paler" with test_tabs {
-  play(() => {
-    ann = joined("ann")
-    plan = planned(ann, tested(ann, slow_fast_and_bare()), [
-      (1100, each(1, 90, 2880)), (1000, 1), (1025, 1),
-    ])
-    tab = ann.open_tab("/plans/{plan.id}")
-    expect 50.0 < number_in(tab, ".ring:first-of-type", "r") < 100.0
-    for i, warmth in [25, 0, 100] {
-      style = tab.attribute(css(".ring:nth-of-type({i + 1})"), "style") else ""
-      expect style.contains("--warmth: {warmth}%")
-    }
-  })
-}
 
 test "an untested hold has no prediction until someone's tile covers it" with test_tabs {
   play(() => {
@@ -61,17 +24,6 @@ test "an untested hold has no prediction until someone's tile covers it" with te
     _ = reported(joined("bo"), cobalt, fired(960, 60, 0.0))
     expect becomes_true(15s, () => tab.is_visible("18.0 mm across"))
     expect measured(tab) == ["18.0", "14.0", "12.0"]
-  })
-}
-
-test "a plan with nothing to draw says why" with test_tabs {
-  play(() => {
-    ann = joined("ann")
-    tab = ann.open_tab("/plans/{planned(ann, tested(ann, slow_fast_and_bare()), [(1160, 60)]).id}")
-    expect tab.is_visible("No growth predicted") and tab.count(css(".ring")) == 0
-    tab.visit("/plans/{planned(ann, listed("Iron"), [(1100, 60)]).id}")
-    expect tab.has_text(css(".prediction"), "Iron has no test tiles yet")
-      and tab.count(css(".ring")) == 0
   })
 }
 

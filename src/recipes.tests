@@ -4,6 +4,7 @@ import test_tabs { css }
 import server/scenarios { anonymous, becomes_true }
 import ../share/growth { Reading }
 import ../share/samples { fahrenheit, fired, hour_tiles }
+import ./helpers/page { gains }
 import ./helpers/setup {
   glaze, invited, joined, listed, planned, reported, reporting, signed_in, tested,
 }
@@ -209,7 +210,7 @@ test "a recipe isn't fastest at a temperature until a tile grows crystals there"
     expect tab.texts(css(".stats dd"))[2..] == ["1100 °C", "6.0 mm/h"]
     tab.click("Plan a firing")
     expect tab.value("Temperature of hold 1") == "1100" and tab.value("Minutes of hold 1") == "120"
-    expect tab.texts(css(".gain")) == ["+12.0 mm"]
+    expect gains(tab) == ["+12.0 mm"]
     tab.visit("/plans/{planned(ann, cobalt, [(1090, 60)]).id}")
     expect tab.is_visible("6.0 mm across")
 

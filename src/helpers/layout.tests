@@ -10,7 +10,9 @@ pub fn is_inside(inner: BoundingBox, outer: BoundingBox, margin: F64 = 0.0) -> B
 
 // None of `boxes` overlaps another of them, or any of `others`.
 pub fn expect_apart(boxes: [BoundingBox], others: [BoundingBox] = []) {
-  for i, box in boxes { expect not (boxes[..i] + others).any(other => box.overlaps(other)) }
+  for i, box in boxes {
+    expect not (boxes[..i] + others).any(other => box.overlaps(other))
+  }
 }
 
 // A screen of this height shows the whole of a plan, or of its editor.

@@ -25,6 +25,24 @@ pub fn type_hold(tab: BrowserTab, number: Int, degrees: Str, minutes: Str) {
 // Returns the measurements and the potter from each row of the table.
 pub fn tile_cells(tab: BrowserTab) -> List<Text> { tab.texts(css("tbody td:nth-child(-n+5)")) }
 
+// These two read a saved plan or its editor.
+pub fn gains(tab: BrowserTab) -> List<Text> {
+  tab.texts(css(".gain, .hold-gain > span, td > .badge"))
+}
+
+pub fn widths_so_far(tab: BrowserTab) -> List<Text> { tab.texts(css(".so-far")) }
+
+// A saved plan and its editor both have to show these. `total` is the final width and its range.
+pub fn expect_shown(tab: BrowserTab, added: [Text], evidence: [Text], total: Str, tiles: Int?) {
+  expect gains(tab) == added
+  expect tab.texts(css(".evidence")) == evidence
+  expect tab.texts(css(".headline")) == [total]
+  expect match tiles {
+    some(count) => tab.has_text(css(".prediction"), "from {count} test tiles.")
+    none => not tab.has_text(css(".prediction"), "test tile")
+  }
+}
+
 pub fn number_in(tab: BrowserTab, selector: Str, attribute: Str) -> F64 {
   tab.attribute(css(selector), attribute)?.to_float() else panic("it isn't a number")
 }

@@ -3,7 +3,9 @@
 // `Server.FILE.NAME(…)` makes such a call. A client's `send` sends it and returns the result, or
 // fails as it would on the page. `post_call` returns the whole reply.
 import calls { Edit, ExportCall, Seen }
-import server/scenarios { Checkpoint, TestClient, anonymous, as_user, becomes_true, checkpoint, last_as_reply }
+import server/scenarios {
+  Checkpoint, TestClient, anonymous, as_user, becomes_true, checkpoint, last_as_reply,
+}
 import ../../share/growth { Reading }
 import ../../share/recipe { RecipeDetails }
 import ../../share/samples { schedule, three_three_and_one }
