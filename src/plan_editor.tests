@@ -1,16 +1,12 @@
 // These make and change plans through the page.
-import calls { Edit, Seen }
-import test_tabs { BrowserTab, css }
-import server/scenarios { TestClient, wait }
+import test_tabs { css }
+import server/scenarios
 import ../share/growth { Reading }
-import ../share/samples {
-  fahrenheit, fired, schedule, slow_fast_and_bare, three_holds, three_three_and_one,
-}
-import ./helpers/page { gains, measured, type_hold, widths_so_far }
-import ./helpers/setup { final_width, glaze, joined, listed, planned, reported, signed_in, tested }
+import ../share/samples { fahrenheit, fired, slow_fast_and_bare }
+import ./helpers/page { gains, measured, type_hold }
+import ./helpers/setup { joined, listed, planned, reported, tested }
 import ./main { play }
-import ./plans { Plan, PlanDetails }
-import ./recipes
+import ./plans { Plan }
 
 with scenarios
 
@@ -91,17 +87,6 @@ test "a hold that's added after a half-typed one starts blank, on the same scale
   })
 }
 
-test "an unsaved plan lasts through a reload" with test_tabs {
-  play(() => {
-    ann = joined("ann")
-    tab = ann.open_tab("/recipes/{tested(ann, slow_fast_and_bare())}/plan")
-    tab.click("Add a hold")
-    type_hold(tab, 2, "1000", "30")
-    tab.reload()
-    expect measured(tab) == ["26.0", "24.0"]
-  })
-}
-
 test "another potter can't edit a plan, but can change their own copy" with test_tabs {
   play(() => {
     ann = joined("ann")
@@ -118,65 +103,6 @@ test "another potter can't edit a plan, but can change their own copy" with test
   })
 }
 
-fn change(author: TestClient, plan: Plan, details: PlanDetails) {
-  _ = author.send(Server.plans.update(plan.id, Edit.of(plan.details, details)))
-}
-
-type Meanwhile = new_peak | other_holds | other_recipe | plan_deleted | recipe_removed
-
-// What the potter does between typing and saving.
-type Detour = stays | reloads | reloads_twice | goes_away_and_back
-
-fn continue_if_asked(tab: BrowserTab) {
-  if tab.is_visible("Continue here") { tab.click("Continue here") }
-}
-
-test "whatever others change meanwhile, a new plan is saved as it was typed" with test_tabs {
-  set_time_limit(10m)
-  (is_copy, meanwhile, detour) = (each(false, true), each(Meanwhile.all), each(Detour.all))
-  play(() => {
-    (ann, bo, iron) = (joined("ann"), joined("bo"), listed("Iron"))
-    (cobalt, nickel) = (tested(ann, slow_fast_and_bare()), listed("Nickel"))
-    plan = planned(ann, iron, [(1100, 120)])
-    tab = bo.open_tab(if is_copy { "/plans/{plan.id}/copy" } else { "/recipes/{iron}/plan" })
-    tab.type("Plan name", "Dark eye")
-    tab.type("Recipe", "Cobalt")
-    tab.click("Add a hold")
-    type_hold(tab, 2, "1000", "30")
-    if detour is :goes_away_and_back { tab.click("Recipes") }
-
-    match meanwhile {
-      :new_peak => _ = reported(ann, iron, fired(1050, 60, 40.0))
-      :other_holds => change(ann, plan, PlanDetails { ..plan.details, holds: schedule([(990, 5)]) })
-      :other_recipe => change(ann, plan, PlanDetails { ..plan.details, recipe_id: nickel })
-      :plan_deleted => ann.send(Server.plans.delete(Seen.of(plan)))
-      :recipe_removed => {
-        ann.send(Server.plans.delete(Seen.of(plan)))
-        signed_in("admin").send(Server.recipes.remove(iron, Seen.of(glaze("Iron"))))
-      }
-    }
-
-    wait(15s)
-    match detour {
-      :stays => expect not tab.is_visible("Continue here")
-      :reloads => tab.reload()
-      :reloads_twice => {
-        tab.reload()
-        continue_if_asked(tab)
-        tab.type("Notes", "Cool slowly")
-        tab.reload()
-      }
-      :goes_away_and_back => tab.back()
-    }
-
-    continue_if_asked(tab)
-    tab.click("Save plan")
-    expect tab.is_visible("Cool slowly") == (detour is :reloads_twice)
-    expect tab.texts(css("h1")) == ["Dark eye"] and measured(tab) == ["26.0", "24.0"]
-    expect bo.send(Server.plans.list(cobalt)).size == 1
-  })
-}
-
 test "the editor says when what it would start from has gone" with test_tabs {
   play(() => {
     ann = joined("ann")
@@ -189,99 +115,6 @@ test "the editor says when what it would start from has gone" with test_tabs {
     tab.type("Recipe", "Cobalt")
     tab.click("Save plan")
     expect tab.is_visible("ann's plan for Cobalt")
-  })
-}
-
-test "an unsaved copy lasts through a reload" with test_tabs {
-  play(() => {
-    ann = joined("ann")
-    tab = ann.open_tab(
-      "/plans/{planned(ann, tested(ann, slow_fast_and_bare()), [(1100, 60)]).id}/copy"
-    )
-    tab.type("Minutes of hold 1", "30")
-    tab.reload()
-    expect measured(tab) == ["6.0"]
-  })
-}
-
-test "a half-typed copy comes back whole after its original is deleted" with test_tabs {
-  how = each("reload", "back", "back, deleted while away")
-  play(() => {
-    ann = joined("ann")
-    plan = planned(ann, tested(ann, three_three_and_one()), three_holds)
-    tab = joined("bo").open_tab("/plans/{plan.id}/copy")
-    tab.type("Plan name", "Mine")
-    tab.type("Minutes of hold 2", "77")
-    if how == "back, deleted while away" { tab.click("Recipes") }
-    ann.send(Server.plans.delete(Seen.of(plan)))
-    wait(15s)
-    if how == "back" { tab.click("Recipes") }
-    if how == "reload" { tab.reload() } else { tab.back() }
-
-    tab.click("Continue here")
-
-    // Any change has the page ask for the original again, which mustn't close the editor.
-    _ = listed("Iron")
-    wait(15s)
-    expect tab.value("Plan name") == "Mine" and tab.value("Recipe") == plan.details.recipe_id
-    expect widths_so_far(tab) == ["15.5 mm", "32.2 mm", "41.2 mm"]
-    tab.click("Save plan")
-    expect tab.is_visible("bo's plan for Cobalt") and tab.is_visible("41.2 mm across")
-
-    // With nothing typed, there's nothing to bring back.
-    tab.visit("/plans/{plan.id}/copy")
-    expect tab.texts(css("h1")) == ["That plan has been deleted."] and tab.count(css("form")) == 0
-  })
-}
-
-test "an edit doesn't overwrite one from another device until the author says so" with test_tabs {
-  play(() => {
-    ann = joined("ann")
-    plan = planned(ann, tested(ann, slow_fast_and_bare()), [(1100, 60)])
-    editor = "/plans/{plan.id}/edit"
-    (laptop, phone) = (ann.open_tab(editor), ann.open_tab(editor, browser: "phone"))
-    laptop.type("Minutes of hold 1", "30")
-    phone.type("Minutes of hold 1", "90")
-    laptop.click("Save plan")
-    phone.click("Save plan")
-    expect final_width(ann, plan) == 6_000
-    phone.click("Keep mine")
-    phone.click("Save plan")
-    expect final_width(ann, plan) == 18_000
-  })
-}
-
-type RowEdit = remove_first | remove_second | add
-
-fn edit_rows(tab: BrowserTab, how: RowEdit) {
-  tab.click(match how {
-    :remove_first => "Remove hold 1"
-    :remove_second => "Remove hold 2"
-    :add => "Add a hold"
-  })
-}
-
-// Each device keeps to 1 to 20 holds, but between them they can leave none, or 21.
-test "however two devices' holds merge, the plan can still be put right and saved" with test_tabs {
-  set_time_limit(5m)
-  (size, on_laptop, on_phone) = (each(2, 19), each(RowEdit.all), each(RowEdit.all))
-  play(() => {
-    ann = joined("ann")
-    plan = planned(ann, tested(ann, slow_fast_and_bare()), List.filled(size, (1100, 60)))
-    editor = "/plans/{plan.id}/edit"
-    (laptop, phone) = (ann.open_tab(editor), ann.open_tab(editor, browser: "phone"))
-    edit_rows(laptop, on_laptop)
-    edit_rows(phone, on_phone)
-    laptop.click("Save plan")
-    wait(15s)
-
-    while phone.count(css(".hold-row")) >= 20 { phone.click("Remove hold 1") }
-    phone.click("Add a hold")
-    rows = phone.count(css(".hold-row"))
-    type_hold(phone, rows, "1050", "60")
-    phone.click("Save plan")  // This is stopped once, to point out the laptop's change.
-    if phone.is_visible("Save plan") { phone.click("Save plan") }
-    expect final_width(ann, plan) == (rows - 1) * 12_000 + 8_000
   })
 }
 

@@ -1,6 +1,8 @@
 import server/scenarios { TestClient, anonymous, kill, start }
 import ../share/samples { fired, schedule }
-import ./helpers/setup { final_width, glaze, invited, joined, listed, planned, reported, signed_in }
+import ./helpers/setup {
+  final_width, glaze, invited, joined, listed, planned, replan, reported, signed_in,
+}
 import ./main { play }
 import ./people
 import ./tiles
@@ -52,7 +54,7 @@ test "a plan that has changed isn't deleted from a screen that's behind, even af
     ann = joined("ann")
     plan = planned(ann, listed("Cobalt"), [(1050, 120)])
     details = PlanDetails { ..plan.details, holds: schedule([(1100, 30), (1000, 10)]) }
-    _ = ann.send(Server.plans.update(plan.id, Edit.of(plan.details, details)))
+    replan(ann, plan, details)
     kill()
     start([])
     expect ann.send(Server.plans.delete(Seen.of(plan))) fails e and e.code == "changed_elsewhere"

@@ -1,5 +1,4 @@
 // What a recipe says is worth testing next.
-import calls { Edit }
 import test_tabs { BrowserTab, css }
 import server/scenarios { TestClient }
 import ../share/crystal { Hold }
@@ -8,7 +7,7 @@ import ../share/samples { celsius, fahrenheit, fired, hour_tiles, schedule, thre
 import ../share/temperature { Scale }
 import ./account
 import ./helpers/page { type_tile }
-import ./helpers/setup { joined, listed, planned, report_all, reported, tested }
+import ./helpers/setup { joined, listed, planned, replan, report_all, reported, tested }
 import ./main { play }
 import ./plans { PlanDetails }
 
@@ -47,7 +46,7 @@ test "more tiles are suggested just while a plan uses a point without a range" w
     expect suggestions(ann, cobalt) == [gap]
 
     longer = PlanDetails { ..plan.details, holds: schedule([(1050, 120), (1080, 30), (1105, 60)]) }
-    _ = ann.send(Server.plans.update(plan.id, Edit.of(plan.details, longer)))
+    replan(ann, plan, longer)
     more = hour_tiles([(1130, 3.0), (1130, 7.0)])
     _ = tested(ann, more, name: "Iron")
     expect suggestions(ann, cobalt) == ["1130 °C Plans rely on too few tiles here.", gap]

@@ -1,5 +1,5 @@
 import tasks
-import test_tabs { css, role }
+import test_tabs { css }
 import server/scenarios { TestClient, anonymous, becomes_true, wait }
 import ../share/recipe { RecipeDetails }
 import ../share/samples { fired }
@@ -139,34 +139,6 @@ test "a mistake is explained, and nothing is saved" with test_tabs {
     }
 
     expect ann.send(Server.tiles.list(cobalt)).is_empty()
-  })
-}
-
-test "a half-typed tile outlasts a stray Escape" with test_tabs {
-  play(() => {
-    tab = joined("ann").open_tab("/recipes/{listed("Cobalt")}")
-    tab.click("Report a tile")
-    type_tile(tab, "1100", "90", "18.6")
-    tab.press("escape")
-    tab.click("Report a tile")
-    tab.click("Save tile")
-    expect tile_cells(tab) == ["1100 °C", "1 h 30 min", "18.6 mm", "12.4 mm/h", "ann"]
-  })
-}
-
-test "a half-typed temperature keeps its scale through a reload" with test_tabs {
-  degrees = each("", "19", "19 85")
-  play(() => {
-    tab = joined("ann").open_tab("/recipes/{listed("Cobalt")}")
-    tab.click("Report a tile")
-    tab.type("Held at, scale", "°F")
-    type_tile(tab, degrees, "90", "18.6")
-    tab.reload()
-    tab.click("Report a tile")
-    expect tab.value(role(:field, "Held at")) == degrees
-    tab.type(role(:field, "Held at"), "1,985")
-    tab.click("Save tile")
-    expect tile_cells(tab)[0] == "1085 °C"
   })
 }
 

@@ -1,14 +1,19 @@
-// Ann edits the same temperature on her phone and her laptop.
+// Ann edits the same tile or plan on her phone and her laptop.
 import test_tabs { BrowserTab, css, role }
 import server/scenarios { TestClient, wait }
-import ../share/samples { celsius, fahrenheit, three_holds, three_three_and_one }
+import ../share/samples {
+  celsius, fahrenheit, slow_fast_and_bare, three_holds, three_three_and_one,
+}
 import ../share/temperature { Scale, Temperature }
+import ./helpers/page { type_hold }
 import ./helpers/setup { final_width, joined, planned, tested }
 import ./main { play }
 import ./plans { Plan }
 import ./tiles
 
 with scenarios
+
+// ## A temperature
 
 table Form | field: Str              | save: Str {
   hold     | "Temperature of hold 2" | "Save plan"
@@ -188,7 +193,7 @@ test "a hold's question is in view once Save has been refused, on any screen" wi
   })
 }
 
-// ## Whatever each device changes
+// ## Whichever half of a temperature each device changes
 
 type Change = degrees | scale | both
 
@@ -247,5 +252,58 @@ test "a temperature comes whole from one device, and she's asked just when the t
     }
 
     expect not phone.is_visible(form.save) and editing.saved() == chosen
+  })
+}
+
+// ## A plan's minutes and its list of holds
+
+test "an edit doesn't overwrite one from another device until the author says so" with test_tabs {
+  play(() => {
+    ann = joined("ann")
+    plan = planned(ann, tested(ann, slow_fast_and_bare()), [(1100, 60)])
+    editor = "/plans/{plan.id}/edit"
+    (laptop, phone) = (ann.open_tab(editor), ann.open_tab(editor, browser: "phone"))
+    laptop.type("Minutes of hold 1", "30")
+    phone.type("Minutes of hold 1", "90")
+    laptop.click("Save plan")
+    phone.click("Save plan")
+    expect final_width(ann, plan) == 6_000
+    phone.click("Keep mine")
+    phone.click("Save plan")
+    expect final_width(ann, plan) == 18_000
+  })
+}
+
+type RowEdit = remove_first | remove_second | add
+
+fn edit_rows(tab: BrowserTab, how: RowEdit) {
+  tab.click(match how {
+    :remove_first => "Remove hold 1"
+    :remove_second => "Remove hold 2"
+    :add => "Add a hold"
+  })
+}
+
+// Each device keeps to 1 to 20 holds, but between them they can leave none, or 21.
+test "however two devices' holds merge, the plan can still be put right and saved" with test_tabs {
+  set_time_limit(5m)
+  (size, on_laptop, on_phone) = (each(2, 19), each(RowEdit.all), each(RowEdit.all))
+  play(() => {
+    ann = joined("ann")
+    plan = planned(ann, tested(ann, slow_fast_and_bare()), List.filled(size, (1100, 60)))
+    editor = "/plans/{plan.id}/edit"
+    (laptop, phone) = (ann.open_tab(editor), ann.open_tab(editor, browser: "phone"))
+    edit_rows(laptop, on_laptop)
+    edit_rows(phone, on_phone)
+    laptop.click("Save plan")
+    wait(15s)
+
+    while phone.count(css(".hold-row")) >= 20 { phone.click("Remove hold 1") }
+    phone.click("Add a hold")
+    rows = phone.count(css(".hold-row"))
+    type_hold(phone, rows, "1050", "60")
+    phone.click("Save plan")  // This is stopped once, to point out the laptop's change.
+    if phone.is_visible("Save plan") { phone.click("Save plan") }
+    expect final_width(ann, plan) == (rows - 1) * 12_000 + 8_000
   })
 }

@@ -94,6 +94,10 @@ pub fn planned(
   Plan { id: potter.send(Server.plans.add(details)), details }
 }
 
+pub fn replan(author: TestClient, plan: Plan, details: PlanDetails) {
+  _ = author.send(Server.plans.update(plan.id, Edit.of(plan.details, details)))
+}
+
 // Saves a plan for a new recipe that has the tiles of `three_three_and_one`, and returns its
 // address.
 pub fn saved_plan(potter: TestClient, steps: [(Int, Int)]) -> Text {
