@@ -3,60 +3,21 @@
 // anyone join. Besides its Admin, it has two potters who both joined as "ann", each with a tile and
 // a plan of Cobalt, a third "ann" whose invitation is waiting, and an unused recipe, Iron.
 import assert from "node:assert/strict";
-import { execFileSync, spawn } from "node:child_process";
+import { execFileSync } from "node:child_process";
 import { mkdirSync } from "node:fs";
-import { setTimeout as sleep } from "node:timers/promises";
-
-const { PROGRAM, URL } = process.env;
-const password = "a-password";
+import { signIn, startServer } from "./server.mjs";
 
 mkdirSync("data", { mode: 0o700 });
 const archive = `${import.meta.dirname}/data/shared_names.tar.gz`;
 execFileSync("tar", ["--no-same-owner", "-xzf", archive, "-C", "data"]);
 
 const settings = { DATA: "data", DATA_THERE: "1", SMTP: "log" };
-const server = spawn(PROGRAM, {
-  env: { ...process.env, ...settings, ADMIN_EMAIL: "new@example.com", ADMIN_PASSWORD: password },
-  stdio: ["ignore", "ignore", "pipe"],
-  timeout: 120_000,
-});
-process.on("exit", () => server.kill());
-
-let log = "";
-server.stderr.on("data", (text) => (log += text));
-
-async function waitUntil(isReady) {
-  while (!(await isReady())) {
-    assert.ok(server.exitCode === null && !server.killed, `the server stopped:\n${log}`);
-    await sleep(100);
-  }
-}
-
-// Returns a function that makes a call as this person, and expects it to get `status`.
-async function signIn(who) {
-  let cookie = "";
-  async function call(path, body = {}, status = 200) {
-    const reply = await fetch(`${URL}/_calls/${path}`, {
-      method: "POST",
-      headers: { "content-type": "application/json", origin: URL, cookie },
-      body: JSON.stringify(body),
-    });
-    cookie ||= reply.headers.getSetCookie().map((line) => line.split(";")[0]).join("; ");
-    const text = await reply.text();
-    assert.equal(reply.status, status, `${path}: ${text}`);
-    return JSON.parse(text);
-  }
-
-  await call("account/sign_in", { email: `${who}@example.com`, password });
-  return call;
-}
+const server = await startServer({ admin: "new", seconds: 120, settings });
 
 const editOf = (was, changes) => ({ was, now: { ...was, ...changes } });
 
-await waitUntil(() => fetch(`${URL}/healthz`).then((reply) => reply.ok, () => false));
-
 // The settings add their admin, though there's already an "Admin".
-const admin = await signIn("new");
+const { call: admin } = await signIn("new");
 assert.ok((await admin("account/me")).is_admin);
 const names = (await admin("people/list")).map((person) => person.name);
 assert.deepEqual(names.sort(), ["Admin", "Admin", "ann", "ann", "ann"]);
@@ -67,7 +28,7 @@ const tiles = (await admin("tiles/list", { recipe_id: cobalt.id })).map((listed)
 const plans = (await admin("plans/list")).map((sketch) => sketch.plan);
 plans.sort((a, b) => (a.id < b.id ? -1 : 1));  // Ids sort in the order that they were made.
 for (const [own, who] of ["ann", "ann2"].entries()) {
-  const ann = await signIn(who);
+  const { call: ann } = await signIn(who);
   for (const i of [0, 1]) {
     const [tile, plan, status] = [tiles[i], plans[i], i === own ? 200 : 403];
     const changes = { notes: who };
@@ -84,11 +45,11 @@ for (const { temperature } of [...readings, ...plans.flatMap((plan) => plan.deta
 
 // The ann who is waiting gets a new link, and nobody else can become one.
 await admin("people/invite", { name: "ann", email: "ann3@example.com", role: "potter" });
-await waitUntil(() => log.includes(`to "ann3@example.com"`));
+await server.waitForLog(`to "ann3@example.com"`);
 const fourth = { name: "ann", email: "ann4@example.com", role: "potter" };
 assert.equal((await admin("people/invite", fourth, 400)).field, "name");
 
 // A recipe that was already saved has fixed ingredients too.
 const remix = { id: iron.id, details: editOf(iron.details, { ingredients: "More zinc" }) };
 assert.equal((await admin("recipes/update", remix, 400)).field, "ingredients");
-server.kill();
+server.stop();
