@@ -105,6 +105,26 @@ test "an unsaved copy lasts through a reload" with test_tabs {
   })
 }
 
+test "Cancel discards a new plan or a copy, and goes back to what it started from" with test_tabs {
+  play(() => {
+    ann = joined("ann")
+    plan = planned(ann, tested(ann, three_three_and_one()), three_holds)
+    tab = joined("bo").open_tab("/")
+    for (address, opener, first_name) in [
+      ("/recipes/{plan.details.recipe_id}", "Plan a firing", "New firing"),
+      ("/plans/{plan.id}", "Make a copy", "Halo"),
+    ] {
+      tab.visit(address)
+      tab.click(opener)
+      tab.type("Plan name", "Mine")
+      tab.click("Cancel")
+      expect tab.address() == address
+      tab.click(opener)
+      expect tab.value("Plan name") == first_name and not tab.is_visible("Continue here")
+    }
+  })
+}
+
 type Meanwhile = new_peak | other_holds | other_recipe | plan_deleted | recipe_removed
 
 // What the potter does between typing and saving.
@@ -160,6 +180,13 @@ test "whatever others change meanwhile, a new plan is saved as it was typed" wit
   })
 }
 
+// ## A copy whose original has been deleted
+
+fn expect_nothing_to_continue(tab: BrowserTab) {
+  expect tab.texts(css("h1")) == ["That plan has been deleted."]
+  expect tab.count(css("form")) == 0 and not tab.is_visible("Continue here")
+}
+
 test "a half-typed copy comes back whole after its original is deleted" with test_tabs {
   how = each("reload", "back", "back, deleted while away")
   play(() => {
@@ -186,6 +213,44 @@ test "a half-typed copy comes back whole after its original is deleted" with tes
 
     // With nothing typed, there's nothing to bring back.
     tab.visit("/plans/{plan.id}/copy")
-    expect tab.texts(css("h1")) == ["That plan has been deleted."] and tab.count(css("form")) == 0
+    expect_nothing_to_continue(tab)
+  })
+}
+
+test "a copy whose original is deleted waits to be continued, and can be given up" with test_tabs {
+  is_continued = each(false, true)
+  play(() => {
+    ann = joined("ann")
+    plan = planned(ann, tested(ann, three_three_and_one()), three_holds)
+    tab = joined("bo").open_tab("/plans/{plan.id}/copy")
+    tab.type("Plan name", "Mine")
+    ann.send(Server.plans.delete(Seen.of(plan)))
+    tab.reload()
+    expect tab.is_visible("The original can't be opened, but your copy was kept on this device.")
+    expect tab.count(css(".plan-layout")) == 0
+    if is_continued {
+      tab.click("Continue here")
+      tab.click("Cancel")
+      expect tab.address() == "/plans/{plan.id}"
+    } else {
+      tab.click("Discard")
+    }
+
+    expect_nothing_to_continue(tab)
+    tab.visit("/plans/{plan.id}/copy")
+    expect_nothing_to_continue(tab)
+  })
+}
+
+test "a plan that was started from the recipe isn't offered as a deleted plan's copy"
+    with test_tabs {
+  play(() => {
+    ann = joined("ann")
+    plan = planned(ann, tested(ann, three_three_and_one()), three_holds)
+    tab = joined("bo").open_tab("/recipes/{plan.details.recipe_id}/plan")
+    tab.type("Plan name", "Mine")
+    ann.send(Server.plans.delete(Seen.of(plan)))
+    tab.visit("/plans/{plan.id}/copy")
+    expect_nothing_to_continue(tab)
   })
 }

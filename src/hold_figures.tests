@@ -71,6 +71,23 @@ test "neither a half-typed hold nor a later one has a width so far" with test_ta
   })
 }
 
+test "the holds after a half-typed one say what they add, and the drawing waits" with test_tabs {
+  play(() => {
+    ann = joined("ann")
+    tab = ann.open_tab("{saved_plan(ann, three_holds)}/edit")
+    tab.type("Minutes of hold 1", "")
+    tab.type("Temperature of hold 2", "1150")
+    expect gains(tab) == ["", "No prediction", "+9.0 mm"] and widths_so_far(tab).is_empty()
+    expect tab.texts(css(".evidence"))
+      == ["Too few tiles near 1130 °C for a range From 4 tiles, none bare"]
+    expect tab.texts(css(".stale .headline")) == ["31.0 mm across"]
+
+    tab.type("Minutes of hold 1", "60")
+    expect widths_so_far(tab) == ["7.8 mm", "unknown", "unknown"]
+    expect tab.count(css(".stale")) == 0 and tab.is_visible("Final width unknown")
+  })
+}
+
 test "widths are added before they're rounded" with test_tabs {
   play(() => {
     ann = joined("ann")
@@ -209,6 +226,23 @@ test "a hold whose tiles were all bare has a range of zero, and leaves no ring" 
     )
 
     expect tab.count(css(".ring")) == 1 and tab.texts(css(".ring-number")) == ["2"]
+  })
+}
+
+test "a hold that's typed in °F has the same figures before and after it's saved" with test_tabs {
+  play(() => {
+    ann = joined("ann")
+    tab = ann.open_tab("{saved_plan(ann, three_holds)}/edit")
+    tab.type("Temperature of hold 2, scale", "°F")
+    type_hold(tab, 2, "1940", "90")
+    for is_saved in [false, true] {
+      if is_saved { tab.click("Save plan") }
+      expect gains(tab)[1] == "+14.3 mm"
+      expect tab.texts(css(".evidence"))[1] == "Range 10.5–18.8 mm From 6 tiles, none bare"
+      expect widths_so_far(tab) == ["15.5 mm", "29.8 mm", "38.8 mm"]
+    }
+
+    expect tab.texts(css("tr:nth-child(2) td"))[1..4] == ["1060 °C", "1 h 30 min", "9.5 mm/h"]
   })
 }
 

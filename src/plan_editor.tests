@@ -1,14 +1,27 @@
 // These make and change plans through the page.
-import test_tabs { css }
+import test_tabs { BrowserTab, css }
 import server/scenarios
 import ../share/growth { Reading }
-import ../share/samples { fahrenheit, fired, slow_fast_and_bare }
-import ./helpers/page { gains, measured, type_hold }
-import ./helpers/setup { joined, listed, planned, reported, tested }
+import ../share/samples {
+  fahrenheit, fired, limits_message, out_of_range, slow_fast_and_bare, three_holds,
+  three_three_and_one,
+}
+import ./account
+import ./helpers/page { gains, measured, type_hold, widths_so_far }
+import ./helpers/setup { joined, listed, planned, reported, saved_plan, tested }
 import ./main { play }
 import ./plans { Plan }
 
 with scenarios
+
+// Returns what's in a hold's fields: its degrees, their scale and its minutes.
+fn typed_hold(tab: BrowserTab, number: Int) -> (Text, Text, Text) {
+  (
+    tab.value("Temperature of hold {number}"),
+    tab.value("Temperature of hold {number}, scale"),
+    tab.value("Minutes of hold {number}"),
+  )
+}
 
 test "the sketch follows the holds as they're typed, moved and removed, and is saved as shown"
     with test_tabs {
@@ -45,6 +58,18 @@ test "a new plan starts with a prediction, even if the only tile is on the other
   })
 }
 
+test "a new plan starts on the reader's scale, where its recipe grows fastest or else at 1100 °C"
+    with test_tabs {
+  play(() => {
+    bo = joined("bo")
+    bo.send(Server.account.set_scale(:fahrenheit))
+    tab = bo.open_tab("/recipes/{tested(joined("ann"), three_three_and_one())}/plan")
+    expect typed_hold(tab, 1) == ("1976", "fahrenheit", "120") and gains(tab) == ["+26.0 mm"]
+    tab.visit("/recipes/{listed("Iron")}/plan")
+    expect typed_hold(tab, 1) == ("2012", "fahrenheit", "120") and gains(tab) == ["No prediction"]
+  })
+}
+
 test "choosing another recipe redraws the plan from that one's tiles" with test_tabs {
   play(() => {
     (ann, iron) = (joined("ann"), listed("Iron"))
@@ -72,6 +97,36 @@ test "a hold that doesn't fit is explained, and Cancel leaves the plan as it was
     tab.click("Cancel")
     tab.click("Edit plan")
     expect tab.value("Temperature of hold 1") == "1100"
+  })
+}
+
+test "a temperature is refused just outside the limits, and saved at them" with test_tabs {
+  play(() => {
+    ann = joined("ann")
+    tab = ann.open_tab("{saved_plan(ann, three_holds)}/edit")
+    for (degrees, scale) in out_of_range {
+      tab.type("Temperature of hold 2, scale", scale.symbol)
+      tab.type("Temperature of hold 2", "{degrees}")
+      tab.click("Save plan")
+      expect tab.texts(css(".holds > li:nth-child(2) .field-error")) == [limits_message]
+    }
+
+    tab.type("Temperature of hold 2", "2552")
+    tab.click("Save plan")
+    expect tab.texts(css("tbody tr"))[1] == "2 1400 °C 30 min Untested No prediction unknown"
+  })
+}
+
+test "a hold that's added repeats the one before the last" with test_tabs {
+  play(() => {
+    ann = joined("ann")
+    tab = ann.open_tab("{saved_plan(ann, three_holds)}/edit")
+    for _ in 0..2 { tab.click("Add a hold") }
+    expect typed_hold(tab, 4) == ("1080", "celsius", "30")
+    expect typed_hold(tab, 5) == ("1105", "celsius", "60")
+    expect widths_so_far(tab)[3..] == ["37.5 mm", "46.5 mm"]
+    expect tab.texts(css(".ring-number")) == ["1", "2", "3", "4", "5"]
+    expect tab.texts(css("text.hold")) == ["1", "2, 4", "3, 5"]
   })
 }
 

@@ -1,10 +1,11 @@
 import tasks
 import test_tabs { css }
 import server/scenarios { TestClient, anonymous, becomes_true, wait }
+import ../share/growth { Reading }
 import ../share/recipe { RecipeDetails }
-import ../share/samples { fired }
+import ../share/samples { celsius, fahrenheit, fired, limits_message, out_of_range }
 import ./helpers/page { tile_cells, type_tile }
-import ./helpers/setup { correcting, joined, listed, reported, reporting, signed_in }
+import ./helpers/setup { correcting, joined, listed, reported, reporting, signed_in, tested }
 import ./main { play }
 import ./recipes
 
@@ -22,6 +23,21 @@ test "potters pool their tiles, but recipes are never pooled" {
     _ = reported(bo, iron, fired(1100, 60, 40.0))
     expect rates(ann, cobalt) == [5_000] and rates(ann, iron) == [40_000]
     expect ann.send(Server.tiles.list(cobalt)).map(it => it.author) == ["ann", "bo"]
+  })
+}
+
+test "a temperature just outside the limits is refused in the form's own words" {
+  play(() => {
+    (ann, cobalt) = (joined("ann"), listed("Cobalt"))
+    for (degrees, scale) in out_of_range {
+      reading = `{"temperature":{"degrees":DEGREES,"scale":"SCALE"},"minutes":60,"width":5}`
+        .replace("DEGREES", "{degrees}")
+        .replace("SCALE", scale.name)
+      body = `{"recipe_id":"RECIPE","ingredients":"Frit","report":{"reading":READING}}`
+      reply =
+        ann.post("/_calls/tiles/add", body.replace("RECIPE", cobalt).replace("READING", reading))
+      expect reply.status() == 400 and reply.contains(limits_message)
+    }
   })
 }
 
@@ -117,6 +133,17 @@ test "a tile that's reported in Fahrenheit is read by others in Celsius" with te
     tab.click("Save tile")
     expect tile_cells(tab)[0] == "2000 °F"
     expect tile_cells(joined("bo").open_tab(address))[0] == "1093.3 °C"
+  })
+}
+
+test "the table sorts tiles by their heat, whichever scale they were fired on" with test_tabs {
+  play(() => {
+    ann = joined("ann")
+    fired_at = [celsius(1094), fahrenheit(2000), celsius(980), celsius(1093)]
+    readings = fired_at.map(temperature => Reading { temperature, minutes: 60, width: 5.0 })
+    tab = ann.open_tab("/recipes/{tested(ann, readings)}")
+    tab.click("Held at")
+    expect tab.texts(css("tbody td:first-child")) == ["980 °C", "1093 °C", "1093.3 °C", "1094 °C"]
   })
 }
 
