@@ -1,5 +1,6 @@
 // The crystal that a plan's holds are predicted to grow.
-import ./growth { Curve, Minutes, Rate }
+import ./growth { Curve }
+import ./reading { Minutes, Rate }
 import ./temperature { Temperature }
 
 // The id tells a hold from the others in its plan while they're being edited.
@@ -14,7 +15,7 @@ fn has_distinct_ids(holds: [Hold]) -> Bool { Set.of(holds.map(hold => hold.id)).
 
 // The width that it adds at this rate, in micrometers.
 pub fn Hold.gain_at(self, rate: Rate) -> Int {
-  claim growth.is_rounded_up(result, rate * @minutes, 60)
+  claim reading.is_rounded_up(result, rate * @minutes, 60)
 
   (rate * @minutes).ceil_div(60)
 }
@@ -53,7 +54,7 @@ pub spec fn Crystal.is_predicted_by(self, curve: Curve, holds: [Hold]) -> Bool {
 // A ring is as wide as its hold's time at the curve's rate, to within a micrometer.
 spec fn is_grown_by(curve: Curve, ring: Ring) -> Bool {
   ring.rate == growth.rate_at(curve, ring.hold.temperature.heat()) and match ring.rate {
-    some(rate) => growth.is_rounded_up(ring.outer - ring.inner, rate * ring.hold.minutes, 60)
+    some(rate) => reading.is_rounded_up(ring.outer - ring.inner, rate * ring.hold.minutes, 60)
     none => ring.outer == ring.inner
   }
 }

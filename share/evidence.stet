@@ -1,7 +1,8 @@
 // How many tiles a prediction rests on, and how far they agree. A function that takes holds can be
 // given a whole plan's, or just one of them.
 import ./crystal { Crystal, Hold }
-import ./growth { Curve, Point, Reading }
+import ./growth { Curve, Point }
+import ./reading { Reading }
 import ./temperature { Heat }
 
 // The middle range of the width that the holds add, in micrometers. Returns none unless every one

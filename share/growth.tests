@@ -1,15 +1,10 @@
+import ./reading { Width }
 import ./samples {
   celsius, fahrenheit, fired, hour_tiles, one_bare_among_four, one_crystal_beside_three_bare,
 }
 
 fn predicted(readings: [Reading], degrees: Int) -> Rate? {
   rate_at(curve_of(readings), celsius(degrees).heat())
-}
-
-test "growth is the width gained per hour" {
-  expect fired(1100, 90, 18.0).rate() == 12_000
-  expect fired(1100, 1, 300.0).rate() == 18_000_000
-  expect fired(1100, 2880, 0.1).rate() == 3
 }
 
 test "a tile with no crystals pulls the average down" {

@@ -1,5 +1,5 @@
 // The middle range of a pool: how the middle half of its tiles came out.
-import ./growth { Rate }
+import ./reading { Rate }
 
 // A few far-off tiles can pull the average out of the middle half, so the range stretches to it.
 pub fn range_of(rates: [Rate], average: Rate) -> (Rate, Rate)? {

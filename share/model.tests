@@ -2,7 +2,8 @@
 // Celsius, and calls none of the code that it checks.
 import ./crystal { Crystal, Hold }
 import ./evidence
-import ./growth { Curve, Minutes, Reading, Width }
+import ./growth { Curve }
+import ./reading { Minutes, Reading, Width }
 import ./samples { celsius, fahrenheit }
 import ./temperature { Temperature }
 

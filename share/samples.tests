@@ -1,6 +1,6 @@
 // The temperatures, tiles and holds that tests are written with.
 import ./crystal { Hold }
-import ./growth { Minutes, Reading, Width }
+import ./reading { Minutes, Reading, Width }
 import ./temperature { Scale, Temperature }
 
 pub fn celsius(degrees: Int) -> Temperature { Temperature { degrees, scale: :celsius } }

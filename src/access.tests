@@ -2,7 +2,7 @@ import calls { Edit, Seen }
 import server/access_test { Customer }
 import server/scenarios { TestClient, anonymous }
 import server/two_worlds
-import ../share/growth { Reading }
+import ../share/reading { Reading }
 import ../share/samples { fahrenheit, fired }
 import ./helpers/setup {
   correcting, invited, joined, listed, planned, reported, reporting, signed_in,

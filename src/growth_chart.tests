@@ -3,7 +3,7 @@
 import calls { Seen }
 import test_tabs { BrowserTab, css, role }
 import server/scenarios { becomes_true }
-import ../share/growth { Reading }
+import ../share/reading { Reading }
 import ../share/samples { close_holds, fahrenheit, fired, hour_tiles, one_bare_among_four }
 import ./helpers/layout { expect_apart, is_inside, tall_screen }
 import ./helpers/setup { correcting, joined, planned, reported, saved_plan, tested }

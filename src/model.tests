@@ -2,11 +2,11 @@
 // can read after each one.
 import calls { Edit, ExportCall, Seen }
 import server/scenarios { TestClient, kill, start }
-import ../share/growth { Reading }
 import ../share/model {
   SampleHolds, SampleTile, expect_crystal_as_modeled, expect_curve_as_modeled,
   expect_evidence_as_modeled, holds_from, reading_from,
 }
+import ../share/reading { Reading }
 import ./helpers/setup { correcting, joined, listed, reported, signed_in }
 import ./main { play }
 import ./plans { Plan, PlanDetails }

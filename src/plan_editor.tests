@@ -1,7 +1,7 @@
 // These make and change plans through the page.
 import test_tabs { BrowserTab, css }
 import server/scenarios
-import ../share/growth { Reading }
+import ../share/reading { Reading }
 import ../share/samples {
   fahrenheit, fired, limits_message, out_of_range, slow_fast_and_bare, three_holds,
   three_three_and_one,

@@ -2,7 +2,7 @@ import calls { ExportCall }
 import tasks
 import test_tabs { css }
 import server/scenarios { anonymous, becomes_true }
-import ../share/growth { Reading }
+import ../share/reading { Reading }
 import ../share/samples { fahrenheit, fired, hour_tiles }
 import ./helpers/page { gains }
 import ./helpers/setup {

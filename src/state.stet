@@ -5,7 +5,7 @@ import server/members
 import server/saved_state
 import server/store
 import ../share/crystal { Holds }
-import ../share/growth { Reading }
+import ../share/reading { Reading }
 import ../share/recipe { Name, Notes, RecipeDetails }
 import ../share/temperature { Scale }
 import ./roles { Role }

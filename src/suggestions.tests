@@ -2,7 +2,7 @@
 import test_tabs { BrowserTab, css }
 import server/scenarios { TestClient }
 import ../share/crystal { Hold }
-import ../share/growth { Reading }
+import ../share/reading { Reading }
 import ../share/samples { celsius, fahrenheit, fired, hour_tiles, schedule, three_three_and_one }
 import ../share/temperature { Scale }
 import ./account

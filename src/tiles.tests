@@ -1,7 +1,7 @@
 import tasks
 import test_tabs { css }
 import server/scenarios { TestClient, anonymous, becomes_true, wait }
-import ../share/growth { Reading }
+import ../share/reading { Reading }
 import ../share/recipe { RecipeDetails }
 import ../share/samples { celsius, fahrenheit, fired, limits_message, out_of_range }
 import ./helpers/page { tile_cells, type_tile }

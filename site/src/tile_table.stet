@@ -5,7 +5,7 @@ import icons { Icon }
 import locale
 import extra/data_table { DataTable, column }
 import widgets/dialog
-import ../../share/growth { Width }
+import ../../share/reading { Width }
 import ../../share/temperature { Heat, Scale }
 import ../../src/tiles { ListedTile }
 import ./figures

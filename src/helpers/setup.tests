@@ -6,7 +6,7 @@ import calls { Edit, ExportCall, Seen }
 import server/scenarios {
   Checkpoint, TestClient, anonymous, as_user, becomes_true, checkpoint, last_as_reply,
 }
-import ../../share/growth { Reading }
+import ../../share/reading { Reading }
 import ../../share/recipe { RecipeDetails }
 import ../../share/samples { schedule, three_three_and_one }
 import ../account
