@@ -1,5 +1,6 @@
 // The crystal that a plan's holds are predicted to grow.
-import ./growth { Curve }
+import ./growth
+import ./pools { Curve }
 import ./reading { Minutes, Rate }
 import ./temperature { Temperature }
 

@@ -1,8 +1,8 @@
-import ./growth
+import ./pools
 import ./samples { schedule, slow_fast_and_bare }
 
 fn grown(steps: [(Int, Int)]) -> Crystal {
-  predict(growth.curve_of(slow_fast_and_bare()), schedule(steps))
+  predict(pools.curve_of(slow_fast_and_bare()), schedule(steps))
 }
 
 fn edges(crystal: Crystal) -> List<(Int, Int)> {

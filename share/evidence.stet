@@ -1,7 +1,8 @@
 // How many tiles a prediction rests on, and how far they agree. A function that takes holds can be
 // given a whole plan's, or just one of them.
 import ./crystal { Crystal, Hold }
-import ./growth { Curve, Point }
+import ./growth
+import ./pools { Curve, Point }
 import ./reading { Reading }
 import ./temperature { Heat }
 
@@ -94,7 +95,7 @@ pub proof fn has_the_prediction_in_its_range(curve: Curve, holds: [Hold], grown:
 }
 
 pub proof fn counts_each_tile_once(readings: [Reading], curve: Curve, holds: [Hold]) {
-  require growth.is_curve_of(readings, curve)
+  require pools.is_curve_of(readings, curve)
 
   claim tally(curve, holds).tiles == readings.count(tile => is_behind(curve, holds, tile.heat()))
   claim tally(curve, holds).bare

@@ -1,12 +1,12 @@
 import ./crystal
-import ./growth
+import ./pools
 import ./samples {
   one_bare_among_four, one_crystal_beside_three_bare, schedule, three_three_and_one,
 }
 
 // Returns the predicted width, its range, its tiles and how many of those were bare.
 fn told(readings: [Reading], steps: [(Int, Int)]) -> (Int?, (Int, Int)?, Int, Int) {
-  (curve, holds) = (growth.curve_of(readings), schedule(steps))
+  (curve, holds) = (pools.curve_of(readings), schedule(steps))
   counted = tally(curve, holds)
   (
     crystal.predict(curve, holds).final_width(),

@@ -2,7 +2,7 @@
 // Celsius, and calls none of the code that it checks.
 import ./crystal { Crystal, Hold }
 import ./evidence
-import ./growth { Curve }
+import ./pools { Curve }
 import ./reading { Minutes, Reading, Width }
 import ./samples { celsius, fahrenheit }
 import ./temperature { Temperature }
@@ -199,7 +199,7 @@ test "curves and crystals match the model, on both scales" (
   steps: SampleHolds,
 ) {
   (tiles, holds) = (samples.map(reading_from), holds_from(steps))
-  curve = growth.curve_of(tiles)
+  curve = pools.curve_of(tiles)
   expect_curve_as_modeled(curve, tiles)
   expect_crystal_as_modeled(crystal.predict(curve, holds), tiles, holds)
   expect_evidence_as_modeled(curve, tiles, holds)
@@ -215,7 +215,7 @@ test "a hold at every temperature that can be typed matches the model" {
     Reading { temperature: fahrenheit(2014), minutes: 90, width: 3.3 },
     Reading { temperature: celsius(1100), minutes: 70, width: 21.7 },
   ]
-  curve = growth.curve_of(tiles)
+  curve = pools.curve_of(tiles)
   all_celsius = List.filled_by(901, i => celsius(500 + i))
   all_fahrenheit = List.filled_by(1621, i => fahrenheit(932 + i))
   for held_at in all_celsius + all_fahrenheit {

@@ -3,7 +3,7 @@
 import calls { Edit, Seen }
 import server/backend { Tx, User }
 import ../share/crystal { Crystal }
-import ../share/growth { Curve }
+import ../share/pools { Curve }
 import ../share/recipe { Colorant }
 import ./access
 import ./account
@@ -32,7 +32,7 @@ spec fn Sketch.is_true_to(self, db: State) -> Bool {
   db.plans.row(@plan.id)?.details == details
     and db.recipes.row(details.recipe_id)?.details.name == @recipe_name
     and any curve: Curve {
-      growth.is_curve_of(db.own_readings(details.recipe_id), curve)
+      pools.is_curve_of(db.own_readings(details.recipe_id), curve)
         and @crystal.is_predicted_by(curve, details.holds)
     }
 }

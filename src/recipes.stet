@@ -1,7 +1,7 @@
 // The glaze recipes, which hosts list and everyone reads.
 import calls { Edit, Seen }
 import server/backend { Staff, Tx, User }
-import ../share/growth { Curve }
+import ../share/pools { Curve }
 import ../share/recipe { RecipeDetails }
 import ./access
 import ./state { State }
@@ -12,7 +12,7 @@ pub data Recipe { key id: Text, details: RecipeDetails, tile_count: Int, curve: 
 pub spec fn Recipe.is_true_to(self, db: State) -> Bool {
   db.recipes.row(@id)?.details == @details
     and @tile_count == db.own_tiles(@id).size
-    and growth.is_curve_of(db.own_readings(@id), @curve)
+    and pools.is_curve_of(db.own_readings(@id), @curve)
 }
 
 pub fn shown(db: State, id: Str) -> Recipe {
@@ -24,7 +24,7 @@ pub fn shown(db: State, id: Str) -> Recipe {
     id,
     details: access.recipe(db, id).details,
     tile_count: readings.size,
-    curve: growth.curve_of(readings),
+    curve: pools.curve_of(readings),
   }
 }
 

@@ -1,7 +1,8 @@
 // Growth per hour against temperature. Everything is placed by percentages, so the chart fits any
 // width while its dots and labels keep their size.
 import ../../share/crystal { Ring }
-import ../../share/growth { Curve, Point }
+import ../../share/growth
+import ../../share/pools { Curve, Point }
 import ../../share/reading { Rate, Reading }
 import ../../share/temperature { Heat, Scale }
 import ./axis { Axis, short }

@@ -1,7 +1,7 @@
 // What both a saved plan and its editor say about how well a predicted hold has been tested.
 import ../../share/crystal { Hold }
 import ../../share/evidence
-import ../../share/growth { Curve }
+import ../../share/pools { Curve }
 import ../../share/temperature { Scale }
 import ./figures
 

@@ -3,7 +3,8 @@ import editing { Draft }
 import icons { Icon }
 import extra/sortable { Sortable }
 import ../../share/crystal { Hold, Holds, max_holds }
-import ../../share/growth { Curve }
+import ../../share/growth
+import ../../share/pools { Curve }
 import ../../share/temperature { Scale }
 import ./figures
 import ./hold_evidence { HoldEvidence }

@@ -3,7 +3,7 @@
 import fields
 import extra/data_table { column }
 import ../../share/crystal { Crystal }
-import ../../share/growth { Curve }
+import ../../share/pools { Curve }
 import ../../share/temperature { Scale }
 import ./figures
 import ./hold_evidence { HoldEvidence }

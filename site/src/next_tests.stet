@@ -1,6 +1,7 @@
 // Suggests where another test tile would help the group most.
 import ../../share/crystal { Ring }
-import ../../share/growth { Curve, Point }
+import ../../share/growth
+import ../../share/pools { Curve, Point }
 import ../../share/temperature { Heat, Scale }
 
 // Tests that are within 25 °C of each other don't need one between them.

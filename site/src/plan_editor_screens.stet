@@ -5,7 +5,9 @@ import calls
 import drafts
 import router
 import ../../share/crystal { Hold }
-import ../../share/growth { Curve }
+import ../../share/growth
+import ../../share/peak { fastest }
+import ../../share/pools { Curve }
 import ../../share/temperature { Heat, Scale, Temperature }
 import ../../src/account
 import ../../src/plans { PlanDetails }
@@ -35,12 +37,12 @@ const usual_heat: Heat = 1100 * 9
 fn first_draft(recipe_id: Str, curve: Curve, scale: Scale) -> PlanDetails {
   // Whichever scale the fastest tile was fired on, the plan starts with a prediction.
   claim every fired: Temperature {
-    if growth.fastest(curve)?.heat == fired.heat() {
+    if fastest(curve)?.heat == fired.heat() {
       result.holds.all(hold => growth.rate_at(curve, hold.temperature.heat()) is not none)
     }
   }
 
-  heat = growth.fastest(curve)?.heat else usual_heat
+  heat = fastest(curve)?.heat else usual_heat
   var temperature = scale.nearest(heat)
   if growth.rate_at(curve, temperature.heat()) is none { temperature = scale.setting_for(heat) }
 

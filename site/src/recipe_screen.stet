@@ -4,6 +4,7 @@ import icons { Icon }
 import router
 import widgets/dialog
 import ../../share/growth
+import ../../share/peak { fastest }
 import ../../share/temperature { Scale }
 import ../../src/account
 import ../../src/plans
@@ -77,7 +78,7 @@ view Findings(recipe: Recipe, scale: Scale) {
   <dl class="stats">
     <div><dt>"Test tiles"</dt><dd>"{recipe.tile_count}"</dd></div>
     <div><dt>"Tested range"</dt><dd>{scale.show_range(coolest, hottest)}</dd></div>
-    if growth.fastest(recipe.curve) is some(peak) {
+    if fastest(recipe.curve) is some(peak) {
       <div><dt>"Grows fastest at"</dt><dd>{scale.show(peak.heat)}</dd></div>
       <div><dt>"Growth there"</dt><dd>{figures.rate(peak.rate)}</dd></div>
     }

@@ -1,6 +1,7 @@
 // The first screen, which has a card for each recipe.
 import icons { Icon }
 import ../../share/growth
+import ../../share/peak { fastest }
 import ../../share/temperature { Scale }
 import ../../src/account
 import ../../src/recipes { Recipe }
@@ -48,7 +49,7 @@ view RecipeCard(recipe: Recipe, scale: Scale) {
       <h2><a href="/recipes/{recipe.id}">{recipe.details.name}</a></h2>
       if growth.tested_range(recipe.curve) is some((coolest, hottest)) {
         <p>
-          if growth.fastest(recipe.curve) is some(peak) {
+          if fastest(recipe.curve) is some(peak) {
             "Fastest at {scale.show(peak.heat)}, {figures.rate(peak.rate)}"
           } else {
             "No crystals so far"

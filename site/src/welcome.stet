@@ -1,6 +1,6 @@
 // What a visitor sees: what the app is for, and the way in.
 import ../../share/crystal { Crystal, Hold }
-import ../../share/growth { Point }
+import ../../share/pools { Point }
 import ../../share/temperature { Temperature }
 import ./crystal_drawing { CrystalDrawing }
 import ./sign_in { SignInForm }
