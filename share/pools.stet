@@ -1,10 +1,10 @@
 // Pools one recipe's tiles into its curve, which has a point at each tested temperature.
 import ./middle
 import ./reading { Rate, Reading, is_rounded_up }
-import ./temperature { Heat }
+import ./temperature { Heat, degree_celsius }
 
 // Kilns differ by several degrees, so a point's pool has every tile within 10 °C of it.
-const pool_reach = 10 * 9
+const pool_reach = 10 * degree_celsius
 
 pub fn is_in_pool(tile: Heat, point: Heat) -> Bool {
   // A heat is in ninths of a degree Celsius, which are fifths of a degree Fahrenheit.

@@ -9,7 +9,11 @@ pub table Scale | symbol: Str {
 
 // A temperature in ninths of a degree Celsius. A whole degree on either scale is a whole number of
 // these, so tiles from different kilns are compared without any rounding.
-pub type Heat = Int where 500 * 9 <= it <= 1400 * 9
+pub type Heat = Int where 500 * degree_celsius <= it <= 1400 * degree_celsius
+
+// The heat in one degree.
+pub const degree_celsius = 9
+const degree_fahrenheit = 5
 
 // A temperature as it was set on the kiln.
 pub data Temperature { degrees: Int, scale: Scale } where is_in_range(degrees, scale)
@@ -23,8 +27,8 @@ fn is_in_range(degrees: Int, scale: Scale) -> Bool {
 
 pub fn Temperature.heat(self) -> Heat {
   match @scale {
-    :celsius => @degrees * 9
-    :fahrenheit => (@degrees - 32) * 5
+    :celsius => @degrees * degree_celsius
+    :fahrenheit => (@degrees - 32) * degree_fahrenheit
   }
 }
 
@@ -42,8 +46,8 @@ spec fn in_fifths_fahrenheit(temperature: Temperature) -> Int {
 
 pub fn Scale.degrees(self, heat: Heat) -> F64 {
   match self {
-    :celsius => F64(heat) / 9.0
-    :fahrenheit => F64(heat) / 5.0 + 32.0
+    :celsius => F64(heat) / F64(degree_celsius)
+    :fahrenheit => F64(heat) / F64(degree_fahrenheit) + 32.0
   }
 }
 
@@ -54,10 +58,12 @@ pub fn Scale.nearest(self, heat: Heat) -> Temperature {
     if other.scale == self { (result.heat() - heat).abs() <= (other.heat() - heat).abs() }
   }
 
-  match self {
-    :celsius => Temperature { degrees: (heat + 4) / 9, scale: self }
-    :fahrenheit => Temperature { degrees: (heat + 2) / 5 + 32, scale: self }
+  degrees = match self {
+    :celsius => (heat + degree_celsius / 2) / degree_celsius
+    :fahrenheit => (heat + degree_fahrenheit / 2) / degree_fahrenheit + 32
   }
+
+  Temperature { degrees, scale: self }
 }
 
 // What to set a kiln to, to reach a tile's or a hold's heat exactly. That's on the other scale if

@@ -2,10 +2,10 @@
 import ../../share/crystal { Ring }
 import ../../share/growth
 import ../../share/pools { Curve, Point }
-import ../../share/temperature { Heat, Scale }
+import ../../share/temperature { Heat, Scale, degree_celsius }
 
 // Tests that are within 25 °C of each other don't need one between them.
-const close_enough = 25 * 9
+const close_enough = 25 * degree_celsius
 
 // `planned` has the rings of all the recipe's plans.
 pub view NextTests(curve: Curve, planned: List<Ring>, scale: Scale) {

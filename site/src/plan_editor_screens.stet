@@ -8,7 +8,7 @@ import ../../share/crystal { Hold }
 import ../../share/growth
 import ../../share/peak { fastest }
 import ../../share/pools { Curve }
-import ../../share/temperature { Heat, Scale, Temperature }
+import ../../share/temperature { Heat, Scale, Temperature, degree_celsius }
 import ../../src/account
 import ../../src/plans { PlanDetails }
 import ../../src/recipes
@@ -31,7 +31,7 @@ view NewPlanScreen(id: Text) at "/recipes/{id}/plan" in Shell {
 }
 
 // Many crystalline glazes grow well near 1100 °C.
-const usual_heat: Heat = 1100 * 9
+const usual_heat: Heat = 1100 * degree_celsius
 
 // A plan begins with two hours where the recipe grows fastest.
 fn first_draft(recipe_id: Str, curve: Curve, scale: Scale) -> PlanDetails {
