@@ -6,12 +6,12 @@ import ./temperature { Scale, Temperature }
 pub fn celsius(degrees: Int) -> Temperature { Temperature { degrees, scale: :celsius } }
 pub fn fahrenheit(degrees: Int) -> Temperature { Temperature { degrees, scale: :fahrenheit } }
 
-// These are just outside the limits, and each is refused with `limits_message`.
+// These are just outside the limits, and each is refused with `out_of_range_message`.
 pub const out_of_range: List<(Int, Scale)> = [
   (499, :celsius), (1401, :celsius), (931, :fahrenheit), (2553, :fahrenheit),
 ]
 
-pub const limits_message = "Enter a temperature from 500 to 1400 °C, or 932 to 2552 °F."
+pub const out_of_range_message = "Enter a temperature from 500 to 1400 °C, or 932 to 2552 °F."
 
 // ## Tiles
 

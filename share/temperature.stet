@@ -95,33 +95,51 @@ pub fn Scale.show_setting(self, heat: Heat) -> Text {
   if setting.scale == self { @show(heat) } else { "{setting.scale.show(heat)} ({@show(heat)})" }
 }
 
-// ## In a form, and as it's saved and sent
+// ## In a form
 
 // A form merges two devices' edits field by field, but takes a type that's read from text as one
 // part. So no form can join one device's degrees to another's scale.
 pub Temperature is Shown, FromText {
-  fn text(self) -> Text { "{@degrees} {@scale.symbol}" }
+  fn text(self) -> Text { join_text("{@degrees}", @scale) }
 
   fn read(text: Str) -> Temperature? {
-    (number, symbol) = text.cut_last(' ')
-    (degrees, scale) = (try number.to_int(), try Scale.with_symbol(try symbol))
+    (number, named_scale) = split_text(text)
+    (degrees, scale) = (try number.to_int(), try named_scale)
     if is_in_range(degrees, scale) { Temperature { degrees, scale } } else { none }
   }
 }
 
-pub fn Scale.with_symbol(symbol: Str) -> Scale? { Scale.all.first_where(it => it.symbol == symbol) }
+// These two write "1100 °C" and take it apart. The degrees are text, since in a form they may be
+// blank or half typed.
+pub fn join_text(degrees: Str, scale: Scale) -> Text { "{degrees} {scale.symbol}" }
+
+pub fn split_text(text: Str) -> (Str, Scale?) {
+  (degrees, symbol) = text.cut_last(' ')
+  (degrees, Scale.all.first_where(scale => scale.symbol == symbol))
+}
+
+// ## As it's saved and sent
 
 // That text is only for forms. The store and JSON have these two fields.
-pub data Parts is Json { degrees: Int, scale: Scale }
+pub data SavedAndSent is Json { degrees: Int, scale: Scale }
   where is_in_range(degrees, scale), "Enter a temperature from 500 to 1400 °C, or 932 to 2552 °F."
+
+// A form's field says the same. A `where` can't name a constant, so the build gets these words by
+// having a temperature refused.
+pub const limits_message = why_refused(`{"degrees":0,"scale":"celsius"}`)
+
+fn why_refused(sent: Str) -> Text {
+  _ = json.decode<SavedAndSent>(sent) catch refusal { return "{refusal.reason}" }
+  panic("it was accepted")
+}
 
 pub Temperature is StandIn {
   is_lossless = true
 
-  fn stand_in(self) -> Parts { Parts { degrees: @degrees, scale: @scale } }
+  fn stand_in(self) -> SavedAndSent { SavedAndSent { degrees: @degrees, scale: @scale } }
 
-  fn from_stand_in(take parts: Parts) -> Temperature? {
-    Temperature { degrees: parts.degrees, scale: parts.scale }
+  fn from_stand_in(take saved: SavedAndSent) -> Temperature? {
+    Temperature { degrees: saved.degrees, scale: saved.scale }
   }
 }
 
@@ -129,6 +147,6 @@ pub Temperature is Json {
   fn put_to(self, edit out: json.Out, depth: format.Levels) { @stand_in().put_to(edit out, depth) }
 
   fn get_from<I: format.Reader of json.In>(edit input: I, depth: format.Levels) -> Temperature? {
-    Temperature.from_stand_in(try Parts.get_from(edit input, depth))
+    Temperature.from_stand_in(try SavedAndSent.get_from(edit input, depth))
   }
 }

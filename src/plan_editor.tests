@@ -3,7 +3,7 @@ import test_tabs { BrowserTab, css }
 import server/scenarios
 import ../share/reading { Reading }
 import ../share/samples {
-  fahrenheit, fired, limits_message, out_of_range, slow_fast_and_bare, three_holds,
+  fahrenheit, fired, out_of_range_message, out_of_range, slow_fast_and_bare, three_holds,
   three_three_and_one,
 }
 import ./account
@@ -108,7 +108,7 @@ test "a temperature is refused just outside the limits, and saved at them" with 
       tab.type("Temperature of hold 2, scale", scale.symbol)
       tab.type("Temperature of hold 2", "{degrees}")
       tab.click("Save plan")
-      expect tab.texts(css(".holds > li:nth-child(2) .field-error")) == [limits_message]
+      expect tab.texts(css(".holds > li:nth-child(2) .field-error")) == [out_of_range_message]
     }
 
     tab.type("Temperature of hold 2", "2552")

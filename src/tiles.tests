@@ -3,7 +3,7 @@ import test_tabs { css }
 import server/scenarios { TestClient, anonymous, becomes_true, wait }
 import ../share/reading { Reading }
 import ../share/recipe { RecipeDetails }
-import ../share/samples { celsius, fahrenheit, fired, limits_message, out_of_range }
+import ../share/samples { celsius, fahrenheit, fired, out_of_range_message, out_of_range }
 import ./helpers/page { tile_cells, type_tile }
 import ./helpers/setup { correcting, joined, listed, reported, reporting, signed_in, tested }
 import ./main { play }
@@ -36,7 +36,7 @@ test "a temperature just outside the limits is refused in the form's own words" 
       body = `{"recipe_id":"RECIPE","ingredients":"Frit","report":{"reading":READING}}`
       reply =
         ann.post("/_calls/tiles/add", body.replace("RECIPE", cobalt).replace("READING", reading))
-      expect reply.status() == 400 and reply.contains(limits_message)
+      expect reply.status() == 400 and reply.contains(out_of_range_message)
     }
   })
 }

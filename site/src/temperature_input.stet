@@ -2,7 +2,7 @@
 import editing { Draft }
 import locale
 import unicode
-import ../../share/temperature { Scale, Temperature }
+import ../../share/temperature { Scale, Temperature, join_text, limits_message, split_text }
 
 // The scale sits beside the number, so that a saved temperature is edited just as it was typed.
 pub view TemperatureInput(edit value: Draft<Temperature>, name: Str) {
@@ -32,14 +32,14 @@ pub view TemperatureInput(edit value: Draft<Temperature>, name: Str) {
 pub data Entry { degrees: Text = "", scale: Scale }
 
 pub fn Entry.of(part: Draft<Temperature>) -> Entry {
-  (degrees, symbol) = part.text().cut_last(' ')
-  Entry { degrees, scale: Scale.with_symbol(symbol else "") else :celsius }
+  (degrees, scale) = split_text(part.text())
+  Entry { degrees, scale: scale else :celsius }
 }
 
 // Even an entry that's no number is stored as text, or the draft couldn't tell one from another.
 pub fn Entry.store(self, edit part: Draft<Temperature>) {
   plain = @number().map(number => "{number}") else copy @degrees
-  editing.enter(edit part, "{plain} {@scale.symbol}", shown: "{@degrees} {@scale.symbol}")
+  editing.enter(edit part, join_text(plain, @scale), shown: join_text(@degrees, @scale))
 }
 
 fn Entry.number(self) -> Int? { whole_number(@degrees, locale.decimal_mark()) }
@@ -51,7 +51,7 @@ fn Entry.problem(self) -> Text {
   } else if @number() is none {
     "Enter a whole number."
   } else {
-    "Enter a temperature from 500 to 1400 °C, or 932 to 2552 °F."
+    limits_message
   }
 }
 
