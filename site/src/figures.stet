@@ -12,8 +12,6 @@ pub fn width(micrometers: Int) -> Text { "{millimeters(micrometers)} mm" }
 expect width(0) == "0.0 mm" and width(49) == "< 0.1 mm" and width(50) == "0.1 mm"
 expect width(12_349) == "12.3 mm" and width(19_950) == "20.0 mm"
 
-pub fn width_so_far(micrometers: Int?) -> Text { micrometers.map(width) else "unknown" }
-
 pub fn width_range(low: Int, high: Int) -> Text {
   // A dash is hard to read beside "< 0.1".
   joint = if width(low).has('<') or width(high).has('<') { " to " } else { "–" }

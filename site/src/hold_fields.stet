@@ -3,17 +3,15 @@ import editing { Draft }
 import icons { Icon }
 import extra/sortable { Sortable }
 import ../../share/crystal { Hold, Holds, max_holds }
-import ../../share/growth
 import ../../share/pools { Curve }
 import ../../share/temperature { Scale }
-import ./figures
-import ./hold_evidence { HoldEvidence }
+import ./hold_figures { Gain, HoldEvidence, HoldFigures }
 import ./temperature_input { Entry, TemperatureInput }
 
 // A change from another device merges into the draft, so it may have no holds, or too many.
 pub view HoldFields(edit holds: Draft<Holds>, curve: Curve, scale: Scale) {
   live ids = @holds.filter_map(hold => hold.id.value())
-  live grown = crystal.predict(curve, before_half_typed(@holds.map(hold => hold.value())))
+  live all_figures = hold_figures.of_rows(curve, @holds.map(hold => hold.value()))
 
   // Potters make rings by going back and forth, so a new hold repeats the one before the last.
   fn add_hold() {
@@ -50,9 +48,7 @@ pub view HoldFields(edit holds: Draft<Holds>, curve: Curve, scale: Scale) {
           number={i + 1}
           curve={curve}
           scale={scale}
-          so_far={
-            if i < @grown.rings.size { figures.width_so_far(@grown.width_so_far(i)) } else { none }
-          }
+          figures={@all_figures[i]}
           is_only={@holds.size == 1}
           on.remove={_ = @holds.remove(i)}
         />
@@ -66,26 +62,13 @@ pub view HoldFields(edit holds: Draft<Holds>, curve: Curve, scale: Scale) {
   </div>
 }
 
-// Each of `rows` is none while it's half typed.
-fn before_half_typed(rows: [Hold?]) -> List<Hold> {
-  claim result.size <= rows.size and every i, hold in result { rows[i] == hold }
-  claim result.size == rows.size or rows[result.size] is none
-
-  var holds = List<Hold>()
-  for row in rows {
-    hold = row else break
-    holds.push(hold)
-  }
-
-  holds
-}
-
+// `figures` is none while the hold is half typed.
 view HoldRow(
   edit hold: Draft<Hold>,
   number: Int,
   curve: Curve,
   scale: Scale,
-  so_far: Text?,
+  figures: HoldFigures?,
   is_only: Bool,
   on.remove,
 ) {
@@ -108,7 +91,7 @@ view HoldRow(
       </label>
     </div>
     <span class="gain">
-      if @hold.value() is some(typed) { <Gain hold={typed} curve={curve}/> }
+      if figures is some(shown) { <Gain gain={shown.gain}/> }
     </span>
     <button
       type="button"
@@ -120,25 +103,15 @@ view HoldRow(
       <Icon name={icons.x}/>
     </button>
     <p class="hold-outcome">
-      if @hold.value() is some(typed)
-          and growth.rate_at(curve, typed.temperature.heat()) is not none {
-        <HoldEvidence hold={typed} curve={curve} scale={scale}/>
+      if figures is some(shown) and shown.gain is not none {
+        <HoldEvidence hold={shown.hold} curve={curve} scale={scale}/>
       }
-      if so_far is some(width) {
+      if figures is some(shown) and shown.so_far is not :not_shown {
         <span class="running-total">
           <span class="muted">"Width so far "</span>
-          <span class="so-far">{width}</span>
+          <span class="so-far">{shown.so_far.text()}</span>
         </span>
       }
     </p>
   </div>
-}
-
-view Gain(hold: Hold, curve: Curve) {
-  alone = crystal.predict(curve, [hold])
-
-  match alone.final_width() {
-    some(width) => "+{figures.width(width)}"
-    none => <span class="badge warning">"No prediction"</span>
-  }
 }

@@ -6,7 +6,7 @@ import ../../share/crystal { Crystal }
 import ../../share/pools { Curve }
 import ../../share/temperature { Scale }
 import ./figures
-import ./hold_evidence { HoldEvidence }
+import ./hold_figures { Gain, HoldEvidence }
 
 data Row {
   index: Int,
@@ -14,22 +14,22 @@ data Row {
   held_at: Text,
   time: Text,
   rate: Text,
-  gain: Text?,
+  gain: Int?,
   so_far: Text,
 }
 
 Row is fields.Fields
 
 fn Row.new(index: Int, grown: Crystal, scale: Scale) -> Row {
-  ring = grown.rings[index]
+  shown = hold_figures.of_ring(grown, index)
   Row {
     index,
     number: "{index + 1}",
-    held_at: scale.show(ring.hold.temperature.heat()),
-    time: figures.duration(ring.hold.minutes),
-    rate: if ring.rate is some(rate) { figures.rate(rate) } else { "Untested" },
-    gain: if ring.rate is none { none } else { "+{figures.width(ring.outer - ring.inner)}" },
-    so_far: figures.width_so_far(grown.width_so_far(index)),
+    held_at: scale.show(shown.hold.temperature.heat()),
+    time: figures.duration(shown.hold.minutes),
+    rate: shown.rate.map(rate => figures.rate(rate)) else "Untested",
+    gain: shown.gain,
+    so_far: shown.so_far.text(),
   }
 }
 
@@ -50,9 +50,9 @@ pub view HoldTable(grown: Crystal, curve: Curve, scale: Scale) {
     view cell(row, field) {
       match field {
         "number" => <span class="hold-number">{row.number}</span>
-        "gain" if row.gain is none => <span class="badge warning">"No prediction"</span>
+        "gain" if row.gain is none => <Gain gain={row.gain}/>
         "gain" => <div class="hold-gain">
-          <span>{@table.cell_text(row, field)}</span>
+          <span><Gain gain={row.gain}/></span>
           if grown.rings.get(row.index) is some(ring) {
             <HoldEvidence hold={ring.hold} curve={curve} scale={scale}/>
           }

@@ -113,7 +113,8 @@ view PlanFields(
 }
 
 // `typed` is none while a hold is half typed. The last sketch then stays, dimmed, so that it
-// doesn't flicker at each key.
+// doesn't flicker at each key. That's why it has a prediction of its own: the rows' figures always
+// follow what's typed now.
 view Preview(typed: crystal.Holds?, recipe: Recipe, scale: Scale) {
   var last_complete = List<Hold>()
   live predicted = crystal.predict(recipe.curve, @last_complete)
