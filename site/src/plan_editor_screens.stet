@@ -1,7 +1,7 @@
 // The three ways into the plan editor: from a recipe, from a copy of a plan, and to change one.
 // What a new plan starts from may change or go while it's being typed, and the editor has to stay.
 // So neither of those screens awaits a query that can be refused.
-import calls
+import calls { CallError }
 import drafts
 import router
 import ../../share/crystal { Hold }
@@ -10,7 +10,7 @@ import ../../share/peak { fastest }
 import ../../share/pools { Curve }
 import ../../share/temperature { Heat, Scale, Temperature, degree_celsius }
 import ../../src/account
-import ../../src/plans { PlanDetails }
+import ../../src/plans { PlanDetails, Sketch }
 import ../../src/recipes
 import ./layout { Shell }
 import ./plan_forms { EditPlanForm, NewPlanForm, new_plan }
@@ -23,7 +23,7 @@ view NewPlanScreen(id: Text) at "/recipes/{id}/plan" in Shell {
   <title>"Plan a firing · Rings in the Glaze"</title>
   <h1>"Plan a firing"</h1>
   <NewPlanForm
-    start={first_draft(id, @recipe?.curve else [], @me.scale)}
+    start={:plan(first_draft(id, @recipe?.curve else [], @me.scale))}
     listed={@listed}
     scale={@me.scale}
     on.cancel={router.push("/recipes/{id}")}
@@ -50,32 +50,51 @@ fn first_draft(recipe_id: Str, curve: Curve, scale: Scale) -> PlanDetails {
   PlanDetails { name: "New firing", recipe_id, holds: [hold] }
 }
 
+// What the screen for a copy is showing.
+type Copying =
+  | loading
+  | editor(original: Sketch?)  // With no original, it edits the copy that the device has kept.
+  | refused(CallError)
+
+// `original` is the last that was read, so an open editor stays if that's then deleted.
+fn copying(original: Sketch?, failure: CallError?, has_draft: Bool) -> Copying {
+  match (original, failure) {
+    (some(sketch), _) => :editor(sketch)
+    (none, none) => :loading
+    (none, some(_)) if has_draft => :editor(none)
+    (none, some(error)) => :refused(error)
+  }
+}
+
 view CopyPlanScreen(id: Text) at "/plans/{id}/copy" in Shell {
   live me = await Server.account.me()
   live listed = await Server.recipes.list()
-  live found = Server.plans.one(id)
-  live original = calls.keep_previous(@found)
-  live sketch = @original.value?.sketch
+  live latest = Server.plans.one(id)
+  live last_read = calls.keep_previous(@latest)
 
   <title>"Plan a firing · Rings in the Glaze"</title>
-  if @sketch is not none or (@found.failure is not none and drafts.exists(new_plan)) {
-    <hgroup>
-      <h1>"Plan a firing"</h1>
-      if @sketch is some(sketch) {
-        <p>"This starts as a copy of {sketch.author}'s plan, which stays as it is."</p>
-      } else {
-        <p>"The original can't be opened, but your copy was kept on this device."</p>
-      }
-    </hgroup>
-    <NewPlanForm
-      start={@sketch?.plan.details}
-      listed={@listed}
-      scale={@me.scale}
-      on.cancel={router.push("/plans/{id}")}
-    />
-  } else if @found.failure is some(error) {
-    <h1>{error.message}</h1>
-    <a href="/plans">"Go to the plans"</a>
+  match copying(@last_read.value?.sketch, @latest.failure, drafts.exists(new_plan)) {
+    :loading => {}
+    :editor(original) => {
+      <hgroup>
+        <h1>"Plan a firing"</h1>
+        if original is some(sketch) {
+          <p>"This starts as a copy of {sketch.author}'s plan, which stays as it is."</p>
+        } else {
+          <p>"The original can't be opened, but your copy was kept on this device."</p>
+        }
+      </hgroup>
+      <NewPlanForm
+        start={if original is some(sketch) { :plan(sketch.plan.details) } else { :kept_draft }}
+        listed={@listed}
+        scale={@me.scale}
+        on.cancel={router.push("/plans/{id}")}
+      />
+    }
+    :refused(error) => {
+      <h1>{error.message}</h1>
+      <a href="/plans">"Go to the plans"</a>
+    }
   }
 }
 

@@ -9,18 +9,24 @@ import ../../src/plans { Plan, PlanDetails }
 import ../../src/recipes { Recipe }
 import ./growth_chart { GrowthChart }
 import ./hold_fields { HoldFields }
-import ./layout { Field }
+import ./layout { Field, FormButtons }
 import ./prediction { Prediction }
 
 // The name under which the device keeps a half-typed new plan.
 pub const new_plan = "new plan"
 
-// `start` is none if what the plan began from has gone. The device kept that with the draft, so the
-// form then only offers to continue it.
-pub view NewPlanForm(start: PlanDetails?, listed: List<Recipe>, scale: Scale, on.cancel) {
+// What a new plan's form opens with.
+pub type Start =
+  | plan(PlanDetails)
+  | kept_draft  // Its original has gone, but the device kept all of that with the draft.
+
+pub view NewPlanForm(start: Start, listed: List<Recipe>, scale: Scale, on.cancel) {
   var draft = Draft<PlanDetails>.blank().preset((edit details) => {
-    if start is some(first) { details.set(first) }
+    if start is :plan(first) { details.set(first) }
   })
+
+  // A kept draft only comes back at "Continue here", and until then there's nothing to edit.
+  live is_waiting_for_draft = @draft == Draft<PlanDetails>.blank()
 
   <form
     edits={edit @draft}
@@ -31,18 +37,8 @@ pub view NewPlanForm(start: PlanDetails?, listed: List<Recipe>, scale: Scale, on
     }
   >
     <drafts.Autosave name={new_plan}/>
-    if not @draft.holds.is_empty() {
-      <PlanFields details={edit @draft} listed={listed} scale={scale}>
-        <button
-          type="button"
-          on.click={
-            form.reset()
-            on.cancel()
-          }
-        >
-          "Cancel"
-        </button>
-      </PlanFields>
+    if not @is_waiting_for_draft {
+      <PlanFields details={edit @draft} listed={listed} scale={scale} on.cancel={on.cancel()}/>
     }
   </form>
 }
@@ -59,27 +55,16 @@ pub view EditPlanForm(plan: Plan, listed: List<Recipe>, scale: Scale) {
     }
   >
     <drafts.Autosave name="plan {plan.id}"/>
-    <PlanFields details={edit @draft} listed={listed} scale={scale}>
-      <button
-        type="button"
-        on.click={
-          form.reset()
-          router.push("/plans/{plan.id}")
-        }
-      >
-        "Cancel"
-      </button>
-    </PlanFields>
+    <PlanFields
+      details={edit @draft}
+      listed={listed}
+      scale={scale}
+      on.cancel={router.push("/plans/{plan.id}")}
+    />
   </form>
 }
 
-// `children` is the form's own Cancel button.
-view PlanFields(
-  edit details: Draft<PlanDetails>,
-  listed: List<Recipe>,
-  scale: Scale,
-  children: view(),
-) {
+view PlanFields(edit details: Draft<PlanDetails>, listed: List<Recipe>, scale: Scale, on.cancel) {
   live chosen = listed.first_where(recipe => recipe.id == @details.recipe_id.text())
 
   <div class="plan-layout">
@@ -104,7 +89,7 @@ view PlanFields(
       <HoldFields holds={edit @details.holds} curve={@chosen?.curve else []} scale={scale}/>
       <label>"Notes" <textarea rows="2" value={edit @details.notes}></textarea></label>
       <small class="muted">"Other potters can see your plan, but only you can change it."</small>
-      <footer>children() <button class="primary">"Save plan"</button></footer>
+      <FormButtons submit="Save plan" on.cancel={on.cancel()}/>
     </div>
     if @chosen is some(recipe) {
       <Preview typed={@details.holds.value()} recipe={recipe} scale={scale}/>
