@@ -57,7 +57,8 @@ h2, h3 { font-family: var(--font-heading); font-size: 1.35rem; font-weight: 500 
 .gallery a { color: inherit; text-decoration: none }
 .gallery a::after { content: ""; position: absolute; inset: 0 }
 
-/* The crystal stays in view beside a plan's holds. */
+/* The crystal stays in view beside a plan's holds. src/hold_labels.stet counts on the chart's height,
+   and on its width on a phone, so change its figures along with this height or the paddings. */
 .plan-layout {
   --chart-height: 11rem;
   display: grid;

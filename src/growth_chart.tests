@@ -165,6 +165,16 @@ fn expect_readable_numbers(tab: BrowserTab, holds: Int) {
   expect_apart(labels, others: tab.bounding_boxes(css("circle.hold, .tick")))
 }
 
+test "a plan's chart on a phone has the size that hold_labels.stet counts on" with test_tabs {
+  play(() => {
+    ann = joined("ann")
+    tab = ann.open_tab("{saved_plan(ann, close_holds)}{each("", "/edit")}")
+    tab.resize(360, tall_screen)
+    chart = tab.bounding_box(css(".plot > svg"))
+    expect chart.width == 258.0 and chart.height == 176.0
+  })
+}
+
 test "on any screen, the numbers of close holds can be read" with test_tabs {
   set_time_limit(2m)
   play(() => {

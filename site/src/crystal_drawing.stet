@@ -3,23 +3,9 @@ import random
 import ../../share/crystal { Crystal, Ring }
 import ../../share/recipe { Colorant }
 import ./axis { round_up, short }
+import ./crystal_frame { frame_for, half_side, radius, side }
 import ./figures
 import ./ring_labels { Band, label_radius }
-
-// The drawing's side, in its own units. The crystal's center is at 0, 0.
-const side = 200.0
-
-// How many millimeters the side stands for. It goes up in round steps, so that a small change to a
-// plan is seen to grow the crystal.
-fn frame_for(crystal: Crystal) -> F64 {
-  width = max(F64(crystal.drawn_width()) / 1000.0, 0.1)
-  step = round_up(width / 5.0)
-  (width * 1.15 / step).ceil() * step
-}
-
-fn radius(width_in_micrometers: Int, frame: F64) -> F64 {
-  F64(width_in_micrometers) / 1000.0 / frame * side / 2.0
-}
 
 // How hot a ring's hold is among the plan's predicted ones, from 0 to 100. This only chooses its
 // shade.
@@ -31,13 +17,18 @@ fn warmth(crystal: Crystal, ring: Ring) -> Int {
 }
 
 // A glaze crystal is made of fine needles that fan out from its center. This path fills a circle
-// of radius 100 with them.
+// as wide as the drawing with them, and is scaled down to the crystal.
 const needles = scatter_needles()
+const needle_count = 320
+const farthest_start = 0.75 * half_side
+
+// The dark needles are the pale ones again, turned by this many degrees.
+const shade_turn = 100
 
 fn scatter_needles() -> Text {
   var numbers = random.new(1), path = ""
-  for _ in 0..320 {
-    path += needle(numbers.float() * full_turn, numbers.float() * 75.0)
+  for _ in 0..needle_count {
+    path += needle(numbers.float() * full_turn, numbers.float() * farthest_start)
   }
 
   path
@@ -47,7 +38,7 @@ const full_turn = 6.283
 
 fn needle(angle: F64, start: F64) -> Text {
   (x, y) = (angle.cos(), angle.sin())
-  "M{short(x * start)} {short(y * start)}L{short(x * 100.0)} {short(y * 100.0)}"
+  "M{short(x * start)} {short(y * start)}L{short(x * half_side)} {short(y * half_side)}"
 }
 
 pub fn describe(crystal: Crystal) -> Text {
@@ -66,7 +57,7 @@ pub view CrystalDrawing(crystal: Crystal, colorant: Colorant, is_numbered: Bool 
 
   <svg
     class="crystal glaze-{colorant.name}"
-    viewBox="-100 -100 200 200"
+    viewBox="{short(-half_side)} {short(-half_side)} {short(side)} {short(side)}"
     role="img"
     aria-label="The predicted crystal. {describe(crystal)}."
   >
@@ -81,9 +72,9 @@ pub view CrystalDrawing(crystal: Crystal, colorant: Colorant, is_numbered: Bool 
       }
     }
     if crystal.drawn_width() > 0 {
-      <g class="needles" transform="scale({radius(crystal.drawn_width(), @frame) / 100.0})">
+      <g class="needles" transform="scale({radius(crystal.drawn_width(), @frame) / half_side})">
         <path class="glint" d={needles}/>
-        <path class="shade" d={needles} transform="rotate(100)"/>
+        <path class="shade" d={needles} transform="rotate({shade_turn})"/>
       </g>
       for i, ring in crystal.rings key i {
         if ring.rate is none {
@@ -134,10 +125,14 @@ view RingNumbers(rings: List<Ring>, frame: F64) {
   }
 }
 
+// The scale bar starts this far from the drawing's left and bottom edges.
+const bar_margin = 8.0
+
 view ScaleBar(frame: F64) {
   millimeters = round_up(frame / 12.0)
+  from_center = short(half_side - bar_margin)
 
-  <g class="scale-bar" transform="translate(-92 92)">
+  <g class="scale-bar" transform="translate(-{from_center} {from_center})">
     <rect width={short(millimeters / frame * side)} height="1"/>
     <text y="-3">"{short(millimeters)} mm"</text>
   </g>

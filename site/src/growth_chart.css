@@ -1,4 +1,5 @@
 .chart { --line: var(--primary-text); --tile: light-dark(#c4692f, #e69a62); margin: 0 }
+/* hold_labels.stet counts on the width that this leaves on a phone. */
 .plot { padding: .5rem 0 1.9rem 2.25rem }
 .plot > svg { display: block; width: 100%; height: var(--chart-height, 18rem) }
 svg { overflow: visible }

@@ -1,9 +1,12 @@
 // Places the numbers of a plan's holds on its chart, so that none covers another or a hold's dot.
 // They're fitted to a phone. A wider chart only moves them further apart, so it isn't measured.
 
-// These are in pixels, and go with the plan's chart and its text in the style sheets.
+// A plan's chart on a screen that's 360 wide, in pixels. Its height is --chart-height in
+// site/style.css, and its width is what the paddings around it leave.
 const phone_width = 258.0
 const chart_height = 176.0
+
+// These pixels go with the holds' dots in growth_chart.stet, and their text in growth_chart.css.
 const digit_width = 8.0
 const comma_width = 8.0  // with the space after it
 const line_height = 16.0
@@ -105,7 +108,7 @@ fn label_for(marks: [Mark], side: Side) -> Label {
   }
 }
 
-// There's room for two lines above the highest point, and they're enough for all twenty holds.
+// There's room for two lines above the highest point, and they're enough for `max_holds` numbers.
 fn wrapped(numbers: [Int]) -> List<Text> {
   per_line = if numbers.size <= 4 { 4 } else { numbers.size.ceil_div(2) }
   numbers.chunks(per_line).map(line => line.map(number => "{number}").join(", "))

@@ -1,3 +1,5 @@
+import ../../share/crystal { max_holds }
+
 fn texts_at(places: [(F64, F64)]) -> List<Text> {
   marks = List.filled_by(places.size, i => Mark { number: i + 1, x: places[i].0, y: places[i].1 })
   lines_for(marks).map(line => line.text)
@@ -20,7 +22,7 @@ test "a plan that goes back and forth keeps a label on each side, with two lines
 }
 
 type Percent = Int where 0 <= it <= 100
-type Places = List<(Percent, Percent)> where it.size <= 20
+type Places = List<(Percent, Percent)> where it.size <= max_holds
 
 test "wherever the holds fall, each number is written once" (places: Places) {
   texts = texts_at(places.map(((x, y)) => (F64(x), F64(y))))

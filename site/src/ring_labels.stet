@@ -1,5 +1,7 @@
 // Places the numbers of a crystal's rings, so that they hide neither each other nor the rings.
-// Lengths are in the drawing's units, which run from -100 to 100 with the crystal's center at 0.
+// Lengths are in the drawing's units, from the crystal's center.
+import ../../share/crystal { max_holds }
+import ./crystal_frame { half_side }
 
 // These go with the text and the lines in crystal_drawing.css.
 pub const label_radius = 4.5
@@ -54,12 +56,27 @@ fn on_its_ring(band: Band) -> Label {
   Label { text: band.text(), x, y: 0.0, width: 2.0 * label_radius }
 }
 
-// Each of the twenty holds has a direction of its own, clockwise from the top to the bottom, which
-// keeps clear of the scale bar. The labels stay far enough out for those to part them.
+// Each hold that a plan can have gets a direction of its own. They fan out clockwise from the top
+// to the bottom, over this many radians, which keeps clear of the scale bar.
+const fan = 4.0
+const angle_per_hold = fan / F64(max_holds)
+
+// Labels stand around a circle at least this large, even for a smaller crystal. On it, neighboring
+// directions are a label's diagonal apart.
+const label_diagonal = 12.8
+const least_circle = label_diagonal / angle_per_hold
+
+const gap_from_circle = 2.0
+const gap_from_side = 1.0
+
+// If `max_holds` grows until this fails, the labels need another layout.
+expect least_circle + gap_from_circle + 2.0 * label_radius + gap_from_side <= half_side
+
 fn beside_the_crystal(band: Band, edge: F64) -> Label {
-  angle = F64(band.first + band.last - 2) / 2.0 * 0.2 - 2.0
+  middle_hold = F64(band.first + band.last) / 2.0
+  angle = (middle_hold - 1.0) * angle_per_hold - fan / 2.0
   (across, down) = (angle.cos(), angle.sin())
-  distance = max(edge, 64.0) + 2.0 + label_radius
+  distance = max(edge, least_circle) + gap_from_circle + label_radius
   width = 2.0 * label_radius + digit_width * F64(max(band.text().char_count() - 2, 0))
   x = (distance + width / 2.0 - label_radius) * across
 
@@ -68,7 +85,7 @@ fn beside_the_crystal(band: Band, edge: F64) -> Label {
   reach = if is_eye { band.outer } else { band.middle() }
   Label {
     text: band.text(),
-    x: min(x, 99.0 - width / 2.0),
+    x: min(x, half_side - gap_from_side - width / 2.0),
     y: distance * down,
     width,
     line_to: Tip { x: reach * across, y: reach * down, has_dot: not is_eye },

@@ -21,7 +21,7 @@ test "a number stays on a wide ring, moves off a narrow one, and is shared by th
 
 // A ring adds nothing, or else a power of two, so that hairlines lie beside wide rings.
 type Power = Int where 0 <= it <= 12
-type Powers = List<Power?> where it.size <= 20
+type Powers = List<Power?> where it.size <= max_holds
 
 // A drawing's frame leaves its crystal a radius of at most 87.
 type Radius = Int where 1 <= it <= 87
