@@ -12,9 +12,9 @@ import ./people
 import ./plans
 import ./tiles
 
-// This fails if a user can see or change what's another's, or use what's only for staff. It finds
-// each export by itself. If the app is meant to share
-// something, list that here.
+// This fails if a potter can see or change what's another's, or use what's only for hosts. It finds
+// each export by itself. Those that are listed give out recipes, tiles and plans, which everyone
+// shares, or are for someone who can't sign in.
 test "each route keeps users apart" with scenarios {
   set_time_limit(5m)
   access_test.run(play, set_up_users, [
@@ -32,8 +32,7 @@ test "each route keeps users apart" with scenarios {
 }
 
 // The test above lets a `:shared` route send anything. This one plays a scene twice, changing only
-// a secret, and fails if any route then sends an outsider something different. Copy it for each
-// thing that your app hides, such as a private title or a bid.
+// a secret, and fails if any route then sends an outsider something different.
 test "only hosts can tell what a potter's email address is" with scenarios {
   set_time_limit(5m)
   two_worlds.run(play, worlds => {
@@ -63,19 +62,18 @@ fn try_writes_with_a_temperature(potter: TestClient, recipe_id: Str) {
   }
 }
 
-// List what a lower role may use after `except`, so that a route that's added later is refused too.
+// What a host may use comes after `except`, so any other route for people has to refuse them.
 const only_for_admins = """
   /_calls/people/* except /_calls/people/list /_calls/people/invite /_calls/people/withdraw
   /_calls/people/set_disabled
   """
 
-// This is called for each of two users, on one server. If the test can't make an export work, it
-// prints a line to add here, and a release waits for that.
+// This is called for each of two potters, on one server, and gives the test rows to try every
+// export on.
 fn set_up_users(name: Str) -> Customer {
   (user, signed_out, admin) = (joined(name), joined("old-{name}"), signed_in("admin"))
   expect signed_out.post("/_calls/sign_out", "").status() == 204
-  ((clerk, _), (leaver, leaver_id)) =
-    (invited("clerk-{name}", :host), invited("left-{name}", :host))
+  ((host, _), (leaver, leaver_id)) = (invited("host-{name}", :host), invited("left-{name}", :host))
   recipe_id = listed("Glaze of {name}")
   tile = reported(user, recipe_id, fired(1100, 60, 10.0))
   _ = user.send(correcting(tile, Reading { ..tile.report.reading, temperature: fahrenheit(2000) }))
@@ -83,11 +81,11 @@ fn set_up_users(name: Str) -> Customer {
   _ = planned(user, recipe_id, [(1100, 60)])
   Customer {
     people: [user],
-    staff: [copy admin, copy clerk],  // They may see every user's data.
+    staff: [copy admin, copy host],  // They may see every user's data.
     staff_only: [
       "/_calls/people/*", "/_calls/recipes/add", "/_calls/recipes/update", "/_calls/recipes/remove",
     ],
-    refused: [(signed_out, "/_calls/account/me"), (clerk, only_for_admins)],
+    refused: [(signed_out, "/_calls/account/me"), (host, only_for_admins)],
     leavers: [(leaver, admin.new_call(Server.people.set_disabled(leaver_id, true)))],
   }
 }

@@ -66,7 +66,7 @@ pub PlanIndexes is store.Indexes<Text, Plan> {
 
 // Everyone who is signed in may see all of these rows, so no table is private.
 pub type State {
-  // By user id. Show these to others, and not email addresses.
+  // By user id. Other potters see these, and never an email address.
   pub names: store.Table<Text, UserName, store.InMemory, NameIndexes> = store.Table(),
   pub scales: store.Table<Text, Scale> = store.Table(),  // by user id
   pub recipes: store.Table<Text, Recipe, store.InMemory, RecipeIndexes> = store.Table(),
@@ -137,8 +137,7 @@ pub const store_options: saved_state.Options = saved_state.Options {
   members: members.Options {
     token_transport: :cookie,
     names: :confirmed_emails,
-    // So that an admin who leaves can be removed by another. Any admin can then demote or disable
-    // the rest, so say that in your README.
+    // Any admin can demote or disable another, so that one who leaves can be removed.
     top_role: Role.admin.rank(),
   },
 }
@@ -148,8 +147,8 @@ pub State is saved_state.Stored {
   keeps_jobs = true
   staff_role = Role.host.rank()  // The lowest rank for an export that takes `Staff`.
 
-  // This runs after every change, whichever mutation, job or sign-up made it. If a rule is broken,
-  // nothing is saved. Each `proved require` has `stet prove` show that no mutation can break one.
+  // This runs after every change, whatever made it. If a rule is broken, nothing is saved. Each
+  // `proved require` has `stet prove` show that no mutation can break one.
   fn rules(before: State, after: State, edit tx: saved_state.Tx) {
     State { names, scales, recipes, tiles, plans } = after
     is_host = tx.role >= Role.host.rank()
