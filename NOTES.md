@@ -28,7 +28,7 @@ Predictions:
 - A recipe grows fastest at the highest of the points where a tile at exactly that temperature grew crystals, even if another point is higher. That's the coolest of any that tie, to a thousandth of a millimeter an hour. So it has a fastest temperature just when some tile grew, and that's never one whose own tiles are all bare.
 - A hold gets a prediction just when it's from its recipe's coolest tile to its hottest. That lies on the straight line between the nearest point on each side, and is never faster than the fastest tile or slower than the slowest.
 - A prediction lies within its range, for a point, a hold and a whole plan. No range goes beyond the slowest and fastest of the tiles that it rests on.
-- A hold's width so far is the sum of what it and the holds before it add, which is the width across its ring's outer edge. So it's never less than the one before it, and no later hold changes it. It's unknown from the first untested hold onward, and the plan then has no final width, not even an "at least".
+- A hold's width so far is the sum of what it and the holds before it add, which is the width across its ring's outer edge. So it's never less than the one before it, and no later hold changes it. It's unknown from the first untested hold onward, and the plan then has no final width, not even an "at least". The editor shows none from the first half-typed hold onward.
 - A saved plan and its editor show the same figures for the same holds.
 
 Drawings:
@@ -50,7 +50,7 @@ Recipes and tiles:
 
 - A recipe's name, color and firing notes can be edited. An edit that also changes its ingredients is refused whole.
 - A recipe can only be removed while it has no tiles and no plans, including a disabled potter's. A tile that's sent for it afterward is refused, even if another now has its name.
-- A recipe suggests testing the coolest and hottest of its plans' untested holds, and the middle of its widest gap if that's over 25 °C. Of the points that have no range, it also suggests the one that most of its plans' holds are read from, if any are, and the coolest on a tie. A hold or a point that isn't a whole degree on the reader's scale is given on both.
+- A recipe suggests testing the middle of its widest gap, and just the coolest and hottest of its plans' untested holds. A suggested hold or point that isn't a whole degree on the reader's scale is given on both.
 - At their limit of plans or of a recipe's tiles, a potter can still change or remove what they have.
 
 Measurements:
@@ -79,5 +79,4 @@ Editing:
 - A half-typed tile, recipe or plan is kept on the device until it's saved or canceled, and Escape or a click outside only puts its dialog away. A new plan stays in its editor even if its original changes or is deleted, or its first recipe is removed, and if the editor is opened again, "Continue here" brings all of it back. Someone who has typed nothing is told that the original has been deleted. There are two exceptions, in which what was typed is only quoted, and isn't put back:
   - An edit was left for another screen, and another device then removed a hold that it changed. The quotation may then be wrong.
   - The draft has a temperature from a release that kept degrees and scale apart.
-- While a hold is half typed, neither it nor any later hold shows a width so far.
 - If two devices change a hold's or a tile's degrees or scale, and end up with different entries, Save asks first and quotes the other's with its scale. Keep mine and Use theirs each take both. It also asks about 1135 °C and 2075 °F, though they're equally hot. Changes to different fields are merged.
