@@ -53,7 +53,7 @@ pub fn rate_at(curve: Curve, heat: Heat) -> Rate? {
   claim every below in curve {
     every above in curve {
       if below.heat < heat < above.heat and are_neighbors(curve, below, above) {
-        result is some(rate) and is_on_line(average(below), average(above), heat, rate)
+        result is some(rate) and is_on_line(place_of(below), place_of(above), heat, rate)
       }
     }
   }
@@ -63,7 +63,7 @@ pub fn rate_at(curve: Curve, heat: Heat) -> Rate? {
   }
 
   (cooler, hotter) = try sources(curve, heat)
-  interpolate(average(cooler), average(hotter), heat)
+  interpolate(place_of(cooler), place_of(hotter), heat)
 }
 
 // Each end is read off a line of its own, as the rate is.
@@ -91,8 +91,8 @@ pub fn range_at(curve: Curve, heat: Heat) -> (Rate, Rate)? {
   (cooler, hotter) = try sources(curve, heat)
   (cool_low, cool_high) = try range_ends(cooler)
   (hot_low, hot_high) = try range_ends(hotter)
-  proof keeps_order(cool_low, hot_low, average(cooler), average(hotter), heat)
-  proof keeps_order(average(cooler), average(hotter), cool_high, hot_high, heat)
+  proof keeps_order(cool_low, hot_low, place_of(cooler), place_of(hotter), heat)
+  proof keeps_order(place_of(cooler), place_of(hotter), cool_high, hot_high, heat)
   (interpolate(cool_low, hot_low, heat), interpolate(cool_high, hot_high, heat))
 }
 
@@ -127,7 +127,7 @@ spec fn are_neighbors(curve: [Point], cooler: Point, hotter: Point) -> Bool {
 // A place on the chart, which a line can start or end at.
 data Place { heat: Heat, rate: Rate }
 
-fn average(point: Point) -> Place {
+fn place_of(point: Point) -> Place {
   claim result.heat == point.heat and result.rate == point.rate
 
   Place { heat: point.heat, rate: point.rate }

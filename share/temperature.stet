@@ -9,7 +9,7 @@ pub table Scale | symbol: Str {
 
 // A temperature in ninths of a degree Celsius. A whole degree on either scale is a whole number of
 // these, so tiles from different kilns are compared without any rounding.
-pub type Heat = Int where 500 * degree_celsius <= it <= 1400 * degree_celsius
+pub type Heat = Int where 500 * 9 <= it <= 1400 * 9
 
 // The heat in one degree.
 pub const degree_celsius = 9
