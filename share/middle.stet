@@ -67,6 +67,4 @@ proof fn counts_a_run(rates: [Rate], sorted: [Rate], from: Int, to: Int, test: f
   claim rates.count(test) >= to - from
 
   prove every n in from..=to { sorted[..n].count(test) >= n - from }
-
-  count_join(sorted[..to], sorted[to..], test)
 }

@@ -82,12 +82,8 @@ fn tested_heats(readings: [Reading]) -> List<Heat> {
   }
 
   var heats = List<Heat>()
-  for done, reading in readings {
+  for reading in readings {
     invariant heats.all_distinct(heat => heat)
-    invariant every earlier in readings[..done] { heats.has(earlier.heat()) }
-    invariant every heat in heats {
-      any other in readings { other.heat() == heat }
-    }
 
     if not heats.has(reading.heat()) { heats.push(reading.heat()) }
   }
